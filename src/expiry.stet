@@ -1,0 +1,62 @@
+// Works out how much of each batch will be used before it expires.
+import time { Date }
+import ./packs { Tablets }
+import ./usage { Rate }
+
+// The tablets of one batch on a clinic's shelf. They can be used up to and including `expiry`.
+pub data Lot { batch: Text, expiry: Date, tablets: Tablets }
+
+pub data Outcome { lot: Lot, usable: Tablets, waste: Tablets }
+
+// Returns the days on which the lot can be used, after a count at the end of the day `counted`.
+fn Lot.days_to_use(self, counted: Date) -> Int { max(time.days_between(counted, @expiry), 0) }
+
+// Whether a clinic gets through this many tablets between the two dates.
+pub spec fn is_used_by(tablets: Int, rate: Rate, counted: Date, expiry: Date) -> Bool {
+  tablets == 0 or tablets * rate.days <= rate.tablets * (expiry.day_number() - counted.day_number())
+}
+
+pub spec fn total_usable(outcomes: [Outcome]) -> Int { outcomes.sum(outcome => outcome.usable) }
+
+// Whether a lot's usable tablets are used in time, after all that go before them, and it has waste
+// only if not even one more could be.
+spec fn is_used_fully(outcomes: [Outcome], at: Int, rate: Rate, counted: Date) -> Bool {
+  outcome = outcomes[at]
+  so_far = total_usable(outcomes[..at + 1])
+  is_used_by(so_far, rate, counted, outcome.lot.expiry)
+    and (outcome.waste == 0 or not is_used_by(so_far + 1, rate, counted, outcome.lot.expiry))
+}
+
+fn by_expiry(lots: [Lot]) -> List<Lot> {
+  claim is_permutation(result, lots)
+  claim every i in 1..result.size {
+    result[i - 1].expiry.day_number() <= result[i].expiry.day_number()
+  }
+
+  lots.sorted_by(lot => lot.expiry.day_number())
+}
+
+// Uses the lots at a steady rate, beginning with the one that expires first, and returns them in
+// that order.
+pub fn project(lots: [Lot], counted: Date, rate: Rate) -> List<Outcome> {
+  // Every tablet is either usable or waste.
+  claim result.map(outcome => outcome.lot) == by_expiry(lots)
+  claim every outcome in result { outcome.usable + outcome.waste == outcome.lot.tablets }
+  claim every i in 0..result.size { is_used_fully(result, i, rate, counted) }
+
+  queue = by_expiry(lots)
+  var outcomes = List<Outcome>(), used: i128 = 0
+  for at, lot in queue {
+    invariant outcomes.map(outcome => outcome.lot) == queue[..at]
+    invariant used == total_usable(outcomes)
+    invariant every i in 0..outcomes.size { is_used_fully(outcomes, i, rate, counted) }
+
+    // This rounds down, so that a tablet that's in doubt is waste and not cover.
+    demand = i128(rate.tablets) * lot.days_to_use(counted) / rate.days
+    usable = Int(min(demand - used, lot.tablets))
+    outcomes.push(Outcome { lot, usable, waste: lot.tablets - usable })
+    used += usable
+  }
+
+  outcomes
+}
