@@ -44,6 +44,10 @@ pub fn project(lots: [Lot], counted: Date, rate: Rate) -> List<Outcome> {
   claim every outcome in result { outcome.usable + outcome.waste == outcome.lot.tablets }
   claim every i in 0..result.size { is_used_fully(result, i, rate, counted) }
 
+  // So all that's usable is gone by the time that one of the lots expires.
+  claim total_usable(result) == 0
+    or any lot in lots { is_used_by(total_usable(result), rate, counted, lot.expiry) }
+
   queue = by_expiry(lots)
   var outcomes = List<Outcome>(), used: i128 = 0
   for at, lot in queue {
@@ -56,6 +60,11 @@ pub fn project(lots: [Lot], counted: Date, rate: Rate) -> List<Outcome> {
     usable = Int(min(demand - used, lot.tablets))
     outcomes.push(Outcome { lot, usable, waste: lot.tablets - usable })
     used += usable
+  }
+
+  prove if outcomes.size > 0 {
+    is_used_fully(outcomes, outcomes.size - 1, rate, counted)
+      and lots.has(outcomes[outcomes.size - 1].lot)
   }
 
   outcomes

@@ -1,0 +1,58 @@
+const ten_a_day = Rate { tablets: 300, days: 30 }
+
+fn day(number: Int) -> Date {
+  Date { year: 2027, month: 1, day: 1 }.plus_days(number) else panic("it's a date")
+}
+
+fn lot(tablets: Tablets, expires: Int) -> Lot { Lot { batch: "A", expiry: day(expires), tablets } }
+
+// The count is on day 0. The order arrives on day 11, and has to cover days 11 to 50.
+fn supply(lots: [Lot], rate: Rate = ten_a_day, today: Int = 0, carton: PackSize = 100) -> Supply {
+  schedule = Schedule { today: day(today), delivery: day(11), following: day(41), buffer_days: 10 }
+  assess(lots, day(0), rate, schedule, carton)
+}
+
+fn cartons_with(tablets: Tablets) -> i128 { supply([lot(tablets, 999)]).cartons }
+
+test cartons_with {
+  900 => 0
+  500 => 0
+  499 => 1
+  400 => 1
+  399 => 2
+  100 => 4
+  0   => 4  // The 100 tablets that were missed before the delivery aren't sent.
+}
+
+test "stock that will expire unused isn't cover" {
+  found = supply([lot(5000, 20)])
+  expect found.days_left == 20
+  expect found.cartons == 3
+}
+
+test "the days since the count are taken off" {
+  expect supply([lot(95, 999)], today: 4).days_left == 5
+  expect supply([lot(20, 999)], today: 4).days_left == 0
+}
+
+test "a rate that isn't a whole number doesn't cost an extra carton" {
+  expect supply([], rate: Rate { tablets: 1, days: 4 }, carton: 10).cartons == 1
+}
+
+test "an item that isn't used never runs out, and isn't ordered" {
+  found = supply([lot(50, 999)], rate: Rate { tablets: 0, days: 30 })
+  expect found.days_left is none
+  expect found.cartons == 0
+}
+
+test "the largest rate doesn't overflow" {
+  rate = Rate { tablets: Int.max_value(), days: 1 }
+  expect supply([], rate: rate, carton: 1).cartons == i128(Int.max_value()) * 40
+}
+
+test months {
+  0  => 0.0
+  29 => 0.9
+  30 => 1.0
+  47 => 1.5
+}
