@@ -1,0 +1,17 @@
+// Inputs that several modules' tests share.
+import time { Date }
+
+pub const items_header = "medicine,strength,tablets_per_carton\n"
+
+pub const batches_header =
+  "medicine,strength,batch,expiry,tablets_per_strip,tablets_per_bottle,tablets_per_carton\n"
+
+pub const items = items_header + "Amoxicillin,250 mg,1000\nAmoxicillin,500 mg,500\n"
+
+// The name A1 is used for a batch of each strength.
+pub const batches = batches_header
+  + "Amoxicillin,250 mg,A1,2027-02,10,,200\n"
+  + "Amoxicillin,250 mg,A2,2028-06-15,14,100,\n"
+  + "Amoxicillin,500 mg,A1,2029-01,7,,70\n"
+
+pub fn date(text: Str) -> Date { Date.parse(text) else panic("it's a date") }
