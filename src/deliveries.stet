@@ -1,0 +1,45 @@
+// The clinics, and the days on which each gets a delivery.
+import csv
+import time { Date }
+import unicode
+import ./sheet { BadRow, Name }
+import ./supply { Schedule }
+import ./usage { Days }
+
+pub const file = "deliveries.csv"
+
+// A clinic's name is spelled as on its first row.
+pub data Clinic { name: Text, deliveries: List<Date> }
+
+pub type Calendar { pub readonly clinics: Map<Text, Clinic> }
+
+data Row { clinic: Name, date: Date }
+Row is csv.Csv
+
+pub fn Calendar.read(text: Str) -> Calendar {
+  var clinics = Map<Text, Clinic>()
+  sheet.each_row<Row>(file, text, (row, _) => {
+    key = unicode.name_key(row.clinic)
+    clinics.get_or_insert(key, Clinic { name: row.clinic, deliveries: [] }).deliveries
+      .push(row.date)
+  })
+
+  Calendar { clinics }
+}
+
+// Returns the calendar's spelling of a clinic's name.
+pub fn Calendar.clinic_name(self, name: Str) -> Text {
+  clinic = @clinics.get(unicode.name_key(name))
+    else fail BadRow { message: "the clinic {name} isn't in {file}" }
+  clinic.name
+}
+
+// Returns none unless there are two deliveries after today. It's too late to order for today's.
+pub fn Clinic.schedule(self, today: Date, buffer_days: Days) -> Schedule? {
+  delivery = try @first_delivery_after(today)
+  Schedule { today, delivery, following: try @first_delivery_after(delivery), buffer_days }
+}
+
+pub fn Clinic.first_delivery_after(self, day: Date) -> Date? {
+  @deliveries.filter(date => date > day).min()
+}
