@@ -14,4 +14,9 @@ pub const batches = batches_header
   + "Amoxicillin,250 mg,A2,2028-06-15,14,100,\n"
   + "Amoxicillin,500 mg,A1,2029-01,7,,70\n"
 
+pub const calendar =
+  "clinic,date\nHill,2027-01-15\nHill,2027-02-15\n" + "Lake,2027-01-20\nLake,2027-03-20\n"
+
+pub const reports_header = "clinic,medicine,strength,batch,from,to,days_empty,used,left\n"
+
 pub fn date(text: Str) -> Date { Date.parse(text) else panic("it's a date") }

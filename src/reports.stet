@@ -1,0 +1,161 @@
+// Reads the clinics' reports, and sums them up for each clinic and item.
+import csv
+import time { Date }
+import ./catalog { Batch, Catalog, Item }
+import ./deliveries { Calendar }
+import ./expiry { Lot }
+import ./packs { PackSizes, Tablets }
+import ./sheet { BadRow, BadSheet, Name, Problem }
+import ./usage { Days, Period, Rate }
+
+pub const file = "reports.csv"
+
+// What a clinic's reports say about one item. The lots are those of its latest period.
+pub data Stock {
+  clinic: Text,
+  item: Item,
+  counted: Date,
+  lots: List<Lot>,
+  on_hand: Tablets,
+  rate: Rate?,
+}
+
+// One batch in one period.
+data Row {
+  clinic: Name,
+  medicine: Name,
+  strength: Name,
+  batch: Text?,
+  first_day: Date,
+  last_day: Date,
+  days_empty: Days,
+  used: Text,
+  left: Text,
+}
+
+Row is csv.Csv { first_day as "from", last_day as "to" }
+
+// All of a clinic's rows for one item in one period. `line` is the first of them.
+data Report {
+  line: Int,
+  first_day: Date,
+  last_day: Date,
+  period: Period,
+  on_hand: Tablets = 0,
+  lots: Map<Text, Lot> = Map(),
+}
+
+type History = Map<(Date, Date), Report>
+type Ledger { histories: Map<(Text, Item), History> = Map() }
+
+pub fn read(text: Str, catalog: Catalog, calendar: Calendar, today: Date) -> List<Stock> {
+  var ledger = Ledger {}
+  sheet.each_row<Row>(file, text, (row, line) => {
+    if row.last_day > today { fail BadRow { message: "the period ends after {today}" } }
+    ledger.add(row, line, catalog, calendar)
+  })
+
+  var stocks = List<Stock>(), problems = List<Problem>()
+  for (clinic, item), history in ledger.histories {
+    stock = summarize(clinic, item, history) catch problem {
+      problems.push(problem)
+      continue
+    }
+
+    stocks.push(stock)
+  }
+
+  if not problems.is_empty() { fail BadSheet { file, problems } }
+  stocks
+}
+
+fn Ledger.add(edit self, row: Row, line: Int, catalog: Catalog, calendar: Calendar) {
+  // A row never changes what's recorded for another strength.
+  claim every key: (Text, Item) {
+    key.1.strength == row.strength or identical(@histories.get(key), (old @histories).get(key))
+  }
+
+  clinic = calendar.clinic_name(row.clinic)
+  item = catalog.item(row.medicine, row.strength)
+  batch: Batch? = if row.batch is some(name) { catalog.batch(item, name) } else { none }
+  blank = row.blank_report(line)
+
+  edit history = @histories.get_or_insert((clinic, item), Map())
+  history.get_or_insert((row.first_day, row.last_day), blank).add(row, batch)
+}
+
+// Returns a report for the row's period, with no batches in it yet.
+fn Row.blank_report(self, line: Int) -> Report {
+  if @first_day > @last_day { fail BadRow { message: "the period ends before it begins" } }
+  days = time.days_between(@first_day, @last_day) + 1
+  if @days_empty > days {
+    fail BadRow { message: "days_empty is more than the period's {days.with_noun("day", "days")}" }
+  }
+
+  period = Period { days, days_empty: @days_empty, used: 0 }
+  Report { line, first_day: @first_day, last_day: @last_day, period }
+}
+
+fn Report.add(edit self, row: Row, batch: Batch?) {
+  if row.days_empty != @period.days_empty {
+    fail BadRow { message: "days_empty differs from line {@line}, for the same item and period" }
+  }
+
+  some(named) = batch else {
+    if is_nothing(row.used) and is_nothing(row.left) { return }
+    fail BadRow { message: "a batch is needed, unless used and left are 0" }
+  }
+
+  used = read_quantity("used", row.used, named.sizes)
+  left = read_quantity("left", row.left, named.sizes)
+  if used > 0 and @period.days_empty == @period.days {
+    fail BadRow { message: "some was used, but the shelf was empty on every day" }
+  }
+
+  if @lots.has(named.name) {
+    fail BadRow { message: "batch {named.name} is reported twice for this period" }
+  }
+
+  @period.used = @period.used.checked_add(used) else fail BadRow { message: too_many }
+  @on_hand = @on_hand.checked_add(left) else fail BadRow { message: too_many }
+  @lots[named.name] = Lot { batch: named.name, expiry: named.expiry, tablets: left }
+}
+
+const too_many = "there are too many tablets to count"
+
+fn is_nothing(quantity: Str) -> Bool {
+  counts = packs.parse_counts(quantity) catch _ { return false }
+  counts.all(count => count.number == 0)
+}
+
+fn read_quantity(column: Str, text: Str, sizes: PackSizes) -> Tablets {
+  packs.to_tablets(packs.parse_counts(text), sizes) catch e {
+    reason: Text = match e {
+      :malformed =>
+        "expected 0, or whole tablets, strips, bottles or cartons, as in 2 cartons + 3 strips"
+      :no_pack_size(unit) => "{catalog.batches_file} has no tablets_per_{unit.name} for this batch"
+      :too_large => too_many
+    }
+
+    fail BadRow { message: "{column}: {reason}" }
+  }
+}
+
+fn summarize(clinic: Str, item: Item, history: History) -> Stock {
+  reports = history.values().sorted_by(report => report.first_day)
+  for i in 1..reports.size {
+    if reports[i].first_day <= reports[i - 1].last_day {
+      message = "the period overlaps that of line {reports[i - 1].line}, for the same item"
+      fail Problem { line: reports[i].line, message }
+    }
+  }
+
+  latest = reports.last() else panic("a history begins with a report")
+  rate = usage.estimate(reports.map(report => report.period)) catch _ {
+    fail Problem { line: latest.line, message: too_many }
+  }
+
+  // Sorting by name keeps the order of the rows from deciding between batches that expire together.
+  lots = latest.lots.values().sorted_by(lot => lot.batch)
+  Stock { clinic, item, counted: latest.last_day, lots, on_hand: latest.on_hand, rate }
+}
