@@ -8,8 +8,8 @@ import ./usage { Days }
 
 pub const file = "deliveries.csv"
 
-// A clinic's name is spelled as on its first row.
-pub data Clinic { name: Text, deliveries: List<Date> }
+// A clinic's name is spelled as on its first row, which is at `line`.
+pub data Clinic { name: Text, line: Int, deliveries: List<Date> }
 
 pub type Calendar { pub readonly clinics: Map<Text, Clinic> }
 
@@ -18,9 +18,9 @@ Row is csv.Csv
 
 pub fn Calendar.read(text: Str) -> Calendar {
   var clinics = Map<Text, Clinic>()
-  sheet.each_row<Row>(file, text, (row, _) => {
+  sheet.each_row<Row>(file, text, (row, line) => {
     key = unicode.name_key(row.clinic)
-    clinics.get_or_insert(key, Clinic { name: row.clinic, deliveries: [] }).deliveries
+    clinics.get_or_insert(key, Clinic { name: row.clinic, line, deliveries: [] }).deliveries
       .push(row.date)
   })
 
