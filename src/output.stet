@@ -1,0 +1,99 @@
+// Writes a plan for people to read.
+import printf
+import time
+import unicode { Align }
+import ./plan { ClinicPlan, ItemPlan, Plan }
+import ./supply { Schedule }
+import ./usage { Rate }
+
+// The cells of an item's row. Each is none if it can't be known.
+data Figures { daily_use: Text?, months: Text?, waste: Text?, cartons: Text? }
+
+fn figures(item: ItemPlan) -> Figures {
+  some(found) = item.supply else {
+    is_empty = item.stock.on_hand == 0
+    return Figures {
+      daily_use: none,
+      months: if is_empty { "0.0" } else { none },
+      waste: if is_empty { "0" } else { none },
+      cartons: none,
+    }
+  }
+
+  Figures {
+    daily_use: item.stock.rate.map(rate => daily_use(rate)),
+    months: found.days_left.map(days => supply.months(days).text()),
+    waste: "{found.outcomes.sum(outcome => outcome.waste)}",
+    cartons: "{found.cartons}",
+  }
+}
+
+// This rounds up to two places, so that an item that's used at all never shows as 0.00.
+fn daily_use(rate: Rate) -> Text {
+  hundredths = (i128(rate.tablets) * 100 + rate.days - 1) / rate.days
+  "{hundredths / 100}.{Int(hundredths % 100).zero_pad(2)}"
+}
+
+fn notes(item: ItemPlan, schedule: Schedule) -> List<Text> {
+  var found = List<Text>()
+  if item.supply is some(projected) {
+    if projected.days_left is some(covered) {
+      gap = time.days_between(schedule.today, schedule.delivery) - 1 - covered
+      if gap > 0 { found.push("runs short for {days(gap)} before the delivery") }
+    } else {
+      found.push("none was used, so there's no figure for months")
+    }
+
+    for outcome in projected.outcomes.filter(outcome => outcome.waste > 0) {
+      tablets = outcome.waste.with_noun("tablet", "tablets")
+      found.push(
+        "likely waste of {tablets} in batch {outcome.lot.batch}, expiry {outcome.lot.expiry}"
+      )
+    }
+  } else {
+    found.push("empty on every reported day, so decide this order by hand")
+  }
+
+  if item.uncounted_delivery is some(day) {
+    found.push("the delivery of {day} came after the count, so the order may be too large")
+  }
+
+  found
+}
+
+fn days(count: Int) -> Text { count.with_noun("day", "days") }
+
+pub fn as_tables(plan: Plan) -> Text { plan.clinics.map(clinic => clinic_table(clinic)).join("\n") }
+
+const headings: List<Text> = [
+  "Item", "Counted", "On hand", "Daily use", "Months", "Waste", "Order", "Carton of",
+]
+
+const alignments: List<Align> = [:left, :left, :right, :right, :right, :right, :right, :right]
+
+fn clinic_table(clinic: ClinicPlan) -> Text {
+  schedule = clinic.schedule
+  var rows: List<List<Text>> = [headings], footnotes = ""
+  for item in clinic.items {
+    stock = item.stock
+    shown = figures(item)
+    rows.push([
+      "{stock.item}",
+      "{stock.counted}",
+      "{stock.on_hand}",
+      shown.daily_use else "?",
+      shown.months else "?",
+      shown.waste else "?",
+      shown.cartons else "?",
+      "{stock.item.carton}",
+    ])
+    for note in notes(item, schedule) { footnotes += safe_line("* {stock.item}: {note}") }
+  }
+
+  title = "{clinic.name} on {schedule.today}: cartons to deliver on {schedule.delivery}, "
+    + "to last until {schedule.following} + {days(schedule.buffer_days)}"
+  safe_line(title) + unicode.format_table(rows, alignments) + footnotes
+}
+
+// Names come from other people's files, so they mustn't be able to control the terminal.
+fn safe_line(text: Str) -> Text { printf.replace_control_chars(text) + "\n" }
