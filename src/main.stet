@@ -17,6 +17,7 @@ data Options {
   folder: cli.File,        // holds items.csv, batches.csv, deliveries.csv and reports.csv
   on: Date?,               // plan as of the end of this day, and not today
   buffer_days: Days = 30,  // days of extra stock to order
+  csv: Bool,               // print CSV, with a row for each clinic and item
 }
 
 Options is cli.Cli {
@@ -59,7 +60,7 @@ fn main() -> u8 {
   inputs = read_inputs(options.folder.path()) catch e { return report(could_not_start, "{e}") }
   made = plan.make(inputs, today, options.buffer_days) catch e { return report_problems(e) }
 
-  text = output.as_tables(made)
+  text = if options.csv { output.as_csv(made) } else { output.as_tables(made) }
   io.with_stdout(add => add(text)) catch e {
     return report(output_lost, "the output is incomplete: {e}")
   }

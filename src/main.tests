@@ -7,6 +7,7 @@ const batches: Str = embed "../example/batches.csv"
 const calendar: Str = embed "../example/deliveries.csv"
 const clinic_reports: Str = embed "../example/reports.csv"
 const expected_tables: Str = embed "../example/plan.txt"
+const expected_csv: Str = embed "../example/plan.csv"
 
 fn with_example(scene: fn()) {
   scenarios.run(
@@ -27,6 +28,7 @@ fn write_reports(rows: Str) { write_file("in/reports.csv", samples.reports_heade
 test "the example gives its plan" with scenarios {
   with_example(() => {
     expect run_command("in --on 2027-01-07") == CommandResult { stdout: expected_tables }
+    expect run_command("in --on 2027-01-07 --csv") == CommandResult { stdout: expected_csv }
   })
 }
 
@@ -81,6 +83,14 @@ test "a missing file or a bad option exits with 2" with scenarios {
 
     expect run_command("in --on 2027-02-30").exit_code == 2
     expect run_command("in --buffer-days -1").exit_code == 2
+  })
+}
+
+test "a name can't run as a formula" with scenarios {
+  with_example(() => {
+    write_file("in/deliveries.csv", calendar.replace("Lakeview", "=A1"))
+    write_file("in/reports.csv", clinic_reports.replace("Lakeview", "=A1"))
+    expect run_command("in --on 2027-01-07 --csv").stdout.contains("'=A1")
   })
 }
 

@@ -1,4 +1,5 @@
-// Writes a plan for people to read.
+// Writes a plan as tables for people to read, or as CSV.
+import csv
 import printf
 import time
 import unicode { Align }
@@ -97,3 +98,36 @@ fn clinic_table(clinic: ClinicPlan) -> Text {
 
 // Names come from other people's files, so they mustn't be able to control the terminal.
 fn safe_line(text: Str) -> Text { printf.replace_control_chars(text) + "\n" }
+
+const columns: List<Text> = [
+  "clinic", "medicine", "strength", "counted", "tablets_on_hand", "daily_use", "months_of_supply",
+  "likely_waste", "delivery", "order_cartons", "tablets_per_carton", "notes",
+]
+
+// A figure that can't be known is an empty cell. No name can run as a formula in a spreadsheet.
+pub fn as_csv(plan: Plan) -> Text {
+  var writer = csv.Writer.for_people(',', line_ending: :lf)
+  writer.write_row(columns)
+  for clinic in plan.clinics {
+    for item in clinic.items {
+      stock = item.stock
+      shown = figures(item)
+      writer.write_row([
+        clinic.name,
+        stock.item.medicine,
+        stock.item.strength,
+        "{stock.counted}",
+        "{stock.on_hand}",
+        shown.daily_use else "",
+        shown.months else "",
+        shown.waste else "",
+        "{clinic.schedule.delivery}",
+        shown.cartons else "",
+        "{stock.item.carton}",
+        notes(item, clinic.schedule).join("; "),
+      ])
+    }
+  }
+
+  writer.take_text()
+}
