@@ -58,6 +58,7 @@ test problem_with {
   "A1,2026-12-01,2026-12-02,2,1 strip,0"  => "2: some was used, but the shelf was empty on every day"
   ",2026-12-01,2026-12-02,0,0,1 tablet"   => "2: a batch is needed, unless used and left are 0"
   ",2026-12-01,2026-12-02,0,1 strip,0"    => "2: a batch is needed, unless used and left are 0"
+  ",2026-12-01,2026-12-02,0,0,12"         => "2: a batch is needed, unless used and left are 0"
   "B9,2026-12-01,2026-12-02,0,0,0"        => "2: batch B9 of Amoxicillin 250 mg isn't in batches.csv"
   "A1,2026-12-01,2026-12-02,0,0,1 bottle" => "2: left: batches.csv has no tablets_per_bottle for this batch"
 }
@@ -82,6 +83,8 @@ test "totals that are too large are refused" {
     "A1,2026-12-11,2026-12-20,0,1 tablet,0",
   )
   expect problem_in([first, "250 mg,{second}"]) == "3: there are too many tablets to count"
+  expect problem_with("A1,2026-12-01,2026-12-10,0,0,{Int.max_value()} strips")
+    == "2: left: there are too many tablets to count"
 }
 
 test "a period can span the whole calendar" {
