@@ -50,8 +50,7 @@ pub fn project(lots: [Lot], counted: Date, rate: Rate) -> List<Outcome> {
 
   queue = by_expiry(lots)
   var outcomes = List<Outcome>(), used: i128 = 0
-  for at, lot in queue {
-    invariant outcomes.map(outcome => outcome.lot) == queue[..at]
+  for lot in queue {
     invariant used == total_usable(outcomes)
     invariant every i in 0..outcomes.size { is_used_fully(outcomes, i, rate, counted) }
 

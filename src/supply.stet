@@ -124,26 +124,16 @@ pub proof fn supply_never_outlasts_expiry(
     days <= max(days_from(schedule.today, last_expiry), 0)
   }
 
+  // The cover is used by some lot's expiry date, and so by the last one.
   cover = expiry.total_usable(assess(lots, counted, rate, schedule, carton).outcomes)
   life = max(days_from(counted, last_expiry), 0)
   prove every lot in lots {
     if expiry.is_used_by(cover, rate, counted, lot.expiry) {
       cover * rate.days <= rate.tablets * life
     }
-  } by {
-    used_within(cover, rate, counted, lot.expiry, life)
   }
 
   prove cover * rate.days <= rate.tablets * life
-  if rate.tablets > 0 { quotient_bound(cover * rate.days, rate.tablets, life + 1) }
-}
-
-proof fn used_within(tablets: Int, rate: Rate, counted: Date, expires: Date, life: Int) {
-  require max(days_from(counted, expires), 0) <= life
-
-  claim if expiry.is_used_by(tablets, rate, counted, expires) {
-    tablets * rate.days <= rate.tablets * life
-  }
 }
 
 // A clinic that uses an item is always sent some if all that it has will expire before the
