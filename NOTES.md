@@ -19,6 +19,30 @@ SPEC.md is a short brief, so these were decided without the owner.
 2. Stock that's expected to expire before it's used doesn't count as cover.
 3. Different strengths are never combined.
 4. Converting packs never gains or loses a tablet.
-5. Every tablet that was counted is either expected to be used or shown as likely waste.
+5. If there is a rate of use, every tablet that was counted is either expected to be used or shown as
+   likely waste.
 6. An order is the fewest whole cartons that keep the clinic supplied for the time that it covers.
 7. Reports that contradict each other, or can't be converted, are refused and never guessed at.
+
+## Other rules
+- Every period that's given counts towards the rate, however old. Days between periods don't count.
+- An item's periods may not overlap at one clinic, or end after the day of the plan.
+- The stock is what the item's latest period lists. A batch that it leaves out is taken to be gone.
+- On hand is the count as reported, including any that has expired. Waste is all of that count that
+  won't be used, even if it has expired already.
+- A batch can be used on its expiry date. Of those that expire together, the first by name goes first.
+- A delivery can be used on the day that it comes. It's too late to order for one on the day of the plan.
+- Months are rounded down to a tenth. Daily use is shown rounded up to a hundredth, but all else is
+  worked out from the exact rate.
+- An item that was in stock and never used has no figure for months, is all waste, and isn't ordered.
+- With no rate of use, months and waste are unknown too, unless nothing is on hand.
+- Names of clinics, medicines, batches and columns match in any case. A strength has to be written
+  exactly as in items.csv, so 500mg is refused if that has 500 mg.
+- A number with no unit is refused, except 0. So are fractions and thousands separators.
+- One bad row stops the whole plan. The bad rows of the first file that has any are listed together,
+  and overlaps are looked for once the rows are good.
+- A clinic with a delivery to come and no reports is named on standard error, and the exit code is
+  still 0. An item that a clinic never reported isn't listed for it.
+- Clinics and items are sorted by name, and strengths as text.
+- Columns may come in any order, and other columns and blank rows are ignored. The separator is
+  detected, so a spreadsheet's semicolons work.
