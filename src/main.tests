@@ -127,3 +127,84 @@ test "a reader that goes away ends the tool with 141" with scenarios {
     expect process.wait_for_exit(1m) == 141
   })
 }
+
+// Plans for Hillside's amoxicillin. Each row begins with its batch.
+fn run_hillside(rows: [Str], options: Str = "") -> CommandResult {
+  write_file("in/items.csv", samples.items)
+  write_file(
+    "in/batches.csv",
+    samples.batches_header
+      + "Amoxicillin,250 mg,NEW,2028-06,10,,\n"
+      + "Amoxicillin,250 mg,OLD,2026-11,10,,\n"
+      + "Amoxicillin,250 mg,EDGE,2026-12-01,10,,\n",
+  )
+  write_file("in/deliveries.csv", "clinic,date\nHillside,2027-01-15\nHillside,2027-02-15\n")
+  write_reports(rows.map(row => "Hillside,Amoxicillin,250 mg,{row}\n").join(""))
+  run_command("in --on 2027-01-07 {options}".trim())
+}
+
+fn hillside_table(figures: Str, notes: [Str]) -> CommandResult {
+  CommandResult {
+    stdout: "Hillside on 2027-01-07: cartons to deliver on 2027-01-15, "
+      + "to last until 2027-02-15 + 30 days\n"
+      + "Item                Counted     On hand  Daily use  Months  Waste  Order  Carton of\n"
+      + "Amoxicillin 250 mg  2026-12-31  {figures}       1000\n"
+      + notes.map(note => "* Amoxicillin 250 mg: {note}\n").join(""),
+  }
+}
+
+fn hillside_csv(row: Str) -> CommandResult {
+  CommandResult { stdout: "{expected_csv.lines()[0]}\nHillside,Amoxicillin,250 mg,{row}\n" }
+}
+
+fn no_batch_in_date(line: Int, days: Int) -> Text {
+  "stock-months: reports.csv:{line}: "
+    + "no batch was in date in this period, so days_empty must be {days}\n"
+}
+
+const ran_out = "NEW,2026-11-01,2026-11-30,0,600 tablets,0"
+const left_to_expire = "OLD,2026-11-01,2026-11-30,0,600 tablets,500 tablets"
+const runs_short = "runs short for 7 days before the delivery"
+
+test "a period with no batch in date is refused, unless every day is empty" with scenarios {
+  with_example(() => {
+    expect run_hillside([ran_out, ",2026-12-01,2026-12-31,0,0,0"], "--csv")
+      == CommandResult { exit_code: 1, stderr: no_batch_in_date(3, 31) }
+    expect run_hillside([left_to_expire, "OLD,2026-12-01,2026-12-31,0,0,500 tablets"], "--csv")
+      == CommandResult { exit_code: 1, stderr: no_batch_in_date(3, 31) }
+    expect run_hillside([",2026-11-01,2026-11-30,29,0,0"], "--csv")
+      == CommandResult { exit_code: 1, stderr: no_batch_in_date(2, 30) }
+    expect run_hillside([left_to_expire, "OLD,2026-12-01,2026-12-31,31,0,500 tablets"])
+      == hillside_table("    500      20.00     0.0    500      2", [
+        runs_short,
+        "likely waste of 500 tablets in batch OLD, expiry 2026-11-30",
+      ])
+  })
+}
+
+test "a doubtful period with a batch in date keeps its figures, and gets a note" with scenarios {
+  with_example(() => {
+    rows = [ran_out, "NEW,2026-12-01,2026-12-31,0,0,0"]
+    note = "no usable stock shows from 2026-12-01 to 2026-12-31, so check days_empty"
+    expect run_hillside(rows)
+      == hillside_table("      0       9.84     0.0      0      1", [runs_short, note])
+    expect run_hillside(rows, "--csv")
+      == hillside_csv("2026-12-31,0,9.84,0.0,0,2027-01-15,1,1000,\"{runs_short}; {note}\"")
+  })
+}
+
+test "days_empty is believed if stock in date is left, or any was used" with scenarios {
+  with_example(() => {
+    expect run_hillside([
+      ran_out,
+      ",2026-12-01,2026-12-31,30,0,0",
+      "EDGE,2026-12-01,2026-12-31,30,0,5 tablets",
+    ])
+      == hillside_table("      5      19.36     0.0      5      2", [
+        runs_short,
+        "likely waste of 5 tablets in batch EDGE, expiry 2026-12-01",
+      ])
+    expect run_hillside([ran_out, "OLD,2026-12-01,2026-12-31,0,620 tablets,0"], "--csv")
+      == hillside_csv("2026-12-31,0,20.00,0.0,0,2027-01-15,2,1000,{runs_short}")
+  })
+}
