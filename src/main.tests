@@ -1,4 +1,5 @@
 // These tests run the real main on a simulated machine.
+import random
 import server/scenarios { CommandResult, run_command, start_command, write_file }
 import ./samples
 
@@ -206,5 +207,112 @@ test "days_empty is believed if stock in date is left, or any was used" with sce
       ])
     expect run_hillside([ran_out, "OLD,2026-12-01,2026-12-31,0,620 tablets,0"], "--csv")
       == hillside_csv("2026-12-31,0,20.00,0.0,0,2027-01-15,2,1000,{runs_short}")
+  })
+}
+
+// The rest of this file draws up to four weeks of reports, in any order, and works out from the
+// README's rules what the command should say of them.
+type Few = Int where 0 <= it <= 2
+type DaysEmpty = Int where 0 <= it <= 7
+
+// The days from a week's first day to a batch's expiry date.
+table Life       | days: Int {
+  long_expired   | -40
+  just_expired   | -1
+  first_day_only | 0
+  part_of_it     | 3
+  long           | 400
+}
+
+data Held { life: Life, is_used: Bool, is_left: Bool }
+type Shelf = List<Held> where it.size <= 3
+data Week { days_empty: DaysEmpty, shelf: Shelf, blank_rows: Few }
+type Weeks = List<Week> where 1 <= it.size <= 4
+
+fn week_day(week: Int, day: Int) -> Date {
+  samples.date("2026-12-01").plus_days(7 * week + day) else panic("it's a date")
+}
+
+// Nothing is used from a shelf that's always empty.
+fn Week.used(self, held: Held) -> Int {
+  if held.is_used and @days_empty < 7 { 1 } else { 0 }
+}
+
+fn Week.total_used(self) -> Int { @shelf.sum(held => @used(held)) }
+fn Week.in_date(self) -> List<Held> { @shelf.filter(held => held.life.days >= 0) }
+
+fn Week.is_doubtful(self) -> Bool {
+  @total_used() == 0 and @in_date().all(held => not held.is_left) and @days_empty < 7
+}
+
+// Writes the weeks' batches and their shuffled rows, and returns the week of each row.
+fn write_weeks(weeks: [Week], seed: Int) -> List<Int> {
+  var listed: Text = samples.batches_header, rows = List<(Int, Text)>()
+  for at, week in weeks {
+    span = "{week_day(at, 0)},{week_day(at, 6)},{week.days_empty}"
+    for number, held in week.shelf {
+      name = "B{at}-{number}"
+      listed += "Amoxicillin,250 mg,{name},{week_day(at, held.life.days)},,,\n"
+      left = if held.is_left { 1 } else { 0 }
+      rows.push((at, "{name},{span},{week.used(held)} tablets,{left} tablets"))
+    }
+
+    // A week needs at least one row to be reported at all.
+    for _ in 0..max(week.blank_rows, 1 - week.shelf.size) { rows.push((at, ",{span},0,0")) }
+  }
+
+  var rng = random.new(seed)
+  rng.shuffle(edit rows)
+  write_file("in/batches.csv", listed)
+  write_reports(rows.map(row => "Hillside,Amoxicillin,250 mg,{row.1}\n").join(""))
+  rows.map(row => row.0)
+}
+
+fn expect_doubts_raised(weeks: [Week], seed: Int) {
+  week_of_row = write_weeks(weeks, seed)
+  var problems = "", notes = List<Text>()
+  for at, week in weeks {
+    if not week.is_doubtful() { continue }
+    if week.in_date().is_empty() {
+      first_row = week_of_row.find(at) else panic("each week has a row")
+      problems += no_batch_in_date(first_row + 2, 7)
+    } else {
+      notes.push(
+        "no usable stock shows from {week_day(at, 0)} to {week_day(at, 6)}, so check days_empty"
+      )
+    }
+  }
+
+  tables = run_command("in --on 2027-01-07")
+  as_csv = run_command("in --on 2027-01-07 --csv")
+  if not problems.is_empty() {
+    expect tables == CommandResult { exit_code: 1, stderr: problems }
+    expect as_csv == tables
+    return
+  }
+
+  for ran in [tables, as_csv] {
+    expect ran.exit_code == 0 and ran.stdout.count("no usable stock") == notes.size
+  }
+
+  expect tables.stdout.ends_with(notes.map(note => "* Amoxicillin 250 mg: {note}\n").join(""))
+  expect notes.is_empty() or as_csv.stdout.ends_with(notes.join("; ") + "\"\n")
+}
+
+test "each doubtful period is refused or noted, and no other is" (weeks: Weeks, seed: Int)
+    with scenarios {
+  set_time_limit(120s)
+  with_example(() => {
+    // This delivery comes after every count, so its note has to go before those on the weeks.
+    write_file("in/deliveries.csv", calendar + "Hillside,2027-01-01\n")
+    expect_doubts_raised(weeks, seed)
+
+    // Doing as the problems say always gives a plan, which shows the notes that they held back.
+    mended = weeks.map(week => {
+      is_refused = week.is_doubtful() and week.in_date().is_empty()
+      Week { ..week, days_empty: if is_refused { 7 } else { week.days_empty } }
+    })
+
+    expect_doubts_raised(mended, seed)
   })
 }

@@ -141,7 +141,21 @@ fn read_quantity(column: Str, text: Str, sizes: PackSizes) -> Tablets {
   }
 }
 
+// The days that a period should count for in the rate of use. If it had no batch in date and used
+// nothing, there are none, whatever its days_empty says.
+spec fn Report.days_to_count(self) -> Int {
+  had_nothing = @period.used == 0 and every _, lot in @lots { lot.expiry < @first_day }
+  if had_nothing { 0 } else { @period.days - @period.days_empty }
+}
+
 fn summarize(clinic: Str, item: Item, history: History) -> Stock {
+  // A period with nothing to give out never lowers the rate, and all the others count in full.
+  spec days = history.values().sum(report => report.days_to_count())
+  claim if succeeds { (result.rate is none) == (days == 0) }
+  claim if succeeds and result.rate is some(found) {
+    found.days == days and found.tablets == history.values().sum(report => report.period.used)
+  }
+
   reports = history.values().sorted_by(report => report.first_day)
   for i in 1..reports.size {
     if reports[i].first_day <= reports[i - 1].last_day {
