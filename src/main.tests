@@ -1,4 +1,5 @@
 // These tests run the real main on a simulated machine.
+import csv
 import random
 import server/scenarios { CommandResult, run_command, start_command, write_file }
 import ./samples
@@ -189,8 +190,12 @@ test "a doubtful period with a batch in date keeps its figures, and gets a note"
     note = "no usable stock shows from 2026-12-01 to 2026-12-31, so check days_empty"
     expect run_hillside(rows)
       == hillside_table("      0       9.84     0.0      0      1", [runs_short, note])
-    expect run_hillside(rows, "--csv")
-      == hillside_csv("2026-12-31,0,9.84,0.0,0,2027-01-15,1,1000,\"{runs_short}; {note}\"")
+
+    // The writer may quote more cells than it needs to, so this compares what's read back.
+    ran = run_hillside(rows, "--csv")
+    wanted = hillside_csv("2026-12-31,0,9.84,0.0,0,2027-01-15,1,1000,\"{runs_short}; {note}\"")
+    expect ran.exit_code == 0 and ran.stderr == ""
+    expect csv.rows(ran.stdout, ',') == csv.rows(wanted.stdout, ',')
   })
 }
 

@@ -59,6 +59,10 @@ fn notes(item: ItemPlan, schedule: Schedule) -> List<Text> {
     found.push("the delivery of {day} came after the count, so the order may be too large")
   }
 
+  for (first_day, last_day) in item.stock.doubtful_periods {
+    found.push("no usable stock shows from {first_day} to {last_day}, so check days_empty")
+  }
+
   found
 }
 

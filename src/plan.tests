@@ -91,6 +91,23 @@ fn ModelItem.write(self, strength: Str, edit inputs: Inputs) {
   }
 }
 
+// Returns the problem of each period that has days in stock, though nothing was used and no batch
+// was in date, earliest first.
+fn ModelItem.refusals(self) -> List<Text> {
+  var found = List<Text>(), last = 0
+  for period in @periods {
+    first = last - period.length() + 1
+    had_nothing = period.used() == 0 and @batches.all(batch => batch.expires < first)
+    if had_nothing and period.days_in_stock > 0 {
+      found.push("no batch was in date in this period, so days_empty must be {period.length()}")
+    }
+
+    last = first - 1 - period.gap
+  }
+
+  found.reversed()
+}
+
 data Answer { waste: Int, days_left: Int?, cartons: i128 }
 
 fn ModelItem.answer(self, dates: ModelDates) -> Answer? {
@@ -150,7 +167,14 @@ test "the plan agrees with a day-by-day model" (
   strong.write("20 mg", edit inputs)
   weak.write("10 mg", edit inputs)
 
-  found = make(inputs, day(dates.today), dates.buffer).clinics[0].items.map(item => {
+  refusals = strong.refusals() + weak.refusals()
+  plan = make(inputs, day(dates.today), dates.buffer) catch e {
+    expect e.problems.map(problem => problem.message) == refusals
+    return
+  }
+
+  expect refusals == []
+  found = plan.clinics[0].items.map(item => {
     item.supply.map(it => Answer {
       waste: it.outcomes.sum(outcome => outcome.waste),
       days_left: it.days_left,

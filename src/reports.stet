@@ -18,6 +18,7 @@ pub data Stock {
   lots: List<Lot>,
   on_hand: Tablets,
   rate: Rate?,
+  doubtful_periods: List<(Date, Date)>,  // The first and last day of each, earliest first.
 }
 
 // One batch in one period.
@@ -57,8 +58,8 @@ pub fn read(text: Str, catalog: Catalog, calendar: Calendar, today: Date) -> Lis
 
   var stocks = List<Stock>(), problems = List<Problem>()
   for (clinic, item), history in ledger.histories {
-    stock = summarize(clinic, item, history) catch problem {
-      problems.push(problem)
+    stock = summarize(clinic, item, history) catch bad {
+      problems.extend(bad.problems)
       continue
     }
 
@@ -141,6 +142,23 @@ fn read_quantity(column: Str, text: Str, sizes: PackSizes) -> Tablets {
   }
 }
 
+fn Report.is_in_date(self, lot: Lot) -> Bool { lot.expiry >= @first_day }
+
+// Whether days_empty says that there was stock to give out, and none of the rows shows any.
+fn Report.is_doubtful(self) -> Bool {
+  @period.used == 0
+    and not @lots.any((_, lot) => @is_in_date(lot) and lot.tablets > 0)
+    and @period.days_empty < @period.days
+}
+
+// A batch that was in date may have been lost or transferred, so only a doubtful period that lists
+// none is sure to be wrong.
+fn Report.problem(self) -> Problem? {
+  if not @is_doubtful() or @lots.any((_, lot) => @is_in_date(lot)) { return none }
+  message = "no batch was in date in this period, so days_empty must be {@period.days}"
+  Problem { line: @line, message }
+}
+
 // The days that a period should count for in the rate of use. If it had no batch in date and used
 // nothing, there are none, whatever its days_empty says.
 spec fn Report.days_to_count(self) -> Int {
@@ -156,20 +174,57 @@ fn summarize(clinic: Str, item: Item, history: History) -> Stock {
     found.days == days and found.tablets == history.values().sum(report => report.period.used)
   }
 
+  // A doubtful period never passes in silence.
+  claim if succeeds {
+    every report in history.values() {
+      if report.is_doubtful() {
+        result.doubtful_periods.has((report.first_day, report.last_day))
+      }
+    }
+  }
+
   reports = history.values().sorted_by(report => report.first_day)
   for i in 1..reports.size {
     if reports[i].first_day <= reports[i - 1].last_day {
       message = "the period overlaps that of line {reports[i - 1].line}, for the same item"
-      fail Problem { line: reports[i].line, message }
+      fail BadSheet { file, problems: [Problem { line: reports[i].line, message }] }
     }
   }
 
   latest = reports.last() else panic("a history begins with a report")
+  var problems = reports.filter_map(report => report.problem())
   rate = usage.estimate(reports.map(report => report.period)) catch _ {
-    fail Problem { line: latest.line, message: too_many }
+    problems.push(Problem { line: latest.line, message: too_many })
+    none
   }
+
+  if not problems.is_empty() { fail BadSheet { file, problems } }
+  prove every report in reports { report.problem() is none }
+  prove every report in reports {
+    report.days_to_count() == report.period.days - report.period.days_empty
+  }
+
+  proof sum_same(
+    reports,
+    report => report.days_to_count(),
+    report => report.period.days - report.period.days_empty,
+  )
+  proof permutation_sum(reports, history.values(), report => report.days_to_count())
+  proof permutation_sum(reports, history.values(), report => report.period.used)
+
+  doubtful_periods = reports
+    .filter(report => report.is_doubtful())
+    .map(report => (report.first_day, report.last_day))
 
   // Sorting by name keeps the order of the rows from deciding between batches that expire together.
   lots = latest.lots.values().sorted_by(lot => lot.batch)
-  Stock { clinic, item, counted: latest.last_day, lots, on_hand: latest.on_hand, rate }
+  Stock {
+    clinic,
+    item,
+    counted: latest.last_day,
+    lots,
+    on_hand: latest.on_hand,
+    rate,
+    doubtful_periods,
+  }
 }

@@ -74,6 +74,42 @@ test "rows that contradict each other are refused" {
   expect problem_in([first, "250 mg,A1,2026-12-11,2026-12-20,0,0,0"]) == "accepted"
 }
 
+fn no_batch_in_date(line: Int, days: Int) -> Text {
+  "{line}: no batch was in date in this period, so days_empty must be {days}"
+}
+
+test "periods with no batch in date are all listed, unless their item's periods overlap" {
+  rows = [
+    "250 mg,,2026-11-01,2026-11-30,0,0,0",
+    "250 mg,,2026-12-01,2026-12-31,30,0,0",
+    "500 mg,,2026-12-01,2026-12-01,0,0,0",
+  ]
+  expect problem_in(rows)
+    == [no_batch_in_date(2, 30), no_batch_in_date(3, 31), no_batch_in_date(4, 1)].join("; ")
+  expect problem_in([rows[0], rows[1], rows[2], "250 mg,,2026-12-31,2027-01-01,0,0,0"])
+    == "5: the period overlaps that of line 3, for the same item; {no_batch_in_date(4, 1)}"
+}
+
+test "a bad row is listed before any period is judged" {
+  expect problem_in(["250 mg,,2026-11-01,2026-11-30,0,0,0", "500 mg,,2026-11-02,2026-11-01,0,0,0"])
+    == "3: the period ends before it begins"
+}
+
+test "another strength's stock doesn't excuse a period" {
+  expect problem_in([
+    "500 mg,A1,2026-12-01,2026-12-31,0,1 strip,1 strip",
+    "250 mg,,2026-12-01,2026-12-31,0,0,0",
+  ]) == no_batch_in_date(3, 31)
+}
+
+test "a total that's too large doesn't hide a period with no batch in date" {
+  expect problem_in([
+    "250 mg,,2026-10-01,2026-10-31,0,0,0",
+    "250 mg,A1,2026-11-01,2026-11-30,0,{Int.max_value()} tablets,0",
+    "250 mg,A1,2026-12-01,2026-12-31,0,1 tablet,0",
+  ]) == "{no_batch_in_date(2, 31)}; 4: there are too many tablets to count"
+}
+
 test "totals that are too large are refused" {
   most = "{Int.max_value()} tablets"
   first = "250 mg,A1,2026-12-01,2026-12-10,0,{most},{most}"
