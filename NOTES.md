@@ -23,6 +23,8 @@ SPEC.md is a short brief, so these were decided without the owner.
    likely waste.
 6. An order is the fewest whole cartons that keep the clinic supplied for the time that it covers.
 7. Reports that contradict each other, or can't be converted, are refused and never guessed at.
+8. A period in which a clinic had no batch in date, and used nothing, never lowers its rate of use.
+9. A doubtful period (see README.md) never passes in silence, whatever the order of the rows.
 
 ## Other rules
 - Every period that's given counts towards the rate, however old. Days between periods don't count.
@@ -40,7 +42,11 @@ SPEC.md is a short brief, so these were decided without the owner.
   exactly as in items.csv, so 500mg is refused if that has 500 mg.
 - A number with no unit is refused, except 0. So are fractions and thousands separators.
 - One bad row stops the whole plan. The bad rows of the first file that has any are listed together,
-  and overlaps are looked for once the rows are good.
+  and overlaps and periods with no batch in date are looked for once the rows are good.
+- Every period that's refused for having no batch in date is listed, at its first line, item by item
+  and earliest first. An item whose periods overlap gets only its overlap problem.
+- Each doubtful period that isn't refused gets its own note, earliest first, after the item's other
+  notes.
 - A clinic with a delivery to come and no reports is named on standard error, and the exit code is
   still 0. An item that a clinic never reported isn't listed for it.
 - Clinics and items are sorted by name, and strengths as text.

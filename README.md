@@ -37,11 +37,22 @@ The folder holds four UTF-8 CSV files, as example/ does. Dates are written as 20
 
 In a report:
 - The period includes both `from` and `to`, and can be of any length.
-- `days_empty` is the days on which the clinic had none of the item to give out, in any batch. It's
-  the same on each of that item's rows for the period.
+- `days_empty` is the days on which the clinic had none of the item to give out, in any batch. A day
+  with only expired stock is an empty day. It's the same on each of that item's rows for the period.
 - `used` is what was dispensed, without losses or transfers, and `left` is the count at the end of
   `to`. Write each as `0` or as in `2 cartons + 1 bottle + 3 strips + 5 tablets`.
-- If the clinic had no batch at all, leave `batch` blank, and write 0 for both.
+- If the clinic had no batch at all, leave `batch` blank, and write 0 for both. Every day of that
+  period is empty.
+
+An item's period is *doubtful* if, over all its rows, nothing was used, nothing is left of any batch
+that was in date on its first day, and `days_empty` is less than its length. A batch is in date on
+its expiry date.
+- If it lists no batch that was in date on its first day, it's refused.
+- If it lists one, the stock may have been lost or transferred. The figures are kept, and a note
+  asks you to check `days_empty`.
+
+That's the limit of the check. In any period that isn't refused, `days_empty` is believed, even if
+the last batch expired partway through.
 
 ## How it's worked out
 - **Daily use** is all that was used, divided by all the days that the item was on the shelf.
@@ -60,6 +71,9 @@ These are proved, for every call that returns:
   total is too large to hold.
 - The rate is the tablets used over the days in stock. Adding empty days to a period, or marking
   more of its days as empty, never lowers it, and a wholly empty period leaves it unchanged.
+- Once an item's rows are gathered into periods, one that lists no batch in date and used nothing
+  adds no days to the rate, and all the others count in full. Each period that's found doubtful is
+  either refused or kept for a note.
 - Every tablet of a projected batch is either usable or waste. What's usable is used by its expiry
   date, and there's waste only if not one more tablet could be.
 - Only usable tablets count towards the days of supply and the order. The supply never outlasts the
@@ -69,7 +83,9 @@ These are proved, for every call that returns:
 - Recording a report's row never changes what's recorded for another strength.
 
 The code around those rules is only tested: reading the files and the written quantities, finding a
-row's batch and clinic, refusing contradictions, summing up each item's reports, choosing the
-deliveries, and printing. One test compares whole plans, for two strengths at once, with a model
-that hands out tablets day by day. A script runs 600,000 report rows, which take about a second and
-350 MB. Arithmetic overflow is checked at run time.
+row's batch and clinic, gathering rows into periods, deciding which are doubtful, refusing just the
+reports that contradict themselves or each other, finding the latest count, choosing the deliveries,
+and printing. One test compares whole plans, for two strengths at once, with a model that hands out
+tablets day by day. Another draws reports with their rows in any order, and checks that exactly the
+doubtful periods are refused or noted. A script runs 600,000 report rows, which take about a second
+and 350 MB. Arithmetic overflow is checked at run time.

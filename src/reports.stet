@@ -199,6 +199,8 @@ fn summarize(clinic: Str, item: Item, history: History) -> Stock {
   }
 
   if not problems.is_empty() { fail BadSheet { file, problems } }
+
+  // With no problems, each period counts for just the days that `estimate` gave it.
   prove every report in reports { report.problem() is none }
   prove every report in reports {
     report.days_to_count() == report.period.days - report.period.days_empty
