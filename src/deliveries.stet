@@ -36,10 +36,32 @@ pub fn Calendar.clinic_name(self, name: Str) -> Text {
 
 // Returns none unless there are two deliveries after today. It's too late to order for today's.
 pub fn Clinic.schedule(self, today: Date, buffer_days: Days) -> Schedule? {
+  claim (result is not none) == any first in @deliveries {
+    any second in @deliveries { today < first and first < second }
+  }
+
+  // It holds the next two deliveries, and skips none.
+  claim if result is some(found) {
+    found.today == today
+      and found.buffer_days == buffer_days
+      and @deliveries.has(found.delivery)
+      and @deliveries.has(found.following)
+      and every date in @deliveries {
+        date <= today or date == found.delivery or date >= found.following
+      }
+  }
+
   delivery = try @first_delivery_after(today)
   Schedule { today, delivery, following: try @first_delivery_after(delivery), buffer_days }
 }
 
 pub fn Clinic.first_delivery_after(self, day: Date) -> Date? {
+  claim (result is none) == every date in @deliveries { date <= day }
+  claim if result is some(first) {
+    first > day
+      and @deliveries.has(first)
+      and every date in @deliveries { date <= day or date >= first }
+  }
+
   @deliveries.filter(date => date > day).min()
 }
