@@ -12,23 +12,47 @@ pub const file = "deliveries.csv"
 pub data Clinic { name: Text, line: Int, deliveries: List<Date> }
 
 pub type Calendar { pub readonly clinics: Map<Text, Clinic> }
+  claim every key, clinic in @clinics { unicode.name_key(clinic.name) == key }
 
 data Row { clinic: Name, date: Date }
 Row is csv.Csv
 
 pub fn Calendar.read(text: Str) -> Calendar {
-  var clinics = Map<Text, Clinic>()
-  sheet.each_row<Row>(file, text, (row, line) => {
-    key = unicode.name_key(row.clinic)
-    clinics.get_or_insert(key, Clinic { name: row.clinic, line, deliveries: [] }).deliveries
-      .push(row.date)
-  })
+  var calendar = Calendar { clinics: Map() }
+  sheet.each_row<Row>(file, text, (row, line) => calendar.add(row, line))
+  calendar
+}
 
-  Calendar { clinics }
+spec fn Calendar.dates_at(self, key: Text) -> [Date] {
+  if @clinics.get(key) is some(clinic) { clinic.deliveries } else { [] }
+}
+
+fn Calendar.add(edit self, row: Row, line: Int) {
+  // The delivery goes to the row's clinic, and to no other.
+  claim every other: Text {
+    @dates_at(other)
+      == (old self).dates_at(other)
+        + if other == unicode.name_key(row.clinic) { [row.date] } else { [] }
+  }
+
+  key = unicode.name_key(row.clinic)
+  edit clinic = @clinics.get_or_insert(key, Clinic { name: row.clinic, line, deliveries: [] })
+  clinic.deliveries.push(row.date)
+}
+
+// Whether a clinic's name is spelled exactly so.
+pub spec fn Calendar.lists(self, name: Text) -> Bool {
+  any _, clinic in @clinics { clinic.name == name }
 }
 
 // Returns the calendar's spelling of a clinic's name.
 pub fn Calendar.clinic_name(self, name: Str) -> Text {
+  // One clinic is never taken for another.
+  claim succeeds == @clinics.has(unicode.name_key(name))
+  claim if succeeds {
+    unicode.name_key(result) == unicode.name_key(name) and @lists(result)
+  }
+
   clinic = @clinics.get(unicode.name_key(name))
     else fail BadRow { message: "the clinic {name} isn't in {file}" }
   clinic.name
