@@ -37,7 +37,7 @@ data Row {
 Row is csv.Csv { first_day as "from", last_day as "to" }
 
 // All of a clinic's rows for one item in one period. `line` is the first of them.
-data Report {
+type Report {
   line: Int,
   first_day: Date,
   last_day: Date,
@@ -45,6 +45,11 @@ data Report {
   on_hand: Tablets = 0,
   lots: Map<Text, Lot> = Map(),
 }
+  claim @first_day <= @last_day
+  claim @period.days == @last_day.day_number() - @first_day.day_number() + 1
+  claim @period.used == 0 or @period.days_empty < @period.days
+  claim every name, lot in @lots { lot.batch == name }
+  claim @on_hand == @lots.values().sum(lot => lot.tablets)
 
 type History = Map<(Date, Date), Report>
 type Ledger { histories: Map<(Text, Item), History> = Map() }
@@ -85,8 +90,14 @@ fn Ledger.add(edit self, row: Row, line: Int, catalog: Catalog, calendar: Calend
   history.get_or_insert((row.first_day, row.last_day), blank).add(row, batch)
 }
 
+spec fn Row.has_possible_period(self) -> Bool {
+  @first_day <= @last_day and @days_empty <= @last_day.day_number() - @first_day.day_number() + 1
+}
+
 // Returns a report for the row's period, with no batches in it yet.
 fn Row.blank_report(self, line: Int) -> Report {
+  claim succeeds == @has_possible_period()
+
   if @first_day > @last_day { fail BadRow { message: "the period ends before it begins" } }
   days = time.days_between(@first_day, @last_day) + 1
   if @days_empty > days {
@@ -97,7 +108,42 @@ fn Row.blank_report(self, line: Int) -> Report {
   Report { line, first_day: @first_day, last_day: @last_day, period }
 }
 
+// The tablets in a written quantity, or none if it can't be converted.
+fn converted(quantity: Str, batch: Batch) -> Tablets? {
+  packs.to_tablets(packs.parse_counts(quantity), batch.sizes) catch _ { none }
+}
+
+// Whether the row can be converted, and contradicts neither itself nor the period's earlier rows.
+spec fn Report.can_take(self, row: Row, batch: Batch?) -> Bool {
+  if row.days_empty != @period.days_empty { return false }
+  some(named) = batch else return is_nothing(row.used) and is_nothing(row.left)
+  converted(row.used, named) is some(used)
+    and converted(row.left, named) is some(left)
+    and (used == 0 or row.days_empty < @period.days)
+    and not @lots.has(named.name)
+    and @period.used + used <= Int.max_value()
+    and @on_hand + left <= Int.max_value()
+}
+
+// Whether this has all the tablets of `before`, and the row's, and no others.
+spec fn Report.is_sum_of(self, before: Report, row: Row, batch: Batch?) -> Bool {
+  some(named) = batch else return identical(self, before)
+  converted(row.used, named) is some(used)
+    and converted(row.left, named) is some(left)
+    and @period.used == before.period.used + used
+    and @on_hand == before.on_hand + left
+    and @lots.get(named.name) == Lot { batch: named.name, expiry: named.expiry, tablets: left }
+    and (@line, @first_day, @last_day) == (before.line, before.first_day, before.last_day)
+    and @period.days_empty == before.period.days_empty
+    and every other: Text {
+      other == named.name or @lots.get(other) == before.lots.get(other)
+    }
+}
+
 fn Report.add(edit self, row: Row, batch: Batch?) {
+  claim succeeds == (old self).can_take(row, batch)
+  claim if succeeds { @is_sum_of(old self, row, batch) }
+
   if row.days_empty != @period.days_empty {
     fail BadRow { message: "days_empty differs from line {@line}, for the same item and period" }
   }
@@ -125,6 +171,9 @@ fn Report.add(edit self, row: Row, batch: Batch?) {
 const too_many = "there are too many tablets to count"
 
 fn is_nothing(quantity: Str) -> Bool {
+  claim result
+    == (packs.parse_counts(quantity) returns parts and every part in parts { part.number == 0 })
+
   counts = packs.parse_counts(quantity) catch _ { return false }
   counts.all(count => count.number == 0)
 }
