@@ -1,6 +1,7 @@
 // Reads the clinics' reports, and sums them up for each clinic and item.
 import csv
 import time { Date }
+import unicode
 import ./catalog { Batch, Catalog, Item }
 import ./deliveries { Calendar }
 import ./expiry { Lot }
@@ -52,7 +53,17 @@ type Report {
   claim @on_hand == @lots.values().sum(lot => lot.tablets)
 
 type History = Map<(Date, Date), Report>
+
 type Ledger { histories: Map<(Text, Item), History> = Map() }
+  claim every _, history in @histories { is_filed_by_period(history) }
+
+spec fn is_filed_by_period(history: History) -> Bool {
+  history.size > 0 and every span, report in history { span == (report.first_day, report.last_day) }
+}
+
+spec fn Ledger.report(self, key: (Text, Item), span: (Date, Date)) -> Report? {
+  if @histories.get(key) is some(history) { history.get(span) } else { none }
+}
 
 pub fn read(text: Str, catalog: Catalog, calendar: Calendar, today: Date) -> List<Stock> {
   var ledger = Ledger {}
@@ -76,18 +87,54 @@ pub fn read(text: Str, catalog: Catalog, calendar: Calendar, today: Date) -> Lis
 }
 
 fn Ledger.add(edit self, row: Row, line: Int, catalog: Catalog, calendar: Calendar) {
-  // A row never changes what's recorded for another strength.
+  // A row never changes what's recorded for another clinic, medicine or strength.
   claim every key: (Text, Item) {
-    key.1.strength == row.strength or identical(@histories.get(key), (old @histories).get(key))
+    row.is_about(key.0, key.1) or identical(@histories.get(key), (old @histories).get(key))
+  }
+
+  // Nor for another period.
+  claim every key: (Text, Item) {
+    every span: (Date, Date) {
+      span == (row.first_day, row.last_day)
+        or identical(@report(key, span), (old self).report(key, span))
+    }
+  }
+
+  // It's added to its own period, by its own batch's pack sizes. It's refused only if a name is
+  // unknown, or the period is impossible or can't take it.
+  claim if calendar.clinic_name(row.clinic) returns own_clinic
+      and catalog.item(row.medicine, row.strength) returns own_item
+      and row.batch_of(own_item, catalog) returns own_batch
+      and row.blank_report(line) returns empty {
+    before = (old self).report((own_clinic, own_item), (row.first_day, row.last_day)) else empty
+    after = @report((own_clinic, own_item), (row.first_day, row.last_day))
+    succeeds == before.can_take(row, own_batch)
+      and (fails or (after is some(report) and report.is_sum_of(before, row, own_batch)))
+  } else {
+    fails
   }
 
   clinic = calendar.clinic_name(row.clinic)
   item = catalog.item(row.medicine, row.strength)
-  batch: Batch? = if row.batch is some(name) { catalog.batch(item, name) } else { none }
+  batch = row.batch_of(item, catalog)
   blank = row.blank_report(line)
 
   edit history = @histories.get_or_insert((clinic, item), Map())
   history.get_or_insert((row.first_day, row.last_day), blank).add(row, batch)
+}
+
+spec fn Row.is_about(self, clinic: Text, item: Item) -> Bool {
+  unicode.name_key(clinic) == unicode.name_key(@clinic) and item.is_named(@medicine, @strength)
+}
+
+fn Row.batch_of(self, item: Item, catalog: Catalog) -> Batch? {
+  claim if @batch is some(name) {
+    if catalog.batch(item, name) returns batch { succeeds and result == batch } else { fails }
+  } else {
+    succeeds and result is none
+  }
+
+  catalog.batch(item, try @batch)
 }
 
 spec fn Row.has_possible_period(self) -> Bool {
@@ -97,6 +144,12 @@ spec fn Row.has_possible_period(self) -> Bool {
 // Returns a report for the row's period, with no batches in it yet.
 fn Row.blank_report(self, line: Int) -> Report {
   claim succeeds == @has_possible_period()
+  claim if succeeds {
+    (result.line, result.first_day, result.last_day) == (line, @first_day, @last_day)
+      and result.period.days_empty == @days_empty
+      and result.period.used == 0
+      and result.lots.is_empty()
+  }
 
   if @first_day > @last_day { fail BadRow { message: "the period ends before it begins" } }
   days = time.days_between(@first_day, @last_day) + 1
