@@ -247,7 +247,24 @@ fn read_quantity(column: Str, text: Str, sizes: PackSizes) -> Tablets {
 fn Report.is_in_date(self, lot: Lot) -> Bool { lot.expiry >= @first_day }
 
 // Whether days_empty says that there was stock to give out, and none of the rows shows any.
+spec fn Report.shows_no_stock(self) -> Bool {
+  @period.used == 0
+    and @period.days_empty < @period.days
+    and every _, lot in @lots { lot.expiry < @first_day or lot.tablets == 0 }
+}
+
+// Whether it lists no batch in date, and used nothing.
+spec fn Report.had_nothing(self) -> Bool {
+  @period.used == 0 and every _, lot in @lots { lot.expiry < @first_day }
+}
+
+spec fn Report.contradicts_itself(self) -> Bool {
+  @had_nothing() and @period.days_empty < @period.days
+}
+
 fn Report.is_doubtful(self) -> Bool {
+  claim result == @shows_no_stock()
+
   @period.used == 0
     and not @lots.any((_, lot) => @is_in_date(lot) and lot.tablets > 0)
     and @period.days_empty < @period.days
@@ -256,6 +273,8 @@ fn Report.is_doubtful(self) -> Bool {
 // A batch that was in date may have been lost or transferred, so only a doubtful period that lists
 // none is sure to be wrong.
 fn Report.problem(self) -> Problem? {
+  claim (result is not none) == @contradicts_itself()
+
   if not @is_doubtful() or @lots.any((_, lot) => @is_in_date(lot)) { return none }
   message = "no batch was in date in this period, so days_empty must be {@period.days}"
   Problem { line: @line, message }
@@ -264,11 +283,56 @@ fn Report.problem(self) -> Problem? {
 // The days that a period should count for in the rate of use. If it had no batch in date and used
 // nothing, there are none, whatever its days_empty says.
 spec fn Report.days_to_count(self) -> Int {
-  had_nothing = @period.used == 0 and every _, lot in @lots { lot.expiry < @first_day }
-  if had_nothing { 0 } else { @period.days - @period.days_empty }
+  if @had_nothing() { 0 } else { @period.days - @period.days_empty }
+}
+
+spec fn are_apart(a: Report, b: Report) -> Bool {
+  a.last_day < b.first_day or b.last_day < a.first_day
+}
+
+spec fn has_no_overlap(reports: [Report]) -> Bool {
+  every j in 0..reports.size {
+    every i in 0..j { are_apart(reports[i], reports[j]) }
+  }
+}
+
+// Returns the reports, earliest first. It fails if any two of them share a day.
+fn in_order(history: History) -> List<Report> {
+  claim succeeds == has_no_overlap(history.values())
+  claim if succeeds { is_permutation(result, history.values()) }
+  claim if succeeds {
+    every j in 0..result.size {
+      every i in 0..j { result[i].last_day < result[j].first_day }
+    }
+  }
+
+  reports = history.values().sorted_by(report => report.first_day)
+  proof permutation_all_pairs(reports, history.values(), (a, b) => are_apart(a, b))
+  prove has_no_overlap(reports) == has_no_overlap(history.values())
+  for i in 1..reports.size {
+    invariant every later in 0..min(i, reports.size) {
+      every earlier in 0..later { reports[earlier].last_day < reports[later].first_day }
+    }
+
+    if reports[i].first_day <= reports[i - 1].last_day {
+      prove not are_apart(reports[i - 1], reports[i])
+      message = "the period overlaps that of line {reports[i - 1].line}, for the same item"
+      fail BadSheet { file, problems: [Problem { line: reports[i].line, message }] }
+    }
+  }
+
+  reports
+}
+
+spec fn is_consistent(history: History) -> Bool {
+  has_no_overlap(history.values())
+    and history.values().sum(report => report.period.used) <= Int.max_value()
+    and every report in history.values() { not report.contradicts_itself() }
 }
 
 fn summarize(clinic: Str, item: Item, history: History) -> Stock {
+  claim succeeds == is_consistent(history)
+
   // A period with nothing to give out never lowers the rate, and all the others count in full.
   spec days = history.values().sum(report => report.days_to_count())
   claim if succeeds { (result.rate is none) == (days == 0) }
@@ -279,20 +343,22 @@ fn summarize(clinic: Str, item: Item, history: History) -> Stock {
   // A doubtful period never passes in silence.
   claim if succeeds {
     every report in history.values() {
-      if report.is_doubtful() {
+      if report.shows_no_stock() {
         result.doubtful_periods.has((report.first_day, report.last_day))
       }
     }
   }
 
-  reports = history.values().sorted_by(report => report.first_day)
-  for i in 1..reports.size {
-    if reports[i].first_day <= reports[i - 1].last_day {
-      message = "the period overlaps that of line {reports[i - 1].line}, for the same item"
-      fail BadSheet { file, problems: [Problem { line: reports[i].line, message }] }
+  // And no other period is doubted.
+  claim if succeeds {
+    every span in result.doubtful_periods {
+      any report in history.values() {
+        report.shows_no_stock() and span == (report.first_day, report.last_day)
+      }
     }
   }
 
+  reports = in_order(history)
   latest = reports.last() else panic("a history begins with a report")
   var problems = reports.filter_map(report => report.problem())
   rate = usage.estimate(reports.map(report => report.period)) catch _ {
