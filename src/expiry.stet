@@ -17,6 +17,7 @@ pub spec fn is_used_by(tablets: Int, rate: Rate, counted: Date, expiry: Date) ->
 }
 
 pub spec fn total_usable(outcomes: [Outcome]) -> Int { outcomes.sum(outcome => outcome.usable) }
+pub spec fn total_waste(outcomes: [Outcome]) -> Int { outcomes.sum(outcome => outcome.waste) }
 
 // Whether a lot's usable tablets are used in time, after all that go before them, and it has waste
 // only if not even one more could be.
@@ -67,4 +68,16 @@ pub fn project(lots: [Lot], counted: Date, rate: Rate) -> List<Outcome> {
   }
 
   outcomes
+}
+
+// Projecting the lots neither gains nor loses a tablet in all.
+pub proof fn outcomes_add_up(lots: [Lot], counted: Date, rate: Rate) {
+  claim if project(lots, counted, rate) returns outcomes {
+    total_usable(outcomes) + total_waste(outcomes) == lots.sum(lot => lot.tablets)
+  }
+
+  if project(lots, counted, rate) returns outcomes {
+    permutation_sum(outcomes.map(outcome => outcome.lot), lots, lot => lot.tablets)
+    sum_same(outcomes, outcome => outcome.usable + outcome.waste, outcome => outcome.lot.tablets)
+  }
 }

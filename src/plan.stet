@@ -3,6 +3,7 @@ import time { Date }
 import unicode
 import ./catalog { Catalog }
 import ./deliveries { Calendar, Clinic }
+import ./expiry
 import ./reports { Stock }
 import ./sheet { BadSheet, Problem }
 import ./supply { Schedule, Supply }
@@ -54,6 +55,23 @@ pub fn make(inputs: Inputs, today: Date, buffer_days: Days) -> Plan {
 }
 
 fn plan_item(stock: Stock, clinic: Clinic, schedule: Schedule) -> ItemPlan {
+  claim result.stock == stock
+  claim if stock.rate is some(rate) {
+    result.supply == supply.assess(stock.lots, stock.counted, rate, schedule, stock.item.carton)
+  } else {
+    result.supply is none
+  }
+
+  // Every tablet on hand is either expected to be used, or is likely waste.
+  claim if stock.adds_up() and result.supply is some(found) {
+    expiry.total_usable(found.outcomes) + expiry.total_waste(found.outcomes) == stock.on_hand
+  } by {
+    if stock.rate is some(rate) { expiry.outcomes_add_up(stock.lots, stock.counted, rate) }
+  }
+
+  claim (result.uncounted_delivery is not none)
+    == any date in clinic.deliveries { stock.counted < date and date <= schedule.today }
+
   next = clinic.first_delivery_after(stock.counted)
   ItemPlan {
     stock,

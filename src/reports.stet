@@ -22,6 +22,8 @@ pub data Stock {
   doubtful_periods: List<(Date, Date)>,  // The first and last day of each, earliest first.
 }
 
+pub spec fn Stock.adds_up(self) -> Bool { @on_hand == @lots.sum(lot => lot.tablets) }
+
 // One batch in one period.
 data Row {
   clinic: Name,
@@ -330,6 +332,12 @@ spec fn is_consistent(history: History) -> Bool {
     and every report in history.values() { not report.contradicts_itself() }
 }
 
+spec fn Stock.is_count_of(self, report: Report) -> Bool {
+  @counted == report.last_day
+    and @on_hand == report.on_hand
+    and is_permutation(@lots, report.lots.values())
+}
+
 fn summarize(clinic: Str, item: Item, history: History) -> Stock {
   claim succeeds == is_consistent(history)
 
@@ -356,6 +364,19 @@ fn summarize(clinic: Str, item: Item, history: History) -> Stock {
         report.shows_no_stock() and span == (report.first_day, report.last_day)
       }
     }
+  }
+
+  // The count is that of the latest period.
+  claim if succeeds {
+    result.clinic == clinic and result.item == item and result.adds_up()
+  }
+
+  claim if succeeds {
+    any report in history.values() { result.is_count_of(report) }
+  }
+
+  claim if succeeds {
+    every report in history.values() { report.last_day <= result.counted }
   }
 
   reports = in_order(history)

@@ -149,4 +149,17 @@ pub proof fn expiring_stock_never_blocks_an_order(
   require days_from(counted, schedule.today) >= 0, rate.tablets > 0
 
   claim assess(lots, counted, rate, schedule, carton).cartons >= 1
+
+  // The cover is gone before the delivery, and the order has to last at least a day after it.
+  time.epoch_day_is_monotonic(schedule.today, schedule.delivery)
+  time.epoch_day_is_monotonic(schedule.delivery, schedule.following)
+  cover = expiry.total_usable(assess(lots, counted, rate, schedule, carton).outcomes)
+  lead = days_from(counted, schedule.delivery) - 1
+  prove every lot in lots {
+    if expiry.is_used_by(cover, rate, counted, lot.expiry) {
+      cover * rate.days <= rate.tablets * lead
+    }
+  }
+
+  prove cover * rate.days <= rate.tablets * lead
 }
