@@ -68,14 +68,55 @@ spec fn Ledger.report(self, key: (Text, Item), span: (Date, Date)) -> Report? {
 }
 
 pub fn read(text: Str, catalog: Catalog, calendar: Calendar, today: Date) -> List<Stock> {
+  // No clinic has an item twice.
+  claim if succeeds { result.all_distinct(stock => (stock.clinic, stock.item)) }
+  claim if succeeds {
+    every stock in result {
+      calendar.lists(stock.clinic) and stock.counted <= today and stock.adds_up()
+    }
+  }
+
+  Ledger.read(text, catalog, calendar, today).stocks()
+}
+
+// Whether it has only the calendar's clinics, and only periods that have ended.
+spec fn Ledger.is_within(self, calendar: Calendar, today: Date) -> Bool {
+  every key, history in @histories {
+    calendar.lists(key.0) and every _, report in history { report.last_day <= today }
+  }
+}
+
+fn Ledger.read(text: Str, catalog: Catalog, calendar: Calendar, today: Date) -> Ledger {
+  claim if succeeds { result.is_within(calendar, today) }
+
   var ledger = Ledger {}
   sheet.each_row<Row>(file, text, (row, line) => {
+    invariant ledger.is_within(calendar, today)
+
     if row.last_day > today { fail BadRow { message: "the period ends after {today}" } }
     ledger.add(row, line, catalog, calendar)
   })
 
+  ledger
+}
+
+fn Ledger.stocks(self) -> List<Stock> {
+  claim succeeds == every _, history in @histories { is_consistent(history) }
+
+  // Each item that a clinic reported is summed up once, from its own reports alone.
+  claim if succeeds { result.size == @histories.size }
+  claim if succeeds {
+    every at, entry in @histories.entry_list() {
+      result.get(at) is some(stock)
+        and (stock.clinic, stock.item) == entry.key
+        and stock.has_rate_of(entry.value)
+        and stock.has_doubts_of(entry.value)
+        and stock.has_latest_count_of(entry.value)
+    }
+  }
+
   var stocks = List<Stock>(), problems = List<Problem>()
-  for (clinic, item), history in ledger.histories {
+  for (clinic, item), history in @histories {
     stock = summarize(clinic, item, history) catch bad {
       problems.extend(bad.problems)
       continue
@@ -301,6 +342,7 @@ spec fn has_no_overlap(reports: [Report]) -> Bool {
 // Returns the reports, earliest first. It fails if any two of them share a day.
 fn in_order(history: History) -> List<Report> {
   claim succeeds == has_no_overlap(history.values())
+  claim if fails BadSheet(bad) { not bad.problems.is_empty() }
   claim if succeeds { is_permutation(result, history.values()) }
   claim if succeeds {
     every j in 0..result.size {
@@ -332,52 +374,42 @@ spec fn is_consistent(history: History) -> Bool {
     and every report in history.values() { not report.contradicts_itself() }
 }
 
-spec fn Stock.is_count_of(self, report: Report) -> Bool {
-  @counted == report.last_day
-    and @on_hand == report.on_hand
-    and is_permutation(@lots, report.lots.values())
+// A period with nothing to give out never lowers the rate, and all the others count in full.
+spec fn Stock.has_rate_of(self, history: History) -> Bool {
+  days = history.values().sum(report => report.days_to_count())
+  some(found) = @rate else return days == 0
+  found.days == days and found.tablets == history.values().sum(report => report.period.used)
 }
 
-fn summarize(clinic: Str, item: Item, history: History) -> Stock {
-  claim succeeds == is_consistent(history)
-
-  // A period with nothing to give out never lowers the rate, and all the others count in full.
-  spec days = history.values().sum(report => report.days_to_count())
-  claim if succeeds { (result.rate is none) == (days == 0) }
-  claim if succeeds and result.rate is some(found) {
-    found.days == days and found.tablets == history.values().sum(report => report.period.used)
-  }
-
-  // A doubtful period never passes in silence.
-  claim if succeeds {
-    every report in history.values() {
-      if report.shows_no_stock() {
-        result.doubtful_periods.has((report.first_day, report.last_day))
-      }
-    }
-  }
-
-  // And no other period is doubted.
-  claim if succeeds {
-    every span in result.doubtful_periods {
+// A doubtful period never passes in silence, and no other is doubted.
+spec fn Stock.has_doubts_of(self, history: History) -> Bool {
+  (every report in history.values() {
+    if report.shows_no_stock() { @doubtful_periods.has((report.first_day, report.last_day)) }
+  })
+    and every span in @doubtful_periods {
       any report in history.values() {
         report.shows_no_stock() and span == (report.first_day, report.last_day)
       }
     }
-  }
+}
 
-  // The count is that of the latest period.
-  claim if succeeds {
-    result.clinic == clinic and result.item == item and result.adds_up()
-  }
+spec fn Stock.has_latest_count_of(self, history: History) -> Bool {
+  @adds_up()
+    and (every report in history.values() { report.last_day <= @counted })
+    and any report in history.values() {
+      @counted == report.last_day
+        and @on_hand == report.on_hand
+        and is_permutation(@lots, report.lots.values())
+    }
+}
 
-  claim if succeeds {
-    any report in history.values() { result.is_count_of(report) }
-  }
-
-  claim if succeeds {
-    every report in history.values() { report.last_day <= result.counted }
-  }
+fn summarize(clinic: Str, item: Item, history: History) -> Stock {
+  claim succeeds == is_consistent(history)
+  claim if fails BadSheet(bad) { not bad.problems.is_empty() }
+  claim if succeeds { result.clinic == clinic and result.item == item }
+  claim if succeeds { result.has_rate_of(history) }
+  claim if succeeds { result.has_doubts_of(history) }
+  claim if succeeds { result.has_latest_count_of(history) }
 
   reports = in_order(history)
   latest = reports.last() else panic("a history begins with a report")
