@@ -58,11 +58,15 @@ pub fn Calendar.clinic_name(self, name: Str) -> Text {
   clinic.name
 }
 
+pub spec fn Clinic.has_two_deliveries_after(self, day: Date) -> Bool {
+  any first in @deliveries {
+    any second in @deliveries { day < first and first < second }
+  }
+}
+
 // Returns none unless there are two deliveries after today. It's too late to order for today's.
 pub fn Clinic.schedule(self, today: Date, buffer_days: Days) -> Schedule? {
-  claim (result is not none) == any first in @deliveries {
-    any second in @deliveries { today < first and first < second }
-  }
+  claim (result is not none) == @has_two_deliveries_after(today)
 
   // It holds the next two deliveries, and skips none.
   claim if result is some(found) {

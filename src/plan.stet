@@ -26,13 +26,87 @@ pub data ItemPlan {
 }
 
 pub fn make(inputs: Inputs, today: Date, buffer_days: Days) -> Plan {
+  // If the files can be read, the plan is for just what they hold. Otherwise there's none.
+  claim if Catalog.read(inputs.items, inputs.batches) returns listed
+      and Calendar.read(inputs.deliveries) returns dates
+      and reports.read(inputs.reports, listed, dates, today) returns reported {
+    succeeds == can_schedule(reported, dates, today)
+      and (fails or (result.has_each_once(reported) and result.follows(dates, today, buffer_days)))
+  } else {
+    fails
+  }
+
   known = Catalog.read(inputs.items, inputs.batches)
   calendar = Calendar.read(inputs.deliveries)
-  by_clinic = reports.read(inputs.reports, known, calendar, today).group_by(stock => stock.clinic)
+  plan_clinics(reports.read(inputs.reports, known, calendar, today), calendar, today, buffer_days)
+}
+
+spec fn can_schedule(stocks: [Stock], calendar: Calendar, today: Date) -> Bool {
+  every clinic in calendar.clinics.values() {
+    clinic.has_two_deliveries_after(today) or every stock in stocks { stock.clinic != clinic.name }
+  }
+}
+
+// Whether each clinic that has stocks is in the plan once, with its own stocks and no others.
+spec fn Plan.has_each_once(self, stocks: [Stock]) -> Bool {
+  @clinics.all_distinct(part => part.name)
+    and (every stock in stocks {
+      any part in @clinics { part.name == stock.clinic }
+    })
+    and every part in @clinics {
+      part.has_just(stocks.filter(stock => stock.clinic == part.name))
+    }
+}
+
+spec fn ClinicPlan.has_just(self, stocks: [Stock]) -> Bool {
+  is_permutation(@items.map(item => item.stock), stocks)
+}
+
+// Whether each clinic's items are assessed against its own next two deliveries.
+spec fn Plan.follows(self, calendar: Calendar, today: Date, buffer_days: Days) -> Bool {
+  every part in @clinics {
+    any clinic in calendar.clinics.values() { part.is_for(clinic, today, buffer_days) }
+  }
+}
+
+spec fn ClinicPlan.is_for(self, clinic: Clinic, today: Date, buffer_days: Days) -> Bool {
+  @name == clinic.name and clinic.schedule(today, buffer_days) == @schedule and @is_assessed(clinic)
+}
+
+spec fn ClinicPlan.is_assessed(self, clinic: Clinic) -> Bool {
+  every item in @items { item == plan_item(item.stock, clinic, @schedule) }
+}
+
+fn plan_clinics(stocks: [Stock], calendar: Calendar, today: Date, buffer_days: Days) -> Plan {
+  proved require every stock in stocks { calendar.lists(stock.clinic) }
+  claim succeeds == can_schedule(stocks, calendar, today)
+  claim if succeeds { result.has_each_once(stocks) }
+  claim if succeeds { result.follows(calendar, today, buffer_days) }
+
+  by_clinic = stocks.group_by(stock => stock.clinic)
+  clinics = by_name(calendar)
 
   var plan = Plan { clinics: [], unreported: [] }, problems = List<Problem>()
-  for clinic in calendar.clinics.values().sorted_by(clinic => unicode.name_key(clinic.name)) {
-    stocks = by_clinic.get(clinic.name) else {
+  for at, clinic in clinics {
+    invariant problems.is_empty() == every i in 0..at {
+      clinics[i].has_two_deliveries_after(today) or not by_clinic.has(clinics[i].name)
+    }
+
+    invariant plan.clinics.all_distinct(part => part.name)
+    invariant every part in plan.clinics {
+      any i in 0..at { part.is_for(clinics[i], today, buffer_days) }
+    }
+
+    invariant every part in plan.clinics {
+      by_clinic.get(part.name) is some(own) and part.has_just(own)
+    }
+
+    invariant not problems.is_empty() or every i in 0..at {
+      not by_clinic.has(clinics[i].name)
+        or any part in plan.clinics { part.name == clinics[i].name }
+    }
+
+    own = by_clinic.get(clinic.name) else {
       if clinic.first_delivery_after(today) is not none { plan.unreported.push(clinic.name) }
       continue
     }
@@ -44,14 +118,29 @@ pub fn make(inputs: Inputs, today: Date, buffer_days: Days) -> Plan {
       continue
     }
 
-    items = stocks
-      .sorted_by(stock => (unicode.name_key(stock.item.medicine), stock.item.strength))
-      .map(stock => plan_item(stock, clinic, schedule))
-    plan.clinics.push(ClinicPlan { name: clinic.name, schedule, items })
+    plan.clinics.push(plan_clinic(own, clinic, schedule))
   }
 
   if not problems.is_empty() { fail BadSheet { file: deliveries.file, problems } }
   plan
+}
+
+fn by_name(calendar: Calendar) -> List<Clinic> {
+  claim is_permutation(result, calendar.clinics.values())
+  claim result.all_distinct(clinic => clinic.name)
+
+  calendar.clinics.values().sorted_by(clinic => unicode.name_key(clinic.name))
+}
+
+fn plan_clinic(stocks: [Stock], clinic: Clinic, schedule: Schedule) -> ClinicPlan {
+  claim result.name == clinic.name and result.schedule == schedule
+  claim result.has_just(stocks)
+  claim result.is_assessed(clinic)
+
+  items = stocks
+    .sorted_by(stock => (unicode.name_key(stock.item.medicine), stock.item.strength))
+    .map(stock => plan_item(stock, clinic, schedule))
+  ClinicPlan { name: clinic.name, schedule, items }
 }
 
 fn plan_item(stock: Stock, clinic: Clinic, schedule: Schedule) -> ItemPlan {
