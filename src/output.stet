@@ -1,8 +1,8 @@
 // Writes a plan as tables for people to read, or as CSV.
 import csv
 import printf
-import time
 import unicode { Align }
+import ./expiry
 import ./plan { ClinicPlan, ItemPlan, Plan }
 import ./supply { Schedule }
 import ./usage { Rate }
@@ -11,6 +11,15 @@ import ./usage { Rate }
 data Figures { daily_use: Text?, months: Text?, waste: Text?, cartons: Text? }
 
 fn figures(item: ItemPlan) -> Figures {
+  // The order and the waste are those that were assessed. An order that's unknown never shows as 0.
+  claim if item.supply is some(assessed) {
+    result.cartons == "{assessed.cartons}"
+      and result.waste is some(waste)
+      and waste == signed_decimal(expiry.total_waste(assessed.outcomes))
+  } else {
+    result.cartons is none
+  }
+
   some(found) = item.supply else {
     is_empty = item.stock.on_hand == 0
     return Figures {
@@ -29,9 +38,16 @@ fn figures(item: ItemPlan) -> Figures {
   }
 }
 
-// This rounds up to two places, so that an item that's used at all never shows as 0.00.
+// This rounds up, so that an item that's used at all never shows as 0.00.
+fn hundredths_a_day(rate: Rate) -> i128 {
+  claim (result - 1) * rate.days < rate.tablets * 100 <= result * rate.days
+  claim (result == 0) == (rate.tablets == 0)
+
+  (i128(rate.tablets) * 100 + rate.days - 1) / rate.days
+}
+
 fn daily_use(rate: Rate) -> Text {
-  hundredths = (i128(rate.tablets) * 100 + rate.days - 1) / rate.days
+  hundredths = hundredths_a_day(rate)
   "{hundredths / 100}.{Int(hundredths % 100).zero_pad(2)}"
 }
 
@@ -39,7 +55,7 @@ fn notes(item: ItemPlan, schedule: Schedule) -> List<Text> {
   var found = List<Text>()
   if item.supply is some(projected) {
     if projected.days_left is some(covered) {
-      gap = time.days_between(schedule.today, schedule.delivery) - 1 - covered
+      gap = schedule.days_short(covered)
       if gap > 0 { found.push("runs short for {days(gap)} before the delivery") }
     } else {
       found.push("none was used, so there's no figure for months")

@@ -99,6 +99,16 @@ fn cartons_to_order(
   (shortfall - 1) / (i128(carton) * rate.days) + 1
 }
 
+// Returns the days between today and the delivery on which there won't be enough.
+pub fn Schedule.days_short(self, days_covered: Size) -> Size {
+  // The days that aren't covered are just the last `result` before the delivery.
+  spec wait = days_from(@today, @delivery)
+  claim result < wait
+  claim every day in 1..wait { (day > days_covered) == (day >= wait - result) }
+
+  max(time.days_between(@today, @delivery) - 1 - days_covered, 0)
+}
+
 pub type Months = Decimal(1)
 
 // This rounds down, so that the supply is never overstated.

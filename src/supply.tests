@@ -50,6 +50,19 @@ test "the largest rate doesn't overflow" {
   expect supply([], rate: rate, carton: 1).cartons == i128(Int.max_value()) * 40
 }
 
+fn days_short_with(days_covered: Size) -> Size {
+  Schedule { today: day(0), delivery: day(11), following: day(41), buffer_days: 10 }.days_short(
+    days_covered
+  )
+}
+
+test days_short_with {
+  0  => 10
+  9  => 1
+  10 => 0  // The delivery can be used on the day that it comes.
+  99 => 0
+}
+
 test months {
   0  => 0.0
   29 => 0.9
