@@ -51,4 +51,4 @@ SPEC.md is a short brief, so these were decided without the owner.
   still 0. An item that a clinic never reported isn't listed for it.
 - Clinics and items are sorted by name, and strengths as text.
 - Columns may come in any order, and other columns and blank rows are ignored. The separator is
-  detected, so a spreadsheet's semicolons work.
+  detected, so a spreadsheet's semicolons work. A column that's used may not be repeated.

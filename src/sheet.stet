@@ -1,5 +1,6 @@
 // Reads the rows of a CSV file, and gathers all that's wrong with them.
 import csv
+import system
 import unicode
 
 // The reason that one row is refused.
@@ -11,37 +12,74 @@ pub data BadSheet { file: Text, problems: List<Problem> }
 // Passes each row to `handle`, with its line number. It carries on after a bad row, so that the
 // user can mend them all at once, and then fails if there were any.
 pub fn each_row<T: csv.Csv + Owned>(file: Str, text: Str, handle: fn(T, Int) fails BadRow) {
-  var problems = List<Problem>()
-  _ = read_rows<T>(text, edit problems, handle) catch e {
-    problems.push(Problem { line: e.line, message: "{e.kind.message()}" })
+  lines = text.lines()
+  separator = csv.guess_separator(text)
+  var reader = csv.named_line_reader(separator), problems = List<Problem>()
+  reader.max_row_bytes = system.no_limit
+  header_lines = read_header(lines, separator, csv.column_names<T>(), edit reader) catch problem {
+    fail BadSheet { file, problems: [problem] }
+  }
+
+  for at in header_lines..lines.size + 1 {
+    step = read_line(edit reader, lines.get(at))
+    if step is :need_input or is_blank(reader, step, separator) { continue }
+
+    line = reader.line + header_lines - 1  // The reader was given the header as one line.
+    handle(decode<T>(reader, step), line) catch e {
+      problems.push(Problem { line, message: e.message })
+    }
   }
 
   if not problems.is_empty() { fail BadSheet { file, problems } }
 }
 
-fn read_rows<T: csv.Csv + Owned>(
-  text: Str,
-  edit problems: List<Problem>,
-  handle: fn(T, Int) fails BadRow,
-) {
-  var reader = csv.named_reader(text, csv.guess_separator(text))
-  reader.rename_columns(name => unicode.name_key(name))
-  missing = csv.column_names<T>().filter(name => not reader.names.has(name))
-  if not missing.is_empty() {
-    problems.push(Problem { line: 1, message: "the header lacks {missing.join(", ")}" })
-    return
+// Gives `rows` the header, with the wanted names in lower case and the others left blank. It
+// returns the number of lines up to the header's end.
+fn read_header(
+  lines: [Str],
+  separator: csv.Separator,
+  wanted: [Text],
+  edit rows: csv.LineReader,
+) -> Size {
+  var reader = csv.line_reader(separator), names = List<Text>(), used = 0
+  while names.is_empty() and used <= lines.size {
+    step = read_line(edit reader, lines.get(used))
+    used += 1
+    if step is :invalid(kind) {
+      fail Problem { line: reader.line, message: "{kind.message()}" }
+    }
+
+    if step is :row and not is_blank(reader, step, separator) {
+      names = reader.row.map(name => unicode.name_key(name))
+    }
   }
 
-  while reader.next() {
-    if reader.row.all(cell => cell.is_blank()) { continue }
-    row = reader.decode<T>(csv.RecordOptions { trim_cells: true }) catch e {
-      problems.push(Problem { line: reader.line, message: "{e.column}: {e.message}" })
-      continue
-    }
+  line = if names.is_empty() { 1 } else { reader.line }
+  missing = wanted.filter(name => not names.has(name))
+  if not missing.is_empty() {
+    fail Problem { line, message: "the header lacks {missing.join(", ")}" }
+  }
 
-    handle(row, reader.line) catch e {
-      problems.push(Problem { line: reader.line, message: e.message })
-    }
+  header = names.map(name => if wanted.has(name) { name } else { "" }).join("{Char(separator)}")
+  if rows.add_line(header) is :invalid(kind) { fail Problem { line, message: "{kind.message()}" } }
+  used
+}
+
+// `line` is none at the end of the file.
+fn read_line(edit reader: csv.LineReader, line: Str?) -> csv.LineResult {
+  if line is some(text) { reader.add_line(text) } else { reader.end() }
+}
+
+// A blank row may have the wrong number of cells, and then only its text is known.
+fn is_blank(reader: csv.LineReader, step: csv.LineResult, separator: csv.Separator) -> Bool {
+  if step is :row { return reader.row.all(cell => cell.is_blank()) }
+  reader.raw_lines().all(byte => byte == separator or byte.is_space())
+}
+
+fn decode<T: csv.Csv + Owned>(reader: csv.LineReader, step: csv.LineResult) -> T {
+  if step is :invalid(kind) { fail BadRow { message: "{kind.message()}" } }
+  reader.decode<T>(csv.RecordOptions { trim_cells: true }) catch e {
+    fail BadRow { message: "{e.column}: {e.message}" }
   }
 }
 

@@ -37,3 +37,30 @@ test "a missing column is reported once, even with no rows" {
   expect problems_in("name\na\nb\n") == ["1: the header lacks count"]
   expect problems_in("") == ["1: the header lacks name, count"]
 }
+
+test "a row that can't be split into cells doesn't hide the bad rows after it" {
+  ragged = "a row has a different number of cells than the header"
+  expect problems_in("name,count\na,1,000\nb\nc,13\n")
+    == ["2: {ragged}", "3: {ragged}", "4: unlucky"]
+}
+
+test "a blank row is ignored, wherever it is and however many cells it has" {
+  blank = each("", "  ", ",", " , ,,")
+  expect read_names("{blank}\nname,count\n{blank}\na,1\n{blank}") == ["a"]
+  expect problems_in("{blank}\nname,count\n{blank}\na,13\n") == ["4: unlucky"]
+}
+
+test "a column may be repeated only if it isn't used" {
+  expect read_names("remarks,name,remarks,count\nx,a,y,1\n") == ["a"]
+  expect problems_in("name,count,Count\na,1,2\nb,1,2\n") == ["1: two columns have the same name"]
+}
+
+test "a quote that isn't closed never swallows rows in silence" {
+  expect problems_in("name,count,remarks\na,1,\"late\nb,2,\n") == ["2: a quote isn't closed"]
+  expect problems_in("name,count,\"remarks\na,1,\n") == ["1: a quote isn't closed"]
+}
+
+test "line breaks in quoted cells count towards a row's line" {
+  expect problems_in("name,count,\"any\nremarks\"\na,13,\"very\n\nlate\"\nb,13,\n")
+    == ["3: unlucky", "6: unlucky"]
+}
