@@ -1,0 +1,285 @@
+// Compares whole plans with a model that lives through each day in turn, and tries each order until
+// one is enough. Its days are numbered from the day of the plan, which is day 0.
+import random
+import time { Date }
+import ./plan { Inputs }
+import ./samples
+import ./sheet { Problem }
+
+type Few = Int where 0 <= it <= 12
+type Some = Int where 1 <= it <= 40
+type Day = Int where -20 <= it <= last_day
+
+const last_day = 120
+
+// These are in the order that they're printed, which isn't that of their bytes.
+const clinic_names: List<Text> = ["bay", "Hill", "Lake"]
+const item_names: List<(Text, Text)> = [("iron", "10 mg"), ("Zinc", "10 mg"), ("Zinc", "20 mg")]
+
+// Every item names its batches B0, B1 and so on, so that one could be taken for another's.
+data Batch { expires: Day, strip: Some, bottle: Some, carton: Some }
+data Item { carton: Some, batches: [Batch; 4] }
+
+// One batch's row: the strips that were used, and then what's left.
+data Held { strips_used: Few, cartons: Few, bottles: Few, strips: Few, loose: Few }
+
+// `gap` is the days after it that aren't reported. `shelf` is none for a batch that it doesn't
+// list.
+data Period { days_in_stock: Few, days_empty: Few, gap: Few, shelf: [Held?; 4] }
+
+type Periods = List<Period> where it.size <= 3  // The latest comes first.
+type OtherDeliveries = List<Day> where it.size <= 3
+data Clinic { wait: Some, interval: Some, others: OtherDeliveries, reports: [Periods; 3] }
+data World { items: [Item; 3], clinics: [Clinic; 3], buffer: Few }
+
+fn day(number: Int) -> Date {
+  samples.date("2027-01-07").plus_days(number) else panic("it's a date")
+}
+
+// A period lasts at least a day.
+fn Period.length(self) -> Int { max(@days_in_stock + @days_empty, 1) }
+
+// Returns each listed batch's number and row. Nothing is used from a shelf that's always empty.
+fn Period.rows(self) -> List<(Int, Held)> {
+  var rows = List<(Int, Held)>()
+  for number, listed in @shelf {
+    held = listed else continue
+    rows.push((number, if @days_in_stock == 0 { Held { ..held, strips_used: 0 } } else { held }))
+  }
+
+  rows
+}
+
+fn Clinic.deliveries(self) -> List<Int> {
+  @others.map(other => Int(other)) + [@wait + @interval, @wait]
+}
+
+fn Clinic.delivery_after(self, start: Int) -> Int {
+  var now = start + 1
+  while not @deliveries().has(now) { now += 1 }
+  now
+}
+
+// One clinic's reports on one item.
+data History {
+  name: Text,
+  medicine: Text,
+  strength: Text,
+  clinic: Clinic,
+  item: Item,
+  periods: Periods,
+}
+
+fn World.histories(self) -> List<History> {
+  var found = List<History>()
+  for at, clinic in @clinics {
+    for number, periods in clinic.reports {
+      if periods.is_empty() { continue }
+      (medicine, strength) = item_names[number]
+      item = @items[number]
+      found.push(History { name: clinic_names[at], medicine, strength, clinic, item, periods })
+    }
+  }
+
+  found
+}
+
+fn span_of(periods: [Period], at: Int) -> (Int, Int) {
+  last = -periods[..at].sum(later => later.gap + later.length()) - periods[at].gap
+  (last - periods[at].length() + 1, last)
+}
+
+fn Item.used_in(self, period: Period) -> Int {
+  period.rows().sum(((number, held)) => held.strips_used * @batches[number].strip)
+}
+
+// Whether a period has days in stock, though nothing was used and no batch was in date.
+fn Item.is_refused(self, periods: [Period], at: Int) -> Bool {
+  periods[at].days_in_stock > 0
+    and @used_in(periods[at]) == 0
+    and periods[at].rows().all(((number, _)) => @batches[number].expires < span_of(periods, at).0)
+}
+
+// Takes the days in stock out of each refused period, which leaves it wholly empty.
+fn World.mended(self) -> World {
+  var world = copy self
+  for edit clinic in world.clinics {
+    for number, item in @items {
+      edit periods = clinic.reports[number]
+      for at in 0..periods.size {
+        if item.is_refused(periods, at) { periods[at].days_in_stock = 0 }
+      }
+    }
+  }
+
+  world
+}
+
+// A line of reports.csv, with the positions of the history and the period that it's from.
+data Row { history: Int, period: Int, text: Text }
+
+fn World.shuffled_rows(self, seed: Int) -> List<Row> {
+  var rows = List<Row>()
+  for position, history in @histories() {
+    names = "{history.name.upper_ascii()},{history.medicine.upper_ascii()},{history.strength}"
+    for at, period in history.periods {
+      (first, last) = span_of(history.periods, at)
+      span = "{day(first)},{day(last)},{period.length() - period.days_in_stock}"
+      var lines = period.rows().map(((number, held)) => {
+        "b{number},{span},{held.strips_used} strips,{held.cartons} cartons {held.bottles} bottles "
+          + "{held.strips} strips {held.loose} tablets"
+      })
+
+      if lines.is_empty() { lines.push(",{span},0,0") }
+      for line in lines {
+        rows.push(Row { history: position, period: at, text: "{names},{line}\n" })
+      }
+    }
+  }
+
+  var rng = random.new(seed)
+  rng.shuffle(edit rows)
+  rows
+}
+
+fn World.inputs(self, rows: [Row]) -> Inputs {
+  var inputs = Inputs {
+    items: samples.items_header,
+    batches: samples.batches_header,
+    deliveries: "clinic,date\n",
+    reports: samples.reports_header + rows.map(row => row.text).join(""),
+  }
+
+  for at, item in reverse @items {
+    name = "{item_names[at].0},{item_names[at].1}"
+    inputs.items += "{name},{item.carton}\n"
+    for number, batch in item.batches {
+      sizes = "{batch.strip},{batch.bottle},{batch.carton}"
+      inputs.batches += "{name},B{number},{day(batch.expires)},{sizes}\n"
+    }
+  }
+
+  for at, clinic in reverse @clinics {
+    for date in clinic.deliveries() { inputs.deliveries += "{clinic_names[at]},{day(date)}\n" }
+  }
+
+  inputs
+}
+
+// Returns the refused periods' problems, item by item and earliest first.
+fn World.refusals(self, rows: [Row]) -> List<Problem> {
+  histories = @histories()
+  var found = List<Problem>()
+  for position in Set.of(rows.map(row => row.history)) {
+    history = histories[position]
+    for at, period in reverse history.periods {
+      if not history.item.is_refused(history.periods, at) { continue }
+      first_row = rows.find_where(row => row.history == position and row.period == at)
+        else panic("each period has a row")
+      message = "no batch was in date in this period, so days_empty must be {period.length()}"
+      found.push(Problem { line: first_row + 2, message })
+    }
+  }
+
+  found
+}
+
+// The tablets of each batch at the latest count.
+fn History.shelf(self) -> List<Int> {
+  var shelf = List.filled(4, 0)
+  for (number, held) in @periods[0].rows() {
+    batch = @item.batches[number]
+    shelf[number] = held.cartons * batch.carton
+      + held.bottles * batch.bottle
+      + held.strips * batch.strip
+      + held.loose
+  }
+
+  shelf
+}
+
+fn History.counted(self) -> Int { span_of(@periods, 0).1 }
+fn History.used(self) -> Int { @periods.sum(period => @item.used_in(period)) }
+fn History.days(self) -> Int { @periods.sum(period => Int(period.days_in_stock)) }
+
+fn Item.by_expiry(self) -> List<Int> {
+  List.filled_by(4, number => Int(number)).sorted_by(number => (@batches[number].expires, number))
+}
+
+// Hands out each tablet on the day that it's wanted, from the first batch to expire, and returns
+// what's left of each batch.
+fn History.waste(self) -> List<Int> {
+  (used, days, counted, queue) = (@used(), @days(), @counted(), @item.by_expiry())
+  var shelf = @shelf()
+  for now in counted + 1..=last_day {
+    var wanted = used * (now - counted) / days - used * (now - counted - 1) / days
+    for number in queue {
+      given = if @item.batches[number].expires >= now { min(wanted, shelf[number]) } else { 0 }
+      shelf[number] -= given
+      wanted -= given
+    }
+  }
+
+  shelf
+}
+
+// Returns the days from 1 to `until` on which there isn't enough. The amounts are in parts of a
+// tablet, so that a day's use is a whole number.
+fn History.short_days(self, cover: Int, cartons: Int, until: Int) -> List<Int> {
+  (daily_use, arrival) = (@used(), @clinic.delivery_after(0))
+  var left = cover * @days(), found = List<Int>()
+  for now in @counted() + 1..=until {
+    if now == arrival { left += cartons * @item.carton * @days() }
+    if now > 0 and left < daily_use { found.push(now) }
+    left = max(left - daily_use, 0)
+  }
+
+  found
+}
+
+data Answer { waste: Int, days_left: Int?, cartons: i128 }
+
+fn History.answer(self, buffer: Int) -> Answer? {
+  if @days() == 0 { return none }
+  waste = @waste().sum()
+  cover = @shelf().sum() - waste
+  arrival = @clinic.delivery_after(0)
+  until = @clinic.delivery_after(arrival) + buffer - 1
+
+  // Large steps come first, since an order can be for thousands of cartons.
+  var too_few = -1
+  for step in [10_000, 1000, 100, 10, 1] {
+    while @short_days(cover, too_few + step, until).any(now => now >= arrival) { too_few += step }
+  }
+
+  days_left = @short_days(cover, 0, last_day + 1).first().map(now => now - 1)
+  Answer { waste, days_left, cartons: too_few + 1 }
+}
+
+fn expect_agreement(world: World, seed: Int) {
+  rows = world.shuffled_rows(seed)
+  made = plan.make(world.inputs(rows), day(0), world.buffer) catch e {
+    expect e.problems == world.refusals(rows)
+    return
+  }
+
+  expect world.refusals(rows) == []
+  found = made.clinics.flat_map(clinic => clinic.items).map(item => {
+    item.supply.map(it => Answer {
+      waste: it.outcomes.sum(outcome => outcome.waste),
+      days_left: it.days_left,
+      cartons: it.cartons,
+    })
+  })
+
+  expect found == world.histories().map(history => history.answer(world.buffer))
+}
+
+test "the plan agrees with a day-by-day model" (world: World, seed: Int) {
+  set_time_limit(120s)
+  expect_agreement(world, seed)
+
+  // One refusal stops the whole plan, so also try the reports once they're mended.
+  mended = world.mended()
+  if mended != world { expect_agreement(mended, seed) }
+}
