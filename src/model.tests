@@ -1,7 +1,9 @@
 // Compares whole plans with a model that lives through each day in turn, and tries each order until
 // one is enough. Its days are numbered from the day of the plan, which is day 0.
+import csv
 import random
 import time { Date }
+import ./output
 import ./plan { Inputs }
 import ./samples
 import ./sheet { Problem }
@@ -256,6 +258,109 @@ fn History.answer(self, buffer: Int) -> Answer? {
   Answer { waste, days_left, cartons: too_few + 1 }
 }
 
+// The cells for daily use, months, waste and the order.
+fn History.figures(self, buffer: Int, unknown: Text) -> List<Text> {
+  answer = @answer(buffer) else {
+    if @shelf().sum() == 0 { return [unknown, "0.0", "0", unknown] }
+    return List.filled(4, unknown)
+  }
+
+  daily_use = (F64(@used() * 100) / F64(@days())).ceil() / 100.0
+  months = answer.days_left.map(days => "{days / 30}.{days % 30 / 3}")
+  [daily_use.to_fixed(2), months else unknown, "{answer.waste}", "{answer.cartons}"]
+}
+
+fn History.notes(self) -> List<Text> {
+  var notes: List<Text> = if @days() == 0 {
+    ["empty on every reported day, so decide this order by hand"]
+  } else {
+    @supply_notes()
+  }
+
+  next = @clinic.delivery_after(@counted())
+  if next <= 0 {
+    notes.push("the delivery of {day(next)} came after the count, so the order may be too large")
+  }
+
+  for at, period in reverse @periods {
+    (first, last) = span_of(@periods, at)
+    has_usable = period.rows().any(((number, held)) => {
+      @item.batches[number].expires >= first
+        and held.cartons + held.bottles + held.strips + held.loose > 0
+    })
+
+    if period.days_in_stock > 0 and @item.used_in(period) == 0 and not has_usable {
+      notes.push("no usable stock shows from {day(first)} to {day(last)}, so check days_empty")
+    }
+  }
+
+  notes
+}
+
+fn History.supply_notes(self) -> List<Text> {
+  waste = @waste()
+  short = @short_days(@shelf().sum() - waste.sum(), 0, @clinic.delivery_after(0) - 1).size
+  var notes = List<Text>()
+  if short > 0 {
+    notes.push("runs short for {short.with_noun("day", "days")} before the delivery")
+  }
+
+  if @used() == 0 { notes.push("none was used, so there's no figure for months") }
+  for number in @item.by_expiry().filter(number => waste[number] > 0) {
+    tablets = waste[number].with_noun("tablet", "tablets")
+    expiry = day(@item.batches[number].expires)
+    notes.push("likely waste of {tablets} in batch B{number}, expiry {expiry}")
+  }
+
+  notes
+}
+
+fn History.csv_row(self, buffer: Int) -> List<Text> {
+  [daily_use, months, waste, cartons] = @figures(buffer, "") else panic("there are four")
+  delivery = day(@clinic.delivery_after(0))
+  [
+    @name,
+    @medicine,
+    @strength,
+    "{day(@counted())}",
+    "{@shelf().sum()}",
+    daily_use,
+    months,
+    waste,
+    "{delivery}",
+    cartons,
+    "{@item.carton}",
+    @notes().join("; "),
+  ]
+}
+
+fn History.title(self, buffer: Int) -> Text {
+  arrival = @clinic.delivery_after(0)
+  "{@name} on {day(0)}: cartons to deliver on {day(arrival)}, "
+    + "to last until {day(@clinic.delivery_after(arrival))} + {buffer.with_noun("day", "days")}"
+}
+
+// The lines of the tables, with one space between cells.
+fn World.table_lines(self) -> List<Text> {
+  var lines = List<Text>()
+  for _, histories in @histories().group_by(history => history.name) {
+    if not lines.is_empty() { lines.push("") }
+    lines.push(histories[0].title(@buffer))
+    lines.push("Item Counted On hand Daily use Months Waste Order Carton of")
+    var notes = List<Text>()
+    for history in histories {
+      item = "{history.medicine} {history.strength}"
+      count = "{day(history.counted())} {history.shelf().sum()}"
+      lines.push("{item} {count} {history.figures(@buffer, "?").join(" ")} {history.item.carton}")
+      notes += history.notes().map(note => "* {item}: {note}")
+    }
+
+    lines += notes
+  }
+
+  lines
+}
+
 fn expect_agreement(world: World, seed: Int) {
   rows = world.shuffled_rows(seed)
   made = plan.make(world.inputs(rows), day(0), world.buffer) catch e {
@@ -272,10 +377,15 @@ fn expect_agreement(world: World, seed: Int) {
     })
   })
 
-  expect found == world.histories().map(history => history.answer(world.buffer))
+  histories = world.histories()
+  expect found == histories.map(history => history.answer(world.buffer))
+  expect made.unreported == clinic_names.filter(name => histories.all(it => it.name != name))
+  expect csv.rows(output.as_csv(made), ',')[1..] == histories.map(it => it.csv_row(world.buffer))
+  expect output.as_tables(made).lines().map(line => line.words().list().join(" "))
+    == world.table_lines()
 }
 
-test "the plan agrees with a day-by-day model" (world: World, seed: Int) {
+test "every figure and note agrees with a day-by-day model" (world: World, seed: Int) {
   set_time_limit(120s)
   expect_agreement(world, seed)
 
