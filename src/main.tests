@@ -71,6 +71,14 @@ test "stock with no rate of use gets no figures, and not zeros" with scenarios {
   })
 }
 
+test "a listed batch with nothing left has no supply or waste, even with no rate" with scenarios {
+  with_example(() => {
+    write_reports("Hillside,Zinc sulfate,20 mg,Z9,2026-12-01,2026-12-31,31,0,0\n")
+    expect run_command("in --on 2027-01-07 --csv").stdout
+      .contains(",2026-12-31,0,,0.0,0,2027-01-15,,100,")
+  })
+}
+
 test "bad rows are all listed, and no plan is printed" with scenarios {
   with_example(() => {
     write_reports(

@@ -20,6 +20,19 @@ fn figures(item: ItemPlan) -> Figures {
     result.cartons is none
   }
 
+  claim if item.supply is some(assessed) {
+    result.months == assessed.days_left.map(days => supply.months(days).text())
+  }
+
+  // With no rate of use, months and waste are known only if nothing is on hand.
+  claim if item.supply is none {
+    if item.stock.on_hand == 0 {
+      result.months == "0.0" and result.waste == "0"
+    } else {
+      result.months is none and result.waste is none
+    }
+  }
+
   some(found) = item.supply else {
     is_empty = item.stock.on_hand == 0
     return Figures {
