@@ -43,3 +43,25 @@ test "bad batches are refused" {
     "batches.csv:6: tablets_per_strip: must be at least 1",
   ]
 }
+
+// The claims on batches call parse_expiry themselves, so only these cases check it.
+fn expiry_of(text: Str) -> Text { "{parse_expiry(text) catch _ { return "refused" }}" }
+
+test expiry_of {
+  "2027-01-15" => "2027-01-15"
+  "2027-12"    => "2027-12-31"
+  "2028-02"    => "2028-02-29"
+  "2027-13"    => "refused"
+  "2027"       => "refused"
+  "27-01"      => "refused"
+  "01/02/2027" => "refused"
+  ""           => "refused"
+}
+
+test "a pack size with a thousands separator is refused, and never read as 1" {
+  separator = each(",", ";")
+  size = each("1.000", "\"1,000\"", "1 000")
+  start = (batches_header + "Amoxicillin,250 mg,A1,2027-02,10,,").replace(",", separator)
+  expect problems_in(items, start + size)
+    == ["batches.csv:2: tablets_per_carton: must be a whole number"]
+}
