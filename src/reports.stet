@@ -68,6 +68,13 @@ spec fn Ledger.report(self, key: (Text, Item), span: (Date, Date)) -> Report? {
 }
 
 pub fn read(text: Str, catalog: Catalog, calendar: Calendar, today: Date) -> List<Stock> {
+  claim if Ledger.read(text, catalog, calendar, today) returns ledger
+      and ledger.stocks() returns stocks {
+    succeeds and result == stocks
+  } else {
+    fails
+  }
+
   // No clinic has an item twice.
   claim if succeeds { result.all_distinct(stock => (stock.clinic, stock.item)) }
   claim if succeeds {
@@ -88,6 +95,9 @@ spec fn Ledger.is_within(self, calendar: Calendar, today: Date) -> Bool {
 
 fn Ledger.read(text: Str, catalog: Catalog, calendar: Calendar, today: Date) -> Ledger {
   claim if succeeds { result.is_within(calendar, today) }
+
+  // A row that's refused is never just left out.
+  claim if succeeds { Ledger.add never failed }
 
   var ledger = Ledger {}
   sheet.each_row<Row>(file, text, (row, line) => {
