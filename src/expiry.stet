@@ -78,6 +78,5 @@ pub proof fn outcomes_add_up(lots: [Lot], counted: Date, rate: Rate) {
 
   if project(lots, counted, rate) returns outcomes {
     permutation_sum(outcomes.map(outcome => outcome.lot), lots, lot => lot.tablets)
-    sum_same(outcomes, outcome => outcome.usable + outcome.waste, outcome => outcome.lot.tablets)
   }
 }

@@ -369,7 +369,6 @@ fn in_order(history: History) -> List<Report> {
     }
 
     if reports[i].first_day <= reports[i - 1].last_day {
-      prove not are_apart(reports[i - 1], reports[i])
       message = "the period overlaps that of line {reports[i - 1].line}, for the same item"
       fail BadSheet { file, problems: [Problem { line: reports[i].line, message }] }
     }

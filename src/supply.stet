@@ -160,9 +160,11 @@ pub proof fn expiring_stock_never_blocks_an_order(
 
   claim assess(lots, counted, rate, schedule, carton).cartons >= 1
 
-  // The cover is gone before the delivery, and the order has to last at least a day after it.
-  time.epoch_day_is_monotonic(schedule.today, schedule.delivery)
+  // The order has to last at least a day.
   time.epoch_day_is_monotonic(schedule.delivery, schedule.following)
+
+  // The cover is used by some lot's expiry date.
+  time.epoch_day_is_monotonic(schedule.today, schedule.delivery)
   cover = expiry.total_usable(assess(lots, counted, rate, schedule, carton).outcomes)
   lead = days_from(counted, schedule.delivery) - 1
   prove every lot in lots {
@@ -171,5 +173,6 @@ pub proof fn expiring_stock_never_blocks_an_order(
     }
   }
 
+  // So none of it is left when the order arrives.
   prove cover * rate.days <= rate.tablets * lead
 }
