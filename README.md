@@ -66,26 +66,55 @@ A figure that can't be known is `?`, or an empty cell in CSV, and a note says wh
 open questions and the smaller rules.
 
 ## What's proved, and what's tested
-These are proved, for every call that returns:
+### Proved
+These hold for every call that returns. They begin at a row that has been read from its file.
+
+From rows to periods:
+- A name finds only that clinic, or that medicine and strength. A batch has the pack sizes and expiry
+  of a row of batches.csv for the same batch, medicine and strength.
 - Converting counts of packs to tablets is exact. It's refused only if a pack has no size or the
   total is too large to hold.
-- The rate is the tablets used over the days in stock. Adding empty days to a period, or marking
+- Recording a report's row adds just its tablets, by its own batch's sizes, to its period's use,
+  batches and on hand. It changes nothing for another clinic, medicine, strength or period.
+- Recording a row fails if and only if it has an unknown name or an impossible period, can't be
+  converted or counted, or contradicts itself or its period's earlier rows. Then there's no plan.
+
+From periods to the plan:
+- An item's periods are refused if and only if two overlap, their total use is too large to hold, or
+  one is doubtful and lists no batch in date. Every other doubtful period is kept for a note, and no
+  period that isn't doubtful is.
+- The rate is the tablets used over the days in stock. A period that lists no batch in date and used
+  nothing adds no days, and all the others count in full. Adding empty days to a period, or marking
   more of its days as empty, never lowers it, and a wholly empty period leaves it unchanged.
-- Once an item's rows are gathered into periods, one that lists no batch in date and used nothing
-  adds no days to the rate, and all the others count in full. Each period that's found doubtful is
-  either refused or kept for a note.
-- Every tablet of a projected batch is either usable or waste. What's usable is used by its expiry
-  date, and there's waste only if not one more tablet could be.
+- Each item that's recorded for a clinic is in that clinic's plan exactly once. It's assessed from
+  its latest period's batches and date, at its own rate, and that date is never after the plan's.
+- A clinic's plan is for its own next two deliveries. Once the files are accepted, a plan is refused
+  if and only if a clinic that reported has fewer than two.
+
+The figures:
+- If there's a rate, the usable tablets and the waste add up to what's on hand. What's usable is used
+  by its expiry date, and there's waste only if not one more tablet could be.
 - Only usable tablets count towards the days of supply and the order. The supply never outlasts the
   last expiry date, and a clinic that uses an item is sent some if all its stock will expire before
   the delivery.
 - The order is the fewest whole cartons that meet demand for the time that it covers.
-- Recording a report's row never changes what's recorded for another strength.
+- The cells for months, waste and the order hold what was worked out, and an unknown order is never 0.
+- Months round down to a tenth, and daily use rounds up to a hundredth. The days that an item runs
+  short are just those before the delivery that its supply doesn't cover.
 
-The code around those rules is only tested: reading the files and the written quantities, finding a
-row's batch and clinic, gathering rows into periods, deciding which are doubtful, refusing just the
-reports that contradict themselves or each other, finding the latest count, choosing the deliveries,
-and printing. One test compares whole plans, for two strengths at once, with a model that hands out
-tablets day by day. Another draws reports with their rows in any order, and checks that exactly the
-doubtful periods are refused or noted. A script runs 600,000 report rows, which take about a second
-and 350 MB. Arithmetic overflow is checked at run time.
+### Only tested
+- Reading the files: splitting them into rows, recording each row once, and reading dates, numbers and
+  written quantities. The claims use the same readers for quantities and expiry dates as the code.
+- That an item gets the carton in items.csv, and which rows of items.csv, batches.csv and
+  deliveries.csv are refused.
+- Passing on the options, putting each cell in its column, writing the daily use and the notes, and
+  naming the clinics that sent no report.
+- The order of clinics, items and problems, each problem's words and line, and the exit codes.
+
+src/model.tests compares every printed figure and note, in tables and CSV, with a model that hands out
+tablets day by day. It draws three clinics and three items, batches that come and go, and rows in any
+order. Another test checks through the command that exactly the doubtful periods are refused or noted.
+A script runs 600,000 report rows, which take about a second and 350 MB.
+
+### Checked at run time
+Arithmetic overflow, and the ranges of numbers.
