@@ -98,7 +98,8 @@ The figures:
   last expiry date, and a clinic that uses an item is sent some if all its stock will expire before
   the delivery.
 - The order is the fewest whole cartons that meet demand for the time that it covers.
-- The cells for months, waste and the order hold what was worked out, and an unknown order is never 0.
+- The months, waste and order that go to be printed are those that were worked out. With no rate,
+  the order has no figure.
 - Months round down to a tenth, and daily use rounds up to a hundredth. The days that an item runs
   short are just those before the delivery that its supply doesn't cover.
 
