@@ -30,6 +30,20 @@ test "stock that will expire unused isn't cover" {
   expect found.cartons == 3
 }
 
+test "a batch with tablets to spare lasts to its expiry date, at any rate" {
+  rate = Rate { tablets: each(2, 1000, 3650), days: 365 }
+  expect supply([lot(5000, 10)], rate).days_left == 10
+  expect supply([lot(5000, 50)], rate).cartons == 0
+  expect supply([lot(5000, 49)], rate).cartons == 1
+}
+
+test "a later batch isn't drawn on while an earlier one has tablets to spare" {
+  // The 13 tablets are just enough for days 12 to 50.
+  found = supply([lot(5000, 11), lot(13, 999)], Rate { tablets: 1, days: 3 })
+  expect found.days_left == 50
+  expect found.cartons == 0
+}
+
 test "the days since the count are taken off" {
   expect supply([lot(95, 999)], today: 4).days_left == 5
   expect supply([lot(20, 999)], today: 4).days_left == 0
