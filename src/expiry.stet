@@ -16,6 +16,15 @@ pub spec fn is_used_by(tablets: Int, rate: Rate, counted: Date, expiry: Date) ->
   tablets == 0 or tablets * rate.days <= rate.tablets * (expiry.day_number() - counted.day_number())
 }
 
+// The tablets that are still in date once this many days have passed since the count.
+pub spec fn in_date_after(lots: [Lot], counted: Date, days: Int) -> Int {
+  lots.sum(lot => if lot.expiry.day_number() - counted.day_number() > days {
+    lot.tablets
+  } else {
+    0
+  })
+}
+
 pub spec fn total_usable(outcomes: [Outcome]) -> Int { outcomes.sum(outcome => outcome.usable) }
 pub spec fn total_waste(outcomes: [Outcome]) -> Int { outcomes.sum(outcome => outcome.waste) }
 

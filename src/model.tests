@@ -227,13 +227,21 @@ fn History.waste(self) -> List<Int> {
 
 // Returns the days from 1 to `until` on which there isn't enough. The amounts are in parts of a
 // tablet, so that a day's use is a whole number.
-fn History.short_days(self, cover: Int, cartons: Int, until: Int) -> List<Int> {
-  (daily_use, arrival) = (@used(), @clinic.delivery_after(0))
-  var left = cover * @days(), found = List<Int>()
+fn History.short_days(self, cartons: Int, until: Int) -> List<Int> {
+  (daily_use, parts, arrival) = (@used(), @days(), @clinic.delivery_after(0))
+  queue = @item.by_expiry()
+  var shelf = @shelf().map(tablets => tablets * parts), delivered = 0, found = List<Int>()
   for now in @counted() + 1..=until {
-    if now == arrival { left += cartons * @item.carton * @days() }
-    if now > 0 and left < daily_use { found.push(now) }
-    left = max(left - daily_use, 0)
+    if now == arrival { delivered = cartons * @item.carton * parts }
+    var wanted = daily_use
+    for number in queue {
+      given = if @item.batches[number].expires >= now { min(wanted, shelf[number]) } else { 0 }
+      shelf[number] -= given
+      wanted -= given
+    }
+
+    if now > 0 and delivered < wanted { found.push(now) }
+    delivered = max(delivered - wanted, 0)
   }
 
   found
@@ -244,17 +252,16 @@ data Answer { waste: Int, days_left: Int?, cartons: i128 }
 fn History.answer(self, buffer: Int) -> Answer? {
   if @days() == 0 { return none }
   waste = @waste().sum()
-  cover = @shelf().sum() - waste
   arrival = @clinic.delivery_after(0)
   until = @clinic.delivery_after(arrival) + buffer - 1
 
   // Large steps come first, since an order can be for thousands of cartons.
   var too_few = -1
   for step in [10_000, 1000, 100, 10, 1] {
-    while @short_days(cover, too_few + step, until).any(now => now >= arrival) { too_few += step }
+    while @short_days(too_few + step, until).any(now => now >= arrival) { too_few += step }
   }
 
-  days_left = @short_days(cover, 0, last_day + 1).first().map(now => now - 1)
+  days_left = @short_days(0, last_day + 1).first().map(now => now - 1)
   Answer { waste, days_left, cartons: too_few + 1 }
 }
 
@@ -299,7 +306,7 @@ fn History.notes(self) -> List<Text> {
 
 fn History.supply_notes(self) -> List<Text> {
   waste = @waste()
-  short = @short_days(@shelf().sum() - waste.sum(), 0, @clinic.delivery_after(0) - 1).size
+  short = @short_days(0, @clinic.delivery_after(0) - 1).size
   var notes = List<Text>()
   if short > 0 {
     notes.push("runs short for {short.with_noun("day", "days")} before the delivery")

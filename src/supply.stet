@@ -40,6 +40,16 @@ pub fn assess(
   spec horizon = days_from(counted, schedule.following) - 1 + schedule.buffer_days
   claim is_smallest_order(result.cartons, carton, cover, rate, lead, horizon)
 
+  // Judged by the shelf alone, a day is covered if and only if stock in date lasts until then, and
+  // there's an order if and only if it doesn't last for the time that the order covers.
+  spec elapsed = days_from(counted, schedule.today)
+  claim if result.days_left is some(days) {
+    (days == 0 or lasts(lots, counted, rate, elapsed + days))
+      and not lasts(lots, counted, rate, elapsed + days + 1)
+  }
+
+  claim (result.cartons == 0) == lasts(lots, counted, rate, horizon)
+
   outcomes = expiry.project(lots, counted, rate)
   usable = outcomes.sum(outcome => outcome.usable)
   Supply {
@@ -56,6 +66,14 @@ pub fn assess(
 }
 
 spec fn days_from(since: Date, to: Date) -> Int { to.day_number() - since.day_number() }
+
+// Whether the lots meet all demand for this many days after the count. They do if, at every point,
+// those that are still in date hold enough for the days that remain.
+spec fn lasts(lots: [Lot], counted: Date, rate: Rate, days: Int) -> Bool {
+  every passed in 0..days {
+    expiry.in_date_after(lots, counted, passed) * rate.days >= rate.tablets * (days - passed)
+  }
+}
 
 fn days_left(usable: Tablets, rate: Rate, days_since_count: Int) -> Size? {
   if rate.tablets == 0 { return none }
