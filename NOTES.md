@@ -36,6 +36,8 @@ SPEC.md is a short brief, so these were decided without the owner.
 - A delivery can be used on the day that it comes. It's too late to order for one on the day of the plan.
 - Months are rounded down to a tenth. Daily use is shown rounded up to a hundredth, but all else is
   worked out from the exact rate.
+- Waste is rounded up to whole tablets, and that rounding never shortens the supply. So an item that's
+  expected to use less than a tablet before it expires shows as all waste, and is supplied until then.
 - An item that was in stock and never used has no figure for months, is all waste, and isn't ordered.
 - With no rate of use, months and waste are unknown too, unless nothing is on hand.
 - Names of clinics, medicines, batches and columns match in any case. A strength has to be written

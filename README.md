@@ -57,8 +57,8 @@ the last batch expired partway through.
 ## How it's worked out
 - **Daily use** is all that was used, divided by all the days that the item was on the shelf.
 - **Waste** is what won't be used by its expiry date, if the latest count is used at that rate,
-  beginning with the batch that expires first.
-- **Months** are how long the rest will last after the day of the plan, in months of 30 days.
+  beginning with the batch that expires first. It's rounded up to whole tablets.
+- **Months** are how long stock in date will last after the day of the plan, in months of 30 days.
 - **The order** arrives with the next delivery, and lasts until the one after it, plus the buffer.
   Demand that goes unmet before it arrives isn't added.
 
@@ -94,9 +94,10 @@ From periods to the plan:
 The figures:
 - If there's a rate, the usable tablets and the waste add up to what's on hand. What's usable is used
   by its expiry date, and there's waste only if not one more tablet could be.
-- Only usable tablets count towards the days of supply and the order. The supply never outlasts the
-  last expiry date, and a clinic that uses an item is sent some if all its stock will expire before
-  the delivery.
+- A day counts as supplied if and only if stock that's in date meets all demand until then. Cartons
+  are ordered if and only if that stock doesn't last for the time that the order covers.
+- The supply never outlasts the last expiry date, and a clinic that uses an item is sent some if all
+  its stock will expire before the delivery.
 - The order is the fewest whole cartons that meet demand for the time that it covers.
 - The months, waste and order that go to be printed are those that were worked out. With no rate,
   the order has no figure.

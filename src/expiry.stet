@@ -8,6 +8,10 @@ pub data Lot { batch: Text, expiry: Date, tablets: Tablets }
 
 pub data Outcome { lot: Lot, usable: Tablets, waste: Tablets }
 
+// `cover` is all the demand that the lots meet, in tablets times the rate's days. It isn't rounded
+// to whole tablets, since a part of one can be months of a slow item.
+pub data Projection { outcomes: List<Outcome>, cover: i128 }
+
 // Returns the days on which the lot can be used, after a count at the end of the day `counted`.
 fn Lot.days_to_use(self, counted: Date) -> Int { max(time.days_between(counted, @expiry), 0) }
 
@@ -46,46 +50,90 @@ fn by_expiry(lots: [Lot]) -> List<Lot> {
   lots.sorted_by(lot => lot.expiry.day_number())
 }
 
+// The cover can't be more than the demand of the first days, plus all that's in date after them.
+pub spec fn cover_limit(lots: [Lot], counted: Date, rate: Rate, days: Int) -> Int {
+  rate.tablets * days + in_date_after(lots, counted, days) * rate.days
+}
+
+pub spec fn is_full_cover(cover: Int, lots: [Lot], counted: Date, rate: Rate) -> Bool {
+  (every days: Int { days < 0 or cover <= cover_limit(lots, counted, rate, days) })
+    and any days: Int {
+      days >= 0 and cover == cover_limit(lots, counted, rate, days)
+    }
+}
+
 // Uses the lots at a steady rate, beginning with the one that expires first, and returns them in
 // that order.
-pub fn project(lots: [Lot], counted: Date, rate: Rate) -> List<Outcome> {
+pub fn project(lots: [Lot], counted: Date, rate: Rate) -> Projection {
   // Every tablet is either usable or waste.
-  claim result.map(outcome => outcome.lot) == by_expiry(lots)
-  claim every outcome in result { outcome.usable + outcome.waste == outcome.lot.tablets }
-  claim every i in 0..result.size { is_used_fully(result, i, rate, counted) }
+  claim result.outcomes.map(outcome => outcome.lot) == by_expiry(lots)
+  claim every outcome in result.outcomes { outcome.usable + outcome.waste == outcome.lot.tablets }
+  claim every i in 0..result.outcomes.size { is_used_fully(result.outcomes, i, rate, counted) }
 
   // So all that's usable is gone by the time that one of the lots expires.
-  claim total_usable(result) == 0
-    or any lot in lots { is_used_by(total_usable(result), rate, counted, lot.expiry) }
-
-  queue = by_expiry(lots)
-  var outcomes = List<Outcome>(), used: i128 = 0
-  for lot in queue {
-    invariant used == total_usable(outcomes)
-    invariant every i in 0..outcomes.size { is_used_fully(outcomes, i, rate, counted) }
-
-    // This rounds down, so that a tablet that's in doubt is waste and not cover.
-    demand = i128(rate.tablets) * lot.days_to_use(counted) / rate.days
-    usable = Int(min(demand - used, lot.tablets))
-    outcomes.push(Outcome { lot, usable, waste: lot.tablets - usable })
-    used += usable
+  claim total_usable(result.outcomes) == 0 or any lot in lots {
+    is_used_by(total_usable(result.outcomes), rate, counted, lot.expiry)
   }
 
+  // The cover is all that the expiry dates allow, and its whole tablets are the usable ones.
+  claim is_full_cover(result.cover, lots, counted, rate)
+  claim result.cover >= 0 and result.cover / rate.days == total_usable(result.outcomes)
+
+  queue = by_expiry(lots)
+  var outcomes = List<Outcome>(), cover: i128 = 0
+  spec var limiting_day = 0
+  for at, lot in queue {
+    invariant cover >= 0 and cover / rate.days == total_usable(outcomes)
+    invariant every i in 0..outcomes.size { is_used_fully(outcomes, i, rate, counted) }
+    invariant every days: Int {
+      days < 0 or cover <= cover_limit(queue[..at], counted, rate, days)
+    }
+
+    invariant limiting_day >= 0 and cover == cover_limit(queue[..at], counted, rate, limiting_day)
+
+    demand = i128(rate.tablets) * lot.days_to_use(counted)
+    with_lot = min(cover + i128(lot.tablets) * rate.days, demand)
+    spec limiting_day = if with_lot == demand { lot.days_to_use(counted) } else { limiting_day }
+
+    // This rounds down, so that a tablet that's in doubt is shown as waste.
+    usable = Int(with_lot / rate.days - cover / rate.days)
+    outcomes.push(Outcome { lot, usable, waste: lot.tablets - usable })
+    cover = with_lot
+  }
+
+  prove every days: Int {
+    in_date_after(queue, counted, days) == in_date_after(lots, counted, days)
+  } by {
+    order_is_ignored(queue, lots, counted, days)
+  }
+
+  proof reaches_its_limit(cover, lots, counted, rate, limiting_day)
   prove if outcomes.size > 0 {
     is_used_fully(outcomes, outcomes.size - 1, rate, counted)
       and lots.has(outcomes[outcomes.size - 1].lot)
   }
 
-  outcomes
+  Projection { outcomes, cover }
+}
+
+proof fn reaches_its_limit(cover: i128, lots: [Lot], counted: Date, rate: Rate, day: Int) {
+  require every days: Int { days < 0 or cover <= cover_limit(lots, counted, rate, days) }
+  require day >= 0, cover == cover_limit(lots, counted, rate, day)
+  claim is_full_cover(cover, lots, counted, rate)
+}
+
+proof fn order_is_ignored(a: [Lot], b: [Lot], counted: Date, days: Int) {
+  require is_permutation(a, b)
+  claim in_date_after(a, counted, days) == in_date_after(b, counted, days)
 }
 
 // Projecting the lots neither gains nor loses a tablet in all.
 pub proof fn outcomes_add_up(lots: [Lot], counted: Date, rate: Rate) {
-  claim if project(lots, counted, rate) returns outcomes {
-    total_usable(outcomes) + total_waste(outcomes) == lots.sum(lot => lot.tablets)
+  claim if project(lots, counted, rate) returns found {
+    total_usable(found.outcomes) + total_waste(found.outcomes) == lots.sum(lot => lot.tablets)
   }
 
-  if project(lots, counted, rate) returns outcomes {
-    permutation_sum(outcomes.map(outcome => outcome.lot), lots, lot => lot.tablets)
+  if project(lots, counted, rate) returns found {
+    permutation_sum(found.outcomes.map(outcome => outcome.lot), lots, lot => lot.tablets)
   }
 }

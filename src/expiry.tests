@@ -6,7 +6,7 @@ fn lot(tablets: Tablets, expires_in: Int) -> Lot {
 }
 
 fn usable_and_waste(lots: [Lot], rate: Rate) -> List<(Int, Int)> {
-  project(lots, counted, rate).map(outcome => (Int(outcome.usable), Int(outcome.waste)))
+  project(lots, counted, rate).outcomes.map(outcome => (Int(outcome.usable), Int(outcome.waste)))
 }
 
 test "a batch can be used on its expiry date, and not after" {

@@ -1,7 +1,7 @@
 // Works out how long a clinic's stock will last, and what to order.
 import time { Date }
 import ./expiry { Lot, Outcome }
-import ./packs { PackSize, Tablets }
+import ./packs { PackSize }
 import ./usage { Days, Rate }
 
 const days_in_month = 30
@@ -25,15 +25,15 @@ pub fn assess(
   schedule: Schedule,
   carton: PackSize,
 ) -> Supply {
-  claim result.outcomes == expiry.project(lots, counted, rate)
+  claim result.outcomes == expiry.project(lots, counted, rate).outcomes
 
-  // Only the usable tablets count towards the days that are left, and towards the order.
-  spec cover = expiry.total_usable(result.outcomes)
+  // Only what's used in time counts towards the days that are left, and towards the order.
+  spec cover = expiry.project(lots, counted, rate).cover
   claim result.days_left
     == if rate.tablets == 0 {
       none
     } else {
-      max(cover * rate.days / rate.tablets - days_from(counted, schedule.today), 0)
+      max(cover / rate.tablets - days_from(counted, schedule.today), 0)
     }
 
   spec lead = days_from(counted, schedule.delivery) - 1
@@ -50,14 +50,19 @@ pub fn assess(
 
   claim (result.cartons == 0) == lasts(lots, counted, rate, horizon)
 
-  outcomes = expiry.project(lots, counted, rate)
-  usable = outcomes.sum(outcome => outcome.usable)
+  projected = expiry.project(lots, counted, rate)
+  prove every days: Int {
+    lasts(lots, counted, rate, days) == (projected.cover >= rate.tablets * days)
+  } by {
+    full_cover_lasts(projected.cover, lots, counted, rate, days)
+  }
+
   Supply {
-    outcomes,
-    days_left: days_left(usable, rate, time.days_between(counted, schedule.today)),
+    outcomes: projected.outcomes,
+    days_left: days_left(projected.cover, rate, time.days_between(counted, schedule.today)),
     cartons: cartons_to_order(
       carton,
-      usable,
+      projected.cover,
       rate,
       lead_days: time.days_between(counted, schedule.delivery) - 1,
       horizon_days: time.days_between(counted, schedule.following) - 1 + schedule.buffer_days,
@@ -75,15 +80,20 @@ spec fn lasts(lots: [Lot], counted: Date, rate: Rate, days: Int) -> Bool {
   }
 }
 
-fn days_left(usable: Tablets, rate: Rate, days_since_count: Int) -> Size? {
+proof fn full_cover_lasts(cover: i128, lots: [Lot], counted: Date, rate: Rate, days: Int) {
+  require expiry.is_full_cover(cover, lots, counted, rate)
+  claim lasts(lots, counted, rate, days) == (cover >= rate.tablets * days)
+}
+
+fn days_left(cover: i128, rate: Rate, days_since_count: Int) -> Size? {
   if rate.tablets == 0 { return none }
-  Size(max(i128(usable) * rate.days / rate.tablets - days_since_count, 0))
+  Size(max(cover / rate.tablets - days_since_count, 0))
 }
 
 // Whether an order that arrives after `lead` days meets all demand from then until `horizon` days
 // have passed, together with whatever is left of the cover when it arrives.
 spec fn is_enough(order: Int, cover: Int, rate: Rate, lead: Int, horizon: Int) -> Bool {
-  left_on_arrival = max(cover * rate.days - rate.tablets * lead, 0)
+  left_on_arrival = max(cover - rate.tablets * lead, 0)
   order * rate.days + left_on_arrival >= rate.tablets * (horizon - lead)
 }
 
@@ -102,16 +112,16 @@ spec fn is_smallest_order(
 
 fn cartons_to_order(
   carton: PackSize,
-  usable: Tablets,
+  cover: i128,
   rate: Rate,
   lead_days: Int,
   horizon_days: Int,
 ) -> i128 {
-  claim is_smallest_order(result, carton, usable, rate, lead_days, horizon_days)
+  claim is_smallest_order(result, carton, cover, rate, lead_days, horizon_days)
 
   // These amounts are in tablets times `rate.days`, so that only the answer is rounded. Demand that
   // goes unmet before the delivery is lost, and isn't ordered for.
-  past_or_covered = max(i128(usable) * rate.days, i128(rate.tablets) * lead_days)
+  past_or_covered = max(cover, i128(rate.tablets) * lead_days)
   shortfall = i128(rate.tablets) * horizon_days - past_or_covered
   if shortfall <= 0 { return 0 }
   (shortfall - 1) / (i128(carton) * rate.days) + 1
@@ -148,20 +158,14 @@ pub proof fn supply_never_outlasts_expiry(
   require every lot in lots { days_from(lot.expiry, last_expiry) >= 0 }
   require days_from(counted, schedule.today) >= 0
 
-  claim if assess(lots, counted, rate, schedule, carton).days_left is some(days) {
+  claim if assess(lots, counted, rate, schedule, carton) returns found
+      and found.days_left is some(days) {
     days <= max(days_from(schedule.today, last_expiry), 0)
   }
 
-  // The cover is used by some lot's expiry date, and so by the last one.
-  cover = expiry.total_usable(assess(lots, counted, rate, schedule, carton).outcomes)
+  // Nothing is in date after the last expiry date, so the lots can't last past it.
   life = max(days_from(counted, last_expiry), 0)
-  prove every lot in lots {
-    if expiry.is_used_by(cover, rate, counted, lot.expiry) {
-      cover * rate.days <= rate.tablets * life
-    }
-  }
-
-  prove cover * rate.days <= rate.tablets * life
+  prove expiry.in_date_after(lots, counted, life) == 0
 }
 
 // A clinic that uses an item is always sent some if all that it has will expire before the
@@ -176,21 +180,12 @@ pub proof fn expiring_stock_never_blocks_an_order(
   require every lot in lots { days_from(lot.expiry, schedule.delivery) > 0 }
   require days_from(counted, schedule.today) >= 0, rate.tablets > 0
 
-  claim assess(lots, counted, rate, schedule, carton).cartons >= 1
+  claim if assess(lots, counted, rate, schedule, carton) returns found { found.cartons >= 1 }
 
   // The order has to last at least a day.
   time.epoch_day_is_monotonic(schedule.delivery, schedule.following)
 
-  // The cover is used by some lot's expiry date.
+  // Nothing is in date when it arrives, so the lots can't last for that day.
   time.epoch_day_is_monotonic(schedule.today, schedule.delivery)
-  cover = expiry.total_usable(assess(lots, counted, rate, schedule, carton).outcomes)
-  lead = days_from(counted, schedule.delivery) - 1
-  prove every lot in lots {
-    if expiry.is_used_by(cover, rate, counted, lot.expiry) {
-      cover * rate.days <= rate.tablets * lead
-    }
-  }
-
-  // So none of it is left when the order arrives.
-  prove cover * rate.days <= rate.tablets * lead
+  prove expiry.in_date_after(lots, counted, days_from(counted, schedule.delivery) - 1) == 0
 }

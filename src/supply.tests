@@ -1,3 +1,5 @@
+import ./packs { Tablets }
+
 const ten_a_day = Rate { tablets: 300, days: 30 }
 
 fn day(number: Int) -> Date {
