@@ -60,6 +60,13 @@ test "a quote that isn't closed never swallows rows in silence" {
   expect problems_in("name,count,\"remarks\na,1,\n") == ["1: a quote isn't closed"]
 }
 
+const joins_rows = "a stray quote joins this row to a later one"
+
+test "two ditto marks never swallow rows in silence" {
+  expect problems_in("name,count,remarks\na,1,late\nb,2,\"\nc,3,\"\nd,13,\n")
+    == ["3: {joins_rows}", "5: unlucky"]
+}
+
 test "line breaks in quoted cells count towards a row's line" {
   expect problems_in("name,count,\"any\nremarks\"\na,13,\"very\n\nlate\"\nb,13,\n")
     == ["3: unlucky", "6: unlucky"]
