@@ -71,3 +71,37 @@ test "line breaks in quoted cells count towards a row's line" {
   expect problems_in("name,count,\"any\nremarks\"\na,13,\"very\n\nlate\"\nb,13,\n")
     == ["3: unlucky", "6: unlucky"]
 }
+
+// What someone might put in a column that isn't used.
+table Remark       | cell: Str                                 | is_stray: Bool {
+  plain            | "late"                                    | false
+  quoted           | "\"late, again\""                         | false
+  two_lines        | "\"late, again, sorry\nvan, road, rain\"" | false
+  ends_in_a_word   | "\"late\nagain\""                         | false
+  ditto            | "\""                                      | true
+  opens            | "\"late"                                  | true
+  opens_with_comma | "\"late, again"                           | true
+  inches           | "box of 5\""                              | true
+}
+
+type Remarks = List<Remark> where 1 <= it.size <= 6  // The first is in the header.
+type Column = Int where 0 <= it <= 2
+
+test "every row is read or the file is refused, whatever the remarks" (
+  remarks: Remarks,
+  column: Column,
+) {
+  var text = "", names = List<Text>()
+  for at, remark in remarks {
+    var cells: List<Text> = if at == 0 { ["name", "count"] } else { ["row {at}", "{at}"] }
+    if at > 0 { names.push(cells[0]) }
+    cells.insert(column, remark.cell)
+    text += cells.join(",") + "\n"
+  }
+
+  if remarks.any(remark => remark.is_stray) {
+    expect read_names(text) fails BadSheet { .. }
+  } else {
+    expect read_names(text) == names
+  }
+}
