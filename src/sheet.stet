@@ -16,15 +16,27 @@ pub fn each_row<T: csv.Csv + Owned>(file: Str, text: Str, handle: fn(T, Int) fai
   separator = csv.guess_separator(text)
   var reader = csv.named_line_reader(separator), problems = List<Problem>()
   reader.max_row_bytes = system.no_limit
-  header_lines = read_header(lines, separator, csv.column_names<T>(), edit reader) catch problem {
+  wanted = csv.column_names<T>()
+  (header_start, header_end) = read_header(lines, separator, wanted, edit reader) catch problem {
     fail BadSheet { file, problems: [problem] }
   }
 
-  for at in header_lines..lines.size + 1 {
+  if count_rows<T>(lines[..header_end], reader.names, separator) > 0 {
+    fail BadSheet { file, problems: [Problem { line: header_start, message: stray_quote }] }
+  }
+
+  for at in header_end..lines.size + 1 {
     step = read_line(edit reader, lines.get(at))
     if step is :need_input or is_blank(reader, step, separator) { continue }
 
-    line = reader.line + header_lines - 1  // The reader was given the header as one line.
+    line = reader.line + header_end - 1  // The reader was given the header as one line.
+    if step is :row
+        and line <= at
+        and count_rows<T>(lines[line - 1..at + 1], reader.names, separator) > 1 {
+      problems.push(Problem { line, message: stray_quote })
+      continue
+    }
+
     handle(decode<T>(reader, step), line) catch e {
       problems.push(Problem { line, message: e.message })
     }
@@ -34,13 +46,13 @@ pub fn each_row<T: csv.Csv + Owned>(file: Str, text: Str, handle: fn(T, Int) fai
 }
 
 // Gives `rows` the header, with the wanted names in lower case and the others left blank. It
-// returns the number of lines up to the header's end.
+// returns the numbers of the header's first and last lines.
 fn read_header(
   lines: [Str],
   separator: csv.Separator,
   wanted: [Text],
   edit rows: csv.LineReader,
-) -> Size {
+) -> (Int, Size) {
   var reader = csv.line_reader(separator), names = List<Text>(), used = 0
   while names.is_empty() and used <= lines.size {
     step = read_line(edit reader, lines.get(used))
@@ -62,7 +74,34 @@ fn read_header(
 
   header = names.map(name => if wanted.has(name) { name } else { "" }).join("{Char(separator)}")
   if rows.add_line(header) is :invalid(kind) { fail Problem { line, message: "{kind.message()}" } }
-  used
+  (line, used)
+}
+
+const stray_quote = "a stray quote joins this row to a later one"
+
+// Counts the lines that could each have been meant as a row. Two stray quotes, such as ditto marks,
+// make valid CSV in which all the rows between them are one cell.
+fn count_rows<T: csv.Csv + Owned>(lines: [Str], names: [Text], separator: csv.Separator) -> Int {
+  header = names.join("{Char(separator)}")
+  lines.count(line => {
+    quote_repairs(line, separator, names.size).any(repaired => {
+      rows = csv.decode<T>("{header}\n{repaired}", separator, trimmed) catch _ { return false }
+      not rows.is_empty()
+    })
+  })
+}
+
+// Returns the line without its first quote, and with a closing quote after each of its last cells.
+fn quote_repairs(line: Str, separator: csv.Separator, columns: Size) -> List<Text> {
+  (before, after) = line.cut('"')
+  var repairs: List<Text> = [before + (after else "")], start = line
+  for _ in 0..columns {
+    repairs.push("{start}\"{line[start.size..]}")
+    (shorter, some(_)) = start.cut_last(separator) else break
+    start = shorter
+  }
+
+  repairs
 }
 
 // `line` is none at the end of the file.
@@ -76,11 +115,11 @@ fn is_blank(reader: csv.LineReader, step: csv.LineResult, separator: csv.Separat
   reader.raw_lines().all(byte => byte == separator or byte.is_space())
 }
 
+const trimmed = csv.RecordOptions { trim_cells: true }
+
 fn decode<T: csv.Csv + Owned>(reader: csv.LineReader, step: csv.LineResult) -> T {
   if step is :invalid(kind) { fail BadRow { message: "{kind.message()}" } }
-  reader.decode<T>(csv.RecordOptions { trim_cells: true }) catch e {
-    fail BadRow { message: "{e.column}: {e.message}" }
-  }
+  reader.decode<T>(trimmed) catch e { fail BadRow { message: "{e.column}: {e.message}" } }
 }
 
 pub type Name = Text where not it.is_blank(), "can't be blank"
