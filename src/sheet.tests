@@ -50,6 +50,15 @@ test "a blank row is ignored, wherever it is and however many cells it has" {
   expect problems_in("{blank}\nname,count\n{blank}\na,13\n") == ["4: unlucky"]
 }
 
+test "a short row of empty quoted cells is blank" {
+  expect read_names("name,count,remarks\n\"\",\"\"\na,1,\n") == ["a"]
+}
+
+test "blank rows before the header don't hide the separator" {
+  expect read_names(" \nname|count\na|1\n") == ["a"]
+  expect read_names(" \n".repeat(20) + "name;count\na;1\n") == ["a"]
+}
+
 test "a column may be repeated only if it isn't used" {
   expect read_names("remarks,name,remarks,count\nx,a,y,1\n") == ["a"]
   expect problems_in("name,count,Count\na,1,2\nb,1,2\n") == ["1: two columns have the same name"]
