@@ -114,3 +114,24 @@ test "every row is read or the file is refused, whatever the remarks" (
     expect read_names(text) == names
   }
 }
+
+table BlankCell | cell: Str {
+  empty         | ""
+  spaces        | "  "
+  quoted        | "\"\""
+  quoted_space  | "\" \""
+}
+
+type BlankCells = List<BlankCell> where it.size <= 4
+type Copies = Int where 0 <= it <= 30
+data BlankRows { cells: BlankCells, copies: Copies }
+
+test "blank rows change nothing but line numbers, with any separator" (gaps: [BlankRows; 3]) {
+  for separator in [",", ";", "\t", "|"] {
+    blanks =
+      gaps.map(gap => (gap.cells.map(it => it.cell).join(separator) + "\n").repeat(gap.copies))
+    text = "{blanks[0]}name{separator}count\n{blanks[1]}a{separator}1\n{blanks[2]}"
+    expect read_names(text) == ["a"]
+    expect problems_in(text + "b{separator}13") == ["{text.count("\n") + 1}: unlucky"]
+  }
+}
