@@ -52,7 +52,7 @@ SPEC.md is a short brief, so these were decided without the owner.
 - A clinic with a delivery to come and no reports is named on standard error, and the exit code is
   still 0. An item that a clinic never reported isn't listed for it.
 - Clinics and items are sorted by name, and strengths as text.
-- Columns may come in any order, and other columns and blank rows are ignored. The separator is
-  detected, so a spreadsheet's semicolons work. A column that's used may not be repeated.
+- Columns may come in any order, and other columns and blank rows are ignored. The header may be
+  separated by commas, semicolons, tabs or bars. A column that's used may not be repeated.
 - A quoted cell may have several lines. But if two of its row's lines each read as a row, it's refused,
   since stray quotes such as ditto marks would hide all but one of them.

@@ -13,26 +13,24 @@ pub data BadSheet { file: Text, problems: List<Problem> }
 // user can mend them all at once, and then fails if there were any.
 pub fn each_row<T: csv.Csv + Owned>(file: Str, text: Str, handle: fn(T, Int) fails BadRow) {
   lines = text.lines()
-  separator = csv.guess_separator(text)
-  var reader = csv.named_line_reader(separator), problems = List<Problem>()
-  reader.max_row_bytes = system.no_limit
-  wanted = csv.column_names<T>()
-  (header_start, header_end) = read_header(lines, separator, wanted, edit reader) catch problem {
+  separator = find_separator<T>(lines) else csv.guess_separator(text)
+  header = read_header<T>(lines, separator) catch problem {
     fail BadSheet { file, problems: [problem] }
   }
 
-  if count_rows<T>(lines[..header_end], reader.names, separator) > 0 {
-    fail BadSheet { file, problems: [Problem { line: header_start, message: stray_quote }] }
+  var reader = csv.named_line_reader(separator), problems = List<Problem>()
+  reader.max_row_bytes = system.no_limit
+  if reader.add_line(header.text) is :invalid(kind) {
+    fail BadSheet { file, problems: [Problem { line: header.line, message: "{kind.message()}" }] }
   }
 
-  for at in header_end..lines.size + 1 {
+  for at in header.last_line..lines.size + 1 {
     step = read_line(edit reader, lines.get(at))
     if step is :need_input or is_blank(reader, step, separator) { continue }
 
-    line = reader.line + header_end - 1  // The reader was given the header as one line.
-    if step is :row
-        and line <= at
-        and count_rows<T>(lines[line - 1..at + 1], reader.names, separator) > 1 {
+    line = reader.line + header.last_line - 1  // The reader was given the header as one line.
+    has_several_lines = step is :row and line <= at
+    if has_several_lines and count_rows<T>(lines[line - 1..at + 1], header) > 1 {
       problems.push(Problem { line, message: stray_quote })
       continue
     }
@@ -45,14 +43,22 @@ pub fn each_row<T: csv.Csv + Owned>(file: Str, text: Str, handle: fn(T, Int) fai
   if not problems.is_empty() { fail BadSheet { file, problems } }
 }
 
-// Gives `rows` the header, with the wanted names in lower case and the others left blank. It
-// returns the numbers of the header's first and last lines.
-fn read_header(
-  lines: [Str],
-  separator: csv.Separator,
-  wanted: [Text],
-  edit rows: csv.LineReader,
-) -> (Int, Size) {
+const separators: List<csv.Separator> = [',', ';', '\t', '|']
+
+// Only the header decides, since blank or bad rows can mislead a guess.
+fn find_separator<T: csv.Csv + Owned>(lines: [Str]) -> csv.Separator? {
+  for separator in separators {
+    _ = read_header<T>(lines, separator) catch _ { continue }
+    return separator
+  }
+
+  none
+}
+
+// `text` has the wanted names in lower case, and the others left blank.
+data Header { text: Text, separator: csv.Separator, line: Int, last_line: Size }
+
+fn read_header<T: csv.Csv + Owned>(lines: [Str], separator: csv.Separator) -> Header {
   var reader = csv.line_reader(separator), names = List<Text>(), used = 0
   while names.is_empty() and used <= lines.size {
     step = read_line(edit reader, lines.get(used))
@@ -67,28 +73,35 @@ fn read_header(
   }
 
   line = if names.is_empty() { 1 } else { reader.line }
+  wanted = csv.column_names<T>()
   missing = wanted.filter(name => not names.has(name))
   if not missing.is_empty() {
     fail Problem { line, message: "the header lacks {missing.join(", ")}" }
   }
 
-  header = names.map(name => if wanted.has(name) { name } else { "" }).join("{Char(separator)}")
-  if rows.add_line(header) is :invalid(kind) { fail Problem { line, message: "{kind.message()}" } }
-  (line, used)
+  text = names.map(name => if wanted.has(name) { name } else { "" }).join("{Char(separator)}")
+  header = Header { text, separator, line, last_line: used }
+  if count_rows<T>(lines[line - 1..used], header) > 0 {
+    fail Problem { line, message: stray_quote }
+  }
+
+  header
 }
 
 const stray_quote = "a stray quote joins this row to a later one"
 
 // Counts the lines that could each have been meant as a row. Two stray quotes, such as ditto marks,
 // make valid CSV in which all the rows between them are one cell.
-fn count_rows<T: csv.Csv + Owned>(lines: [Str], names: [Text], separator: csv.Separator) -> Int {
-  header = names.join("{Char(separator)}")
+fn count_rows<T: csv.Csv + Owned>(lines: [Str], header: Header) -> Int {
+  columns = header.text.split(header.separator).count()
   lines.count(line => {
-    quote_repairs(line, separator, names.size).any(repaired => {
-      rows = csv.decode<T>("{header}\n{repaired}", separator, trimmed) catch _ { return false }
-      not rows.is_empty()
-    })
+    quote_repairs(line, header.separator, columns).any(repaired => is_row<T>(repaired, header))
   })
+}
+
+fn is_row<T: csv.Csv + Owned>(line: Str, header: Header) -> Bool {
+  rows = csv.decode<T>("{header.text}\n{line}", header.separator, trimmed) catch _ { return false }
+  not rows.is_empty()
 }
 
 // Returns the line without its first quote, and with a closing quote after each of its last cells.
@@ -112,7 +125,7 @@ fn read_line(edit reader: csv.LineReader, line: Str?) -> csv.LineResult {
 // A blank row may have the wrong number of cells, and then only its text is known.
 fn is_blank(reader: csv.LineReader, step: csv.LineResult, separator: csv.Separator) -> Bool {
   if step is :row { return reader.row.all(cell => cell.is_blank()) }
-  reader.raw_lines().all(byte => byte == separator or byte.is_space())
+  reader.raw_lines().all(byte => byte == separator or byte == '"' or byte.is_space())
 }
 
 const trimmed = csv.RecordOptions { trim_cells: true }
