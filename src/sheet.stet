@@ -56,7 +56,7 @@ fn find_separator<T: csv.Csv + Owned>(lines: [Str]) -> csv.Separator? {
 }
 
 // `text` has the wanted names in lower case, and the others left blank.
-data Header { text: Text, separator: csv.Separator, line: Int, last_line: Size }
+data Header { text: Text, columns: Size, separator: csv.Separator, line: Int, last_line: Size }
 
 fn read_header<T: csv.Csv + Owned>(lines: [Str], separator: csv.Separator) -> Header {
   var reader = csv.line_reader(separator), names = List<Text>(), used = 0
@@ -80,7 +80,7 @@ fn read_header<T: csv.Csv + Owned>(lines: [Str], separator: csv.Separator) -> He
   }
 
   text = names.map(name => if wanted.has(name) { name } else { "" }).join("{Char(separator)}")
-  header = Header { text, separator, line, last_line: used }
+  header = Header { text, columns: names.size, separator, line, last_line: used }
   if count_rows<T>(lines[line - 1..used], header) > 0 {
     fail Problem { line, message: stray_quote }
   }
@@ -93,9 +93,9 @@ const stray_quote = "a stray quote joins this row to a later one"
 // Counts the lines that could each have been meant as a row. Two stray quotes, such as ditto marks,
 // make valid CSV in which all the rows between them are one cell.
 fn count_rows<T: csv.Csv + Owned>(lines: [Str], header: Header) -> Int {
-  columns = header.text.split(header.separator).count()
   lines.count(line => {
-    quote_repairs(line, header.separator, columns).any(repaired => is_row<T>(repaired, header))
+    is_row<T>(without_first_quote(line), header)
+      or (with_quote_closed(line, header) is some(closed) and is_row<T>(closed, header))
   })
 }
 
@@ -104,17 +104,19 @@ fn is_row<T: csv.Csv + Owned>(line: Str, header: Header) -> Bool {
   not rows.is_empty()
 }
 
-// Returns the line without its first quote, and with a closing quote after each of its last cells.
-fn quote_repairs(line: Str, separator: csv.Separator, columns: Size) -> List<Text> {
+fn without_first_quote(line: Str) -> Text {
   (before, after) = line.cut('"')
-  var repairs: List<Text> = [before + (after else "")], start = line
-  for _ in 0..columns {
-    repairs.push("{start}\"{line[start.size..]}")
-    (shorter, some(_)) = start.cut_last(separator) else break
-    start = shorter
-  }
+  before + (after else "")
+}
 
-  repairs
+// Closes a quote that the line leaves open, at the place that gives it the header's number of
+// cells.
+fn with_quote_closed(line: Str, header: Header) -> Text? {
+  rows = csv.rows("{line}\"", header.separator) catch _ { return none }
+  cells = try rows.first()
+  var start = line
+  for _ in cells.size..header.columns { start = start.cut_last(header.separator).0 }
+  "{start}\"{line[start.size..]}"
 }
 
 // `line` is none at the end of the file.

@@ -76,6 +76,12 @@ test "two ditto marks never swallow rows in silence" {
     == ["3: {joins_rows}", "5: unlucky"]
 }
 
+test "a remark of two lines is read quickly in a sheet with all of Excel's columns" {
+  unused = ",".repeat(16_384 - 3)
+  rows = "a,1,\"very\nlate\"{unused}\n".repeat(20)
+  expect read_names("name,count,remarks{unused}\n{rows}").size == 20
+}
+
 test "line breaks in quoted cells count towards a row's line" {
   expect problems_in("name,count,\"any\nremarks\"\na,13,\"very\n\nlate\"\nb,13,\n")
     == ["3: unlucky", "6: unlucky"]
