@@ -125,8 +125,10 @@ test "a name can't control the terminal" with scenarios {
       write_file("in/{name}.csv", text.replace("Zinc", "\u{1b}[2J").replace("Lake", "\u{1b}[2J"))
     }
 
-    ran = run_command("in --on 2027-01-07")
-    expect ran.exit_code == 0 and not ran.stdout.contains("\u{1b}")
+    for command in ["in --on 2027-01-07", "in --on 2027-01-07 --csv"] {
+      ran = run_command(command)
+      expect ran.exit_code == 0 and not ran.stdout.contains("\u{1b}")
+    }
   })
 }
 
