@@ -51,6 +51,8 @@ SPEC.md is a short brief, so these were decided without the owner.
   notes.
 - A clinic with a delivery to come and no reports is named on standard error, and the exit code is
   still 0. An item that a clinic never reported isn't listed for it.
+- A control character in a name is printed as U+FFFD, except that CSV keeps tabs and line breaks. In
+  CSV, a name that a spreadsheet would run as a formula gets a ' before it.
 - Clinics and items are sorted by name, and strengths as text.
 - Columns may come in any order, and other columns and blank rows are ignored. The header may be
   separated by commas, semicolons, tabs or bars. A column that's used may not be repeated.

@@ -162,5 +162,17 @@ pub fn as_csv(plan: Plan) -> Text {
     }
   }
 
-  writer.take_text()
+  safe_csv(writer.take_text())
+}
+
+// CSV may go to a terminal too. But programs match its names, so unlike a table it keeps the tabs,
+// line breaks and direction marks that someone could have meant.
+fn safe_csv(text: Str) -> Text {
+  var safe = ""
+  for char in text.chars {
+    is_control = char is '\u{0}'..='\u{1f}' | '\u{7f}'..='\u{9f}'
+    safe.push_char(if is_control and char != '\t' and char != '\n' { '\u{fffd}' } else { char })
+  }
+
+  safe
 }
