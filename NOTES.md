@@ -13,6 +13,17 @@ SPEC.md is a short brief, so these were decided without the owner.
    that is 30 days unless the user says otherwise.
 4. **Can the ordered cartons expire before they're used?** The warehouse's own stock isn't an input,
    so they're taken to outlast both the clinic's stock and the time that the order covers.
+5. **Should a period whose last batch expired partway through get a note?** `days_empty` is believed,
+   as the owner asked. So 100 tablets from a batch that expired on 5 December, with `days_empty` 0,
+   give 3.23 a day for the month and not 20.00, with no warning about the rate.
+6. **Should a batch that the latest period leaves out get a note?** It's taken to be gone, even if
+   the period before had plenty in date. So a forgotten row raises the order with no warning.
+7. **Should an old count get a note?** It does only if deliveries.csv still lists a delivery since
+   then. With only future dates there, a count from a year ago is used with no warning.
+8. **Should stock that has all expired get figures, if there's no rate?** Months and waste are `?`,
+   though they'd be 0.0 and all of it at any rate.
+9. **Should waste be rounded up?** It is, so an item that's expected to use less than a tablet before
+   it expires shows as all waste, though it's supplied until then. Rounding down would show one less.
 
 ## Rules that must always hold
 1. Days with an empty shelf never lower the estimated rate of use.
@@ -36,8 +47,7 @@ SPEC.md is a short brief, so these were decided without the owner.
 - A delivery can be used on the day that it comes. It's too late to order for one on the day of the plan.
 - Months are rounded down to a tenth. Daily use is shown rounded up to a hundredth, but all else is
   worked out from the exact rate.
-- Waste is rounded up to whole tablets, and that rounding never shortens the supply. So an item that's
-  expected to use less than a tablet before it expires shows as all waste, and is supplied until then.
+- Waste is rounded up to whole tablets, and that rounding never shortens the supply.
 - An item that was in stock and never used has no figure for months, is all waste, and isn't ordered.
 - With no rate of use, months and waste are unknown too, unless nothing is on hand.
 - Names of clinics, medicines, batches and columns match in any case. A strength has to be written
@@ -46,7 +56,7 @@ SPEC.md is a short brief, so these were decided without the owner.
 - One bad row stops the whole plan. The bad rows of the first file that has any are listed together,
   and overlaps and periods with no batch in date are looked for once the rows are good.
 - Every period that's refused for having no batch in date is listed, at its first line, item by item
-  and earliest first. An item whose periods overlap gets only its overlap problem.
+  and earliest first. An item whose periods overlap gets only its earliest overlap's problem.
 - Each doubtful period that isn't refused gets its own note, earliest first, after the item's other
   notes.
 - A clinic with a delivery to come and no reports is named on standard error, and the exit code is

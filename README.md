@@ -23,10 +23,11 @@ That prints a table like this for each clinic. Order is in cartons, and the othe
 | `--csv` | Print CSV, with a row for each clinic and item |
 
 It exits with 1 for bad rows, which it lists by file and line, with 2 for a bad option or a file
-that can't be read, and with 3 if output was lost.
+that can't be read, with 3 if output was lost, and with 141 if its pipe was closed.
 
 ## Input
-The folder holds four UTF-8 CSV files, as example/ does. Dates are written as 2027-01-31.
+The folder holds four UTF-8 CSV files, as example/ does. Dates are written as 2027-01-31. A link that
+leads out of the folder isn't followed.
 
 | File | Columns | One row for each |
 |-|-|-|
@@ -78,6 +79,8 @@ From rows to periods:
   batches and on hand. It changes nothing for another clinic, medicine, strength or period.
 - Recording a row fails if and only if it has an unknown name or an impossible period, can't be
   converted or counted, or contradicts itself or its period's earlier rows. Then there's no plan.
+  So too if a period ends after the day of the plan. That no other row is refused before it's
+  recorded is only tested.
 
 From periods to the plan:
 - An item's periods are refused if and only if two overlap, their total use is too large to hold, or
