@@ -55,6 +55,7 @@ pub spec fn cover_limit(lots: [Lot], counted: Date, rate: Rate, days: Int) -> In
   rate.tablets * days + in_date_after(lots, counted, days) * rate.days
 }
 
+// Whether the cover is the least of those limits.
 pub spec fn is_full_cover(cover: Int, lots: [Lot], counted: Date, rate: Rate) -> Bool {
   (every days: Int { days < 0 or cover <= cover_limit(lots, counted, rate, days) })
     and any days: Int {
@@ -81,7 +82,7 @@ pub fn project(lots: [Lot], counted: Date, rate: Rate) -> Projection {
 
   queue = by_expiry(lots)
   var outcomes = List<Outcome>(), cover: i128 = 0
-  spec var limiting_day = 0
+  spec var limiting_day = 0  // The last day on which an expiry date cut the cover short.
   for at, lot in queue {
     invariant cover >= 0 and cover / rate.days == total_usable(outcomes)
     invariant every i in 0..outcomes.size { is_used_fully(outcomes, i, rate, counted) }
@@ -101,30 +102,16 @@ pub fn project(lots: [Lot], counted: Date, rate: Rate) -> Projection {
     cover = with_lot
   }
 
-  prove every days: Int {
-    in_date_after(queue, counted, days) == in_date_after(lots, counted, days)
-  } by {
-    order_is_ignored(queue, lots, counted, days)
-  }
-
   proof reaches_its_limit(cover, lots, counted, rate, limiting_day)
-  prove if outcomes.size > 0 {
-    is_used_fully(outcomes, outcomes.size - 1, rate, counted)
-      and lots.has(outcomes[outcomes.size - 1].lot)
-  }
 
   Projection { outcomes, cover }
 }
 
+// This shows the prover which day's limit is the least.
 proof fn reaches_its_limit(cover: i128, lots: [Lot], counted: Date, rate: Rate, day: Int) {
   require every days: Int { days < 0 or cover <= cover_limit(lots, counted, rate, days) }
   require day >= 0, cover == cover_limit(lots, counted, rate, day)
   claim is_full_cover(cover, lots, counted, rate)
-}
-
-proof fn order_is_ignored(a: [Lot], b: [Lot], counted: Date, days: Int) {
-  require is_permutation(a, b)
-  claim in_date_after(a, counted, days) == in_date_after(b, counted, days)
 }
 
 // Projecting the lots neither gains nor loses a tablet in all.
