@@ -52,8 +52,18 @@ its expiry date.
 - If it lists one, the stock may have been lost or transferred. The figures are kept, and a note
   asks you to check `days_empty`.
 
-That's the limit of the check. In any period that isn't refused, `days_empty` is believed, even if
-the last batch expired partway through.
+In any period that isn't refused, `days_empty` is believed.
+
+## Notes on weak reports
+These say that a report needs checking. They change no figure, and refuse nothing.
+
+**The last batch expired.** A period that lists a batch and isn't doubtful gets this note, however old
+it is, if its days after the latest expiry of all its batches are more than `days_empty`:
+
+    from 2026-12-01 to 2026-12-31 no batch was in date for 26 days, so check days_empty
+
+It goes by expiry dates alone. A listed batch counts until it expires, even if it came late, ran out
+early or has a row of zeros.
 
 ## How it's worked out
 - **Daily use** is all that was used, divided by all the days that the item was on the shelf.

@@ -148,7 +148,8 @@ fn run_hillside(rows: [Str], options: Str = "") -> CommandResult {
     samples.batches_header
       + "Amoxicillin,250 mg,NEW,2028-06,10,,\n"
       + "Amoxicillin,250 mg,OLD,2026-11,10,,\n"
-      + "Amoxicillin,250 mg,EDGE,2026-12-01,10,,\n",
+      + "Amoxicillin,250 mg,EDGE,2026-12-01,10,,\n"
+      + "Amoxicillin,250 mg,MID,2026-12-05,10,,\n",
   )
   write_file("in/deliveries.csv", "clinic,date\nHillside,2027-01-15\nHillside,2027-02-15\n")
   write_reports(rows.map(row => "Hillside,Amoxicillin,250 mg,{row}\n").join(""))
@@ -167,6 +168,18 @@ fn hillside_table(figures: Str, notes: [Str]) -> CommandResult {
 
 fn hillside_csv(row: Str) -> CommandResult {
   CommandResult { stdout: "{expected_csv.lines()[0]}\nHillside,Amoxicillin,250 mg,{row}\n" }
+}
+
+// The writer quotes every cell of a row that has several notes.
+fn quoted_hillside_csv(figures: Str, notes: [Str]) -> CommandResult {
+  cells = "Hillside,Amoxicillin,250 mg,{figures},".replace(",", "\",\"")
+  CommandResult { stdout: "{expected_csv.lines()[0]}\n\"{cells}{notes.join("; ")}\"\n" }
+}
+
+// The notes that have these words in them.
+fn hillside_notes(rows: [Str], words: Str) -> List<Text> {
+  notes = csv.rows(run_hillside(rows, "--csv").stdout, ',')[1][11]
+  notes.split_text("; ").map(note => "{note}").filter(note => note.contains(words))
 }
 
 fn no_batch_in_date(line: Int, days: Int) -> Text {
@@ -221,7 +234,34 @@ test "days_empty is believed if stock in date is left, or any was used" with sce
         "likely waste of 5 tablets in batch EDGE, expiry 2026-12-01",
       ])
     expect run_hillside([ran_out, "OLD,2026-12-01,2026-12-31,0,620 tablets,0"], "--csv")
-      == hillside_csv("2026-12-31,0,20.00,0.0,0,2027-01-15,2,1000,{runs_short}")
+      == quoted_hillside_csv("2026-12-31,0,20.00,0.0,0,2027-01-15,2,1000", [
+        runs_short,
+        "from 2026-12-01 to 2026-12-31 no batch was in date for 31 days, so check days_empty",
+      ])
+  })
+}
+
+test "a period whose last batch expired gets a note, unless days_empty allows for it"
+    with scenarios {
+  with_example(() => {
+    waste = "likely waste of 400 tablets in batch MID, expiry 2026-12-05"
+    note = "from 2026-12-01 to 2026-12-31 no batch was in date for 26 days, so check days_empty"
+    expect run_hillside(["MID,2026-12-01,2026-12-31,0,100 tablets,400 tablets"])
+      == hillside_table("    400       3.23     0.0    400      1", [runs_short, waste, note])
+    expect run_hillside(["MID,2026-12-01,2026-12-31,25,100 tablets,400 tablets"])
+      == hillside_table("    400      16.67     0.0    400      2", [runs_short, waste, note])
+    expect run_hillside(["MID,2026-12-01,2026-12-31,26,100 tablets,400 tablets"])
+      == hillside_table("    400      20.00     0.0    400      2", [runs_short, waste])
+  })
+}
+
+test "a row of zeros counts towards a period's latest expiry, and a blank batch doesn't"
+    with scenarios {
+  with_example(() => {
+    expired = "MID,2026-12-01,2026-12-06,0,100 tablets,0"
+    expect hillside_notes([expired, "NEW,2026-12-01,2026-12-06,0,0,0"], "days_empty") == []
+    expect hillside_notes([expired, ",2026-12-01,2026-12-06,0,0,0"], "days_empty")
+      == ["from 2026-12-01 to 2026-12-06 no batch was in date for 1 day, so check days_empty"]
   })
 }
 
@@ -260,6 +300,10 @@ fn Week.is_doubtful(self) -> Bool {
   @total_used() == 0 and @in_date().all(held => not held.is_left) and @days_empty < 7
 }
 
+fn Week.days_in_date(self) -> Int {
+  [0, 1, 2, 3, 4, 5, 6].count(day => @shelf.any(held => held.life.days >= day))
+}
+
 // Writes the weeks' batches and their shuffled rows, and returns the week of each row.
 fn write_weeks(weeks: [Week], seed: Int) -> List<Int> {
   var listed: Text = samples.batches_header, rows = List<(Int, Text)>()
@@ -287,14 +331,15 @@ fn expect_doubts_raised(weeks: [Week], seed: Int) {
   week_of_row = write_weeks(weeks, seed)
   var problems = "", notes = List<Text>()
   for at, week in weeks {
-    if not week.is_doubtful() { continue }
-    if week.in_date().is_empty() {
+    span = "from {week_day(at, 0)} to {week_day(at, 6)}"
+    if week.is_doubtful() and week.in_date().is_empty() {
       first_row = week_of_row.find(at) else panic("each week has a row")
       problems += no_batch_in_date(first_row + 2, 7)
-    } else {
-      notes.push(
-        "no usable stock shows from {week_day(at, 0)} to {week_day(at, 6)}, so check days_empty"
-      )
+    } else if week.is_doubtful() {
+      notes.push("no usable stock shows {span}, so check days_empty")
+    } else if 7 - week.days_empty > week.days_in_date() {
+      days = (7 - week.days_in_date()).with_noun("day", "days")
+      notes.push("{span} no batch was in date for {days}, so check days_empty")
     }
   }
 
@@ -307,14 +352,14 @@ fn expect_doubts_raised(weeks: [Week], seed: Int) {
   }
 
   for ran in [tables, as_csv] {
-    expect ran.exit_code == 0 and ran.stdout.count("no usable stock") == notes.size
+    expect ran.exit_code == 0 and ran.stdout.count("check days_empty") == notes.size
   }
 
   expect tables.stdout.ends_with(notes.map(note => "* Amoxicillin 250 mg: {note}\n").join(""))
   expect notes.is_empty() or as_csv.stdout.ends_with(notes.join("; ") + "\"\n")
 }
 
-test "each doubtful period is refused or noted, and no other is" (weeks: Weeks, seed: Int)
+test "each weak period is refused or noted, and no other is" (weeks: Weeks, seed: Int)
     with scenarios {
   set_time_limit(120s)
   with_example(() => {

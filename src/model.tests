@@ -289,6 +289,11 @@ fn History.notes(self) -> List<Text> {
     notes.push("the delivery of {day(next)} came after the count, so the order may be too large")
   }
 
+  notes + @period_notes()
+}
+
+fn History.period_notes(self) -> List<Text> {
+  var notes = List<Text>()
   for at, period in reverse @periods {
     (first, last) = span_of(@periods, at)
     has_usable = period.rows().any(((number, held)) => {
@@ -296,8 +301,20 @@ fn History.notes(self) -> List<Text> {
         and held.cartons + held.bottles + held.strips + held.loose > 0
     })
 
+    var out_of_date = 0
+    for now in first..=last {
+      if period.rows().all(((number, _)) => @item.batches[number].expires < now) {
+        out_of_date += 1
+      }
+    }
+
+    span = "from {day(first)} to {day(last)}"
     if period.days_in_stock > 0 and @item.used_in(period) == 0 and not has_usable {
-      notes.push("no usable stock shows from {day(first)} to {day(last)}, so check days_empty")
+      notes.push("no usable stock shows {span}, so check days_empty")
+    } else if not period.rows().is_empty()
+        and out_of_date > period.length() - period.days_in_stock {
+      days = out_of_date.with_noun("day", "days")
+      notes.push("{span} no batch was in date for {days}, so check days_empty")
     }
   }
 

@@ -4,6 +4,7 @@ import printf
 import unicode { Align }
 import ./expiry
 import ./plan { ClinicPlan, ItemPlan, Plan }
+import ./reports { WeakPeriod }
 import ./supply { Schedule }
 import ./usage { Rate }
 
@@ -88,11 +89,17 @@ fn notes(item: ItemPlan, schedule: Schedule) -> List<Text> {
     found.push("the delivery of {day} came after the count, so the order may be too large")
   }
 
-  for (first_day, last_day) in item.stock.doubtful_periods {
-    found.push("no usable stock shows from {first_day} to {last_day}, so check days_empty")
-  }
+  for period in item.stock.weak_periods { found.push(weak_period_note(period)) }
 
   found
+}
+
+fn weak_period_note(period: WeakPeriod) -> Text {
+  span = "from {period.first_day} to {period.last_day}"
+  match period.weakness {
+    :doubtful => "no usable stock shows {span}, so check days_empty"
+    :out_of_date(count) => "{span} no batch was in date for {days(count)}, so check days_empty"
+  }
 }
 
 fn days(count: Int) -> Text { count.with_noun("day", "days") }

@@ -19,8 +19,13 @@ pub data Stock {
   lots: List<Lot>,
   on_hand: Tablets,
   rate: Rate?,
-  doubtful_periods: List<(Date, Date)>,  // The first and last day of each, earliest first.
+  weak_periods: List<WeakPeriod>,  // The earliest comes first.
 }
+
+// A period whose days_empty is believed, and needs checking.
+pub data WeakPeriod { first_day: Date, last_day: Date, weakness: Weakness }
+
+pub type Weakness = doubtful | out_of_date(days: Int)
 
 pub spec fn Stock.adds_up(self) -> Bool { @on_hand == @lots.sum(lot => lot.tablets) }
 
@@ -120,7 +125,7 @@ fn Ledger.stocks(self) -> List<Stock> {
       result.get(at) is some(stock)
         and (stock.clinic, stock.item) == entry.key
         and stock.has_rate_of(entry.value)
-        and stock.has_doubts_of(entry.value)
+        and stock.has_weak_periods_of(entry.value)
         and stock.has_latest_count_of(entry.value)
     }
   }
@@ -333,6 +338,54 @@ fn Report.problem(self) -> Problem? {
   Problem { line: @line, message }
 }
 
+// Whether the period's last `days` days, and no others, come after the expiry of all that it lists.
+spec fn Report.is_out_of_date_for(self, days: Int) -> Bool {
+  last_good_day = @last_day.day_number() - days
+  0 <= days <= @period.days
+    and (days == 0 or every _, lot in @lots { lot.expiry.day_number() <= last_good_day })
+    and (days == @period.days or any _, lot in @lots { lot.expiry.day_number() >= last_good_day })
+}
+
+fn Report.days_out_of_date(self) -> Int {
+  claim @is_out_of_date_for(result)
+
+  last_expiry = @lots.map((_, lot) => lot.expiry.day_number()).max() else return @period.days
+  (@last_day.day_number() - last_expiry).clamp(0, @period.days)
+}
+
+// Whether it claims more days in stock than it had a batch in date.
+spec fn Report.outlasts_its_batches(self) -> Bool {
+  in_stock = @period.days - @period.days_empty
+  in_stock > 0 and every _, lot in @lots {
+    lot.expiry.day_number() - @first_day.day_number() + 1 < in_stock
+  }
+}
+
+spec fn Report.is_weak(self) -> Bool { @shows_no_stock() or @outlasts_its_batches() }
+
+spec fn WeakPeriod.describes(self, report: Report) -> Bool {
+  (@first_day, @last_day) == (report.first_day, report.last_day) and match @weakness {
+    :doubtful => report.shows_no_stock()
+    :out_of_date(days) => not report.shows_no_stock() and report.is_out_of_date_for(days)
+  }
+}
+
+fn Report.weak_period(self) -> WeakPeriod? {
+  claim (result is not none) == @is_weak()
+  claim if result is some(weak) { weak.describes(self) }
+
+  days = @days_out_of_date()
+  weakness: Weakness = if @is_doubtful() {
+    :doubtful
+  } else if days > @period.days_empty {
+    :out_of_date(days)
+  } else {
+    return none
+  }
+
+  WeakPeriod { first_day: @first_day, last_day: @last_day, weakness }
+}
+
 // The days that a period should count for in the rate of use. If it had no batch in date and used
 // nothing, there are none, whatever its days_empty says.
 spec fn Report.days_to_count(self) -> Int {
@@ -390,15 +443,13 @@ spec fn Stock.has_rate_of(self, history: History) -> Bool {
   found.days == days and found.tablets == history.values().sum(report => report.period.used)
 }
 
-// A doubtful period never passes in silence, and no other is doubted.
-spec fn Stock.has_doubts_of(self, history: History) -> Bool {
+// A weak period never passes in silence, and no other is questioned.
+spec fn Stock.has_weak_periods_of(self, history: History) -> Bool {
   (every report in history.values() {
-    if report.shows_no_stock() { @doubtful_periods.has((report.first_day, report.last_day)) }
+    not report.is_weak() or any weak in @weak_periods { weak.describes(report) }
   })
-    and every span in @doubtful_periods {
-      any report in history.values() {
-        report.shows_no_stock() and span == (report.first_day, report.last_day)
-      }
+    and every weak in @weak_periods {
+      any report in history.values() { report.is_weak() and weak.describes(report) }
     }
 }
 
@@ -417,7 +468,7 @@ fn summarize(clinic: Str, item: Item, history: History) -> Stock {
   claim if fails BadSheet(bad) { not bad.problems.is_empty() }
   claim if succeeds { result.clinic == clinic and result.item == item }
   claim if succeeds { result.has_rate_of(history) }
-  claim if succeeds { result.has_doubts_of(history) }
+  claim if succeeds { result.has_weak_periods_of(history) }
   claim if succeeds { result.has_latest_count_of(history) }
 
   reports = in_order(history)
@@ -444,10 +495,6 @@ fn summarize(clinic: Str, item: Item, history: History) -> Stock {
   proof permutation_sum(reports, history.values(), report => report.days_to_count())
   proof permutation_sum(reports, history.values(), report => report.period.used)
 
-  doubtful_periods = reports
-    .filter(report => report.is_doubtful())
-    .map(report => (report.first_day, report.last_day))
-
   // Sorting by name keeps the order of the rows from deciding between batches that expire together.
   lots = latest.lots.values().sorted_by(lot => lot.batch)
   Stock {
@@ -457,6 +504,6 @@ fn summarize(clinic: Str, item: Item, history: History) -> Stock {
     lots,
     on_hand: latest.on_hand,
     rate,
-    doubtful_periods,
+    weak_periods: reports.filter_map(report => report.weak_period()),
   }
 }
