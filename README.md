@@ -65,6 +65,14 @@ it is, if its days after the latest expiry of all its batches are more than `day
 It goes by expiry dates alone. A listed batch counts until it expires, even if it came late, ran out
 early or has a row of zeros.
 
+**A forgotten row.** A batch that an item's latest period doesn't list is taken to be gone. It gets
+this note if the period before left tablets of it, and it expires after the latest count:
+
+    batch NEW had 5,000 tablets on 2026-11-30, and is missing from the latest count
+
+Only those two periods are compared, so a batch that dropped out earlier gets no note. Nor does one
+with a row of zeros.
+
 ## How it's worked out
 - **Daily use** is all that was used, divided by all the days that the item was on the shelf.
 - **Waste** is what won't be used by its expiry date, if the latest count is used at that rate,

@@ -149,7 +149,11 @@ fn run_hillside(rows: [Str], options: Str = "") -> CommandResult {
       + "Amoxicillin,250 mg,NEW,2028-06,10,,\n"
       + "Amoxicillin,250 mg,OLD,2026-11,10,,\n"
       + "Amoxicillin,250 mg,EDGE,2026-12-01,10,,\n"
-      + "Amoxicillin,250 mg,MID,2026-12-05,10,,\n",
+      + "Amoxicillin,250 mg,MID,2026-12-05,10,,\n"
+      + "Amoxicillin,250 mg,END,2026-12-31,10,,\n"
+      + "Amoxicillin,250 mg,SOON,2027-01-01,10,,\n"
+      + "Amoxicillin,250 mg,TWIN,2028-06-30,10,,\n"
+      + "Amoxicillin,250 mg,NEXT,2028-09-30,10,,\n",
   )
   write_file("in/deliveries.csv", "clinic,date\nHillside,2027-01-15\nHillside,2027-02-15\n")
   write_reports(rows.map(row => "Hillside,Amoxicillin,250 mg,{row}\n").join(""))
@@ -262,6 +266,59 @@ test "a row of zeros counts towards a period's latest expiry, and a blank batch 
     expect hillside_notes([expired, "NEW,2026-12-01,2026-12-06,0,0,0"], "days_empty") == []
     expect hillside_notes([expired, ",2026-12-01,2026-12-06,0,0,0"], "days_empty")
       == ["from 2026-12-01 to 2026-12-06 no batch was in date for 1 day, so check days_empty"]
+  })
+}
+
+test "a batch that the latest count leaves out is gone, and gets a note" with scenarios {
+  with_example(() => {
+    rows = [
+      "NEXT,2026-12-01,2026-12-31,0,620 tablets,400 tablets",
+      "NEW,2026-11-01,2026-11-30,0,600 tablets,5000 tablets",
+    ]
+    note = "batch NEW had 5,000 tablets on 2026-11-30, and is missing from the latest count"
+    expect run_hillside(rows, "--csv")
+      == hillside_csv("2026-12-31,400,20.00,0.4,0,2027-01-15,2,1000,\"{note}\"")
+  })
+}
+
+test "a batch isn't missing if it ran out, or had expired by the end of the count" with scenarios {
+  with_example(() => {
+    expect run_hillside([
+      "END,2026-11-01,2026-11-30,0,300 tablets,50 tablets",
+      "NEW,2026-11-01,2026-11-30,0,300 tablets,0",
+      "MID,2026-12-01,2026-12-31,26,100 tablets,400 tablets",
+    ])
+      == hillside_table("    400      20.00     0.0    400      2", [
+        runs_short,
+        "likely waste of 400 tablets in batch MID, expiry 2026-12-05",
+      ])
+  })
+}
+
+test "a batch isn't missing if it has a row of zeros, or dropped out earlier" with scenarios {
+  with_example(() => {
+    expect run_hillside([
+      "SOON,2026-10-01,2026-10-31,0,620 tablets,90 tablets",
+      "NEW,2026-11-01,2026-11-30,0,600 tablets,5000 tablets",
+      "{each("NEW", "new")},2026-12-01,2026-12-31,0,0,0",
+      "NEXT,2026-12-01,2026-12-31,0,620 tablets,400 tablets",
+    ]) == hillside_table("    400      20.00     0.4      0      2", [])
+  })
+}
+
+test "missing batches go by expiry and then by name, even after a gap" with scenarios {
+  with_example(() => {
+    rows = [
+      "TWIN,2026-10-01,2026-10-31,0,0,3 tablets",
+      ",2026-12-01,2026-12-31,31,0,0",
+      "NEW,2026-10-01,2026-10-31,0,0,2 tablets",
+      "SOON,2026-10-01,2026-10-31,0,0,1 tablet",
+    ]
+    expect hillside_notes(rows, "missing") == [
+      "batch SOON had 1 tablet on 2026-10-31, and is missing from the latest count",
+      "batch NEW had 2 tablets on 2026-10-31, and is missing from the latest count",
+      "batch TWIN had 3 tablets on 2026-10-31, and is missing from the latest count",
+    ]
   })
 }
 

@@ -186,10 +186,10 @@ fn World.refusals(self, rows: [Row]) -> List<Problem> {
   found
 }
 
-// The tablets of each batch at the latest count.
-fn History.shelf(self) -> List<Int> {
+// The tablets of each batch at a period's count, which by default is the latest.
+fn History.shelf(self, at: Int = 0) -> List<Int> {
   var shelf = List.filled(4, 0)
-  for (number, held) in @periods[0].rows() {
+  for (number, held) in @periods[at].rows() {
     batch = @item.batches[number]
     shelf[number] = held.cartons * batch.carton
       + held.bottles * batch.bottle
@@ -289,7 +289,21 @@ fn History.notes(self) -> List<Text> {
     notes.push("the delivery of {day(next)} came after the count, so the order may be too large")
   }
 
-  notes + @period_notes()
+  notes + @missing_notes() + @period_notes()
+}
+
+fn History.missing_notes(self) -> List<Text> {
+  if @periods.size < 2 { return [] }
+  var notes = List<Text>()
+  for number in @item.by_expiry() {
+    left = @shelf(1)[number]
+    if left == 0 or @periods[0].shelf[number] is not none { continue }
+    if @item.batches[number].expires <= @counted() { continue }
+    had = "{left.with_noun("tablet", "tablets")} on {day(span_of(@periods, 1).1)}"
+    notes.push("batch B{number} had {had}, and is missing from the latest count")
+  }
+
+  notes
 }
 
 fn History.period_notes(self) -> List<Text> {

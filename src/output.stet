@@ -4,7 +4,7 @@ import printf
 import unicode { Align }
 import ./expiry
 import ./plan { ClinicPlan, ItemPlan, Plan }
-import ./reports { WeakPeriod }
+import ./reports { MissingLot, WeakPeriod }
 import ./supply { Schedule }
 import ./usage { Rate }
 
@@ -89,9 +89,16 @@ fn notes(item: ItemPlan, schedule: Schedule) -> List<Text> {
     found.push("the delivery of {day} came after the count, so the order may be too large")
   }
 
+  for missing in item.stock.missing_lots { found.push(missing_lot_note(missing)) }
   for period in item.stock.weak_periods { found.push(weak_period_note(period)) }
 
   found
+}
+
+fn missing_lot_note(missing: MissingLot) -> Text {
+  tablets = missing.lot.tablets.with_noun("tablet", "tablets")
+  "batch {missing.lot.batch} had {tablets} on {missing.counted}, "
+    + "and is missing from the latest count"
 }
 
 fn weak_period_note(period: WeakPeriod) -> Text {

@@ -19,8 +19,12 @@ pub data Stock {
   lots: List<Lot>,
   on_hand: Tablets,
   rate: Rate?,
+  missing_lots: List<MissingLot>,  // These go by expiry, and then by name.
   weak_periods: List<WeakPeriod>,  // The earliest comes first.
 }
+
+// Tablets that were on the shelf on the day `counted`, of a batch that the latest count leaves out.
+pub data MissingLot { lot: Lot, counted: Date }
 
 // A period whose days_empty is believed, and needs checking.
 pub data WeakPeriod { first_day: Date, last_day: Date, weakness: Weakness }
@@ -127,6 +131,7 @@ fn Ledger.stocks(self) -> List<Stock> {
         and stock.has_rate_of(entry.value)
         and stock.has_weak_periods_of(entry.value)
         and stock.has_latest_count_of(entry.value)
+        and stock.has_missing_lots_of(entry.value)
     }
   }
 
@@ -463,6 +468,49 @@ spec fn Stock.has_latest_count_of(self, history: History) -> Bool {
     }
 }
 
+// Whether this has no row for a lot whose tablets would still be in date after its count.
+spec fn Report.drops(self, lot: Lot) -> Bool {
+  lot.tablets > 0 and lot.expiry > @last_day and every _, own in @lots { own.batch != lot.batch }
+}
+
+// Whether these are all the lots that `latest` drops from `previous`, and no others.
+spec fn are_dropped(missing: [MissingLot], previous: Report, latest: Report) -> Bool {
+  (every lot in previous.lots.values() {
+    not latest.drops(lot) or any found in missing { found.lot == lot }
+  })
+    and every found in missing {
+      found.counted == previous.last_day
+        and previous.lots.values().has(found.lot)
+        and latest.drops(found.lot)
+    }
+}
+
+fn missing_lots(previous: Report, latest: Report) -> List<MissingLot> {
+  claim are_dropped(result, previous, latest)
+
+  previous.lots.values()
+    .filter(
+      lot => lot.tablets > 0 and lot.expiry > latest.last_day and not latest.lots.has(lot.batch)
+    )
+    .sorted_by(lot => (lot.expiry, lot.batch))
+    .map(lot => MissingLot { lot, counted: previous.last_day })
+}
+
+spec fn are_last_two(previous: Report, latest: Report, history: History) -> Bool {
+  previous.last_day < latest.last_day and every other in history.values() {
+    other.last_day <= previous.last_day or other.last_day == latest.last_day
+  }
+}
+
+// The latest period is compared with the one before it, and with no other.
+spec fn Stock.has_missing_lots_of(self, history: History) -> Bool {
+  (history.size > 1 or @missing_lots.is_empty()) and every previous in history.values() {
+    every latest in history.values() {
+      not are_last_two(previous, latest, history) or are_dropped(@missing_lots, previous, latest)
+    }
+  }
+}
+
 fn summarize(clinic: Str, item: Item, history: History) -> Stock {
   claim succeeds == is_consistent(history)
   claim if fails BadSheet(bad) { not bad.problems.is_empty() }
@@ -470,6 +518,7 @@ fn summarize(clinic: Str, item: Item, history: History) -> Stock {
   claim if succeeds { result.has_rate_of(history) }
   claim if succeeds { result.has_weak_periods_of(history) }
   claim if succeeds { result.has_latest_count_of(history) }
+  claim if succeeds { result.has_missing_lots_of(history) }
 
   reports = in_order(history)
   latest = reports.last() else panic("a history begins with a report")
@@ -504,6 +553,7 @@ fn summarize(clinic: Str, item: Item, history: History) -> Stock {
     lots,
     on_hand: latest.on_hand,
     rate,
+    missing_lots: if reports is [.., previous, _] { missing_lots(previous, latest) } else { [] },
     weak_periods: reports.filter_map(report => report.weak_period()),
   }
 }
