@@ -73,6 +73,11 @@ this note if the period before left tablets of it, and it expires after the late
 Only those two periods are compared, so a batch that dropped out earlier gets no note. Nor does one
 with a row of zeros.
 
+**An old count.** An item gets this note if its latest count is more than 90 days before the day of
+the plan, whatever deliveries.csv holds. At 90 days it gets none.
+
+    the count is 91 days old
+
 ## How it's worked out
 - **Daily use** is all that was used, divided by all the days that the item was on the shelf.
 - **Waste** is what won't be used by its expiry date, if the latest count is used at that rate,

@@ -140,8 +140,9 @@ test "a reader that goes away ends the tool with 141" with scenarios {
   })
 }
 
-// Plans for Hillside's amoxicillin. Each row begins with its batch.
-fn run_hillside(rows: [Str], options: Str = "") -> CommandResult {
+// Plans for Hillside's amoxicillin. Each row begins with its batch, and `delivered` has the dates
+// of past deliveries.
+fn run_hillside(rows: [Str], options: Str = "", delivered: [Str] = []) -> CommandResult {
   write_file("in/items.csv", samples.items)
   write_file(
     "in/batches.csv",
@@ -149,23 +150,25 @@ fn run_hillside(rows: [Str], options: Str = "") -> CommandResult {
       + "Amoxicillin,250 mg,NEW,2028-06,10,,\n"
       + "Amoxicillin,250 mg,OLD,2026-11,10,,\n"
       + "Amoxicillin,250 mg,EDGE,2026-12-01,10,,\n"
+      + "Amoxicillin,250 mg,SEP,2026-09-29,10,,\n"
       + "Amoxicillin,250 mg,MID,2026-12-05,10,,\n"
       + "Amoxicillin,250 mg,END,2026-12-31,10,,\n"
       + "Amoxicillin,250 mg,SOON,2027-01-01,10,,\n"
       + "Amoxicillin,250 mg,TWIN,2028-06-30,10,,\n"
       + "Amoxicillin,250 mg,NEXT,2028-09-30,10,,\n",
   )
-  write_file("in/deliveries.csv", "clinic,date\nHillside,2027-01-15\nHillside,2027-02-15\n")
+  past = delivered.map(date => "Hillside,{date}\n").join("")
+  write_file("in/deliveries.csv", "clinic,date\n{past}Hillside,2027-01-15\nHillside,2027-02-15\n")
   write_reports(rows.map(row => "Hillside,Amoxicillin,250 mg,{row}\n").join(""))
   run_command("in --on 2027-01-07 {options}".trim())
 }
 
-fn hillside_table(figures: Str, notes: [Str]) -> CommandResult {
+fn hillside_table(figures: Str, notes: [Str], counted: Str = "2026-12-31") -> CommandResult {
   CommandResult {
     stdout: "Hillside on 2027-01-07: cartons to deliver on 2027-01-15, "
       + "to last until 2027-02-15 + 30 days\n"
       + "Item                Counted     On hand  Daily use  Months  Waste  Order  Carton of\n"
-      + "Amoxicillin 250 mg  2026-12-31  {figures}       1000\n"
+      + "Amoxicillin 250 mg  {counted}  {figures}       1000\n"
       + notes.map(note => "* Amoxicillin 250 mg: {note}\n").join(""),
   }
 }
@@ -319,6 +322,39 @@ test "missing batches go by expiry and then by name, even after a gap" with scen
       "batch NEW had 2 tablets on 2026-10-31, and is missing from the latest count",
       "batch TWIN had 3 tablets on 2026-10-31, and is missing from the latest count",
     ]
+  })
+}
+
+test "a count gets a note once it's more than 90 days old" with scenarios {
+  with_example(() => {
+    expect run_hillside(["NEW,2026-09-30,2026-10-09,0,200 tablets,3000 tablets"])
+      == hillside_table("   3000      20.00     2.0      0      1", [], counted: "2026-10-09")
+    expect hillside_notes(["NEW,2026-09-29,2026-10-08,0,200 tablets,3000 tablets"], "count")
+      == ["the count is 91 days old"]
+    expect hillside_notes([",2024-01-08,2024-01-08,1,0,0"], "count")
+      == ["the count is 1,095 days old"]
+  })
+}
+
+test "the notes on a weak report come in order" with scenarios {
+  with_example(() => {
+    rows = [
+      "NEXT,2026-10-07,2026-10-08,0,40 tablets,2000 tablets",
+      "NEW,2026-10-01,2026-10-06,0,120 tablets,30 tablets",
+      "SOON,2026-10-01,2026-10-06,0,0,1 tablets",
+      "SEP,2026-09-21,2026-09-30,0,240 tablets,0",
+      "NEW,2026-09-19,2026-09-20,0,0,0",
+    ]
+    notes = [
+      "the delivery of 2026-12-15 came after the count, so the order may be too large",
+      "the count is 91 days old",
+      "batch SOON had 1 tablet on 2026-10-06, and is missing from the latest count",
+      "batch NEW had 30 tablets on 2026-10-06, and is missing from the latest count",
+      "no usable stock shows from 2026-09-19 to 2026-09-20, so check days_empty",
+      "from 2026-09-21 to 2026-09-30 no batch was in date for 1 day, so check days_empty",
+    ]
+    expect run_hillside(rows, delivered: ["2026-12-15"])
+      == hillside_table("   2000      20.00     0.3      0      2", notes, counted: "2026-10-08")
   })
 }
 

@@ -9,6 +9,7 @@ import ./samples
 import ./sheet { Problem }
 
 type Few = Int where 0 <= it <= 12
+type Gap = Int where 0 <= it <= 14
 type Some = Int where 1 <= it <= 40
 type Day = Int where -20 <= it <= last_day
 
@@ -25,9 +26,8 @@ data Item { carton: Some, batches: [Batch; 4] }
 // One batch's row: the strips that were used, and then what's left.
 data Held { strips_used: Few, cartons: Few, bottles: Few, strips: Few, loose: Few }
 
-// `gap` is the days after it that aren't reported. `shelf` is none for a batch that it doesn't
-// list.
-data Period { days_in_stock: Few, days_empty: Few, gap: Few, shelf: [Held?; 4] }
+// `shelf` is none for a batch that it doesn't list.
+data Period { days_in_stock: Few, days_empty: Few, gap: Gap, shelf: [Held?; 4] }
 
 type Periods = List<Period> where it.size <= 3  // The latest comes first.
 type OtherDeliveries = List<Day> where it.size <= 3
@@ -40,6 +40,14 @@ fn day(number: Int) -> Date {
 
 // A period lasts at least a day.
 fn Period.length(self) -> Int { max(@days_in_stock + @days_empty, 1) }
+
+// The days after a period that aren't reported. Most gaps are short, so that batches expire within
+// the periods, and two lie either side of the limit for an old count.
+table gap_days(gap: Gap) -> Int {
+  13   => 90
+  14   => 91
+  else => gap
+}
 
 // Returns each listed batch's number and row. Nothing is used from a shelf that's always empty.
 fn Period.rows(self) -> List<(Int, Held)> {
@@ -87,7 +95,8 @@ fn World.histories(self) -> List<History> {
 }
 
 fn span_of(periods: [Period], at: Int) -> (Int, Int) {
-  last = -periods[..at].sum(later => later.gap + later.length()) - periods[at].gap
+  last =
+    -periods[..at].sum(later => gap_days(later.gap) + later.length()) - gap_days(periods[at].gap)
   (last - periods[at].length() + 1, last)
 }
 
@@ -287,6 +296,10 @@ fn History.notes(self) -> List<Text> {
   next = @clinic.delivery_after(@counted())
   if next <= 0 {
     notes.push("the delivery of {day(next)} came after the count, so the order may be too large")
+  }
+
+  if @counted() < -90 {
+    notes.push("the count is {(-@counted()).with_commas()} days old")
   }
 
   notes + @missing_notes() + @period_notes()

@@ -89,6 +89,7 @@ fn notes(item: ItemPlan, schedule: Schedule) -> List<Text> {
     found.push("the delivery of {day} came after the count, so the order may be too large")
   }
 
+  if item.old_count_days is some(age) { found.push("the count is {days(age)} old") }
   for missing in item.stock.missing_lots { found.push(missing_lot_note(missing)) }
   for period in item.stock.weak_periods { found.push(weak_period_note(period)) }
 

@@ -9,6 +9,9 @@ import ./sheet { BadSheet, Problem }
 import ./supply { Schedule, Supply }
 import ./usage { Days }
 
+// A count that's older than this gets a note.
+const max_count_age_days = 90
+
 // The text of each input file.
 pub data Inputs { items: Text, batches: Text, deliveries: Text, reports: Text }
 
@@ -23,6 +26,7 @@ pub data ItemPlan {
   stock: Stock,
   supply: Supply?,            // This is none if there's no rate of use.
   uncounted_delivery: Date?,  // The first delivery since the count, if it has already come.
+  old_count_days: Int?,       // The count's age, if it's old enough for a note.
 }
 
 pub fn make(inputs: Inputs, today: Date, buffer_days: Days) -> Plan {
@@ -161,12 +165,17 @@ fn plan_item(stock: Stock, clinic: Clinic, schedule: Schedule) -> ItemPlan {
   claim (result.uncounted_delivery is not none)
     == any date in clinic.deliveries { stock.counted < date and date <= schedule.today }
 
+  spec elapsed = schedule.today.day_number() - stock.counted.day_number()
+  claim if elapsed > 90 { result.old_count_days == elapsed } else { result.old_count_days is none }
+
   next = clinic.first_delivery_after(stock.counted)
+  age = time.days_between(stock.counted, schedule.today)
   ItemPlan {
     stock,
     supply: stock.rate.map(rate => {
       supply.assess(stock.lots, stock.counted, rate, schedule, stock.item.carton)
     }),
     uncounted_delivery: if next is some(day) and day <= schedule.today { day } else { none },
+    old_count_days: if age > max_count_age_days { age } else { none },
   }
 }
