@@ -86,8 +86,10 @@ the plan, whatever deliveries.csv holds. At 90 days it gets none.
 - **The order** arrives with the next delivery, and lasts until the one after it, plus the buffer.
   Demand that goes unmet before it arrives isn't added.
 
-A figure that can't be known is `?`, or an empty cell in CSV, and a note says why. NOTES.md has the
-open questions and the smaller rules.
+A figure that can't be known is `?`, or an empty cell in CSV, and a note says why. An item that was
+empty on every reported day has no rate, and so no daily use or order. If every tablet that it has
+expires on or before the day of the count, it has 0.0 months and is all waste. If even one expires
+later, those are unknown too. NOTES.md has the smaller rules.
 
 ## What's proved, and what's tested
 ### Proved

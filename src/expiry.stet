@@ -15,6 +15,11 @@ pub data Projection { outcomes: List<Outcome>, cover: i128 }
 // Returns the days on which the lot can be used, after a count at the end of the day `counted`.
 fn Lot.days_to_use(self, counted: Date) -> Int { max(time.days_between(counted, @expiry), 0) }
 
+// Whether no tablet can be used after a count at the end of the day `counted`.
+pub fn have_all_expired(lots: [Lot], counted: Date) -> Bool {
+  lots.all(lot => lot.tablets == 0 or lot.expiry <= counted)
+}
+
 // Whether a clinic gets through this many tablets between the two dates.
 pub spec fn is_used_by(tablets: Int, rate: Rate, counted: Date, expiry: Date) -> Bool {
   tablets == 0 or tablets * rate.days <= rate.tablets * (expiry.day_number() - counted.day_number())
@@ -41,7 +46,7 @@ spec fn is_used_fully(outcomes: [Outcome], at: Int, rate: Rate, counted: Date) -
     and (outcome.waste == 0 or not is_used_by(so_far + 1, rate, counted, outcome.lot.expiry))
 }
 
-fn by_expiry(lots: [Lot]) -> List<Lot> {
+pub fn by_expiry(lots: [Lot]) -> List<Lot> {
   claim is_permutation(result, lots)
   claim every i in 1..result.size {
     result[i - 1].expiry.day_number() <= result[i].expiry.day_number()

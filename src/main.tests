@@ -196,6 +196,7 @@ fn no_batch_in_date(line: Int, days: Int) -> Text {
 
 const ran_out = "NEW,2026-11-01,2026-11-30,0,600 tablets,0"
 const left_to_expire = "OLD,2026-11-01,2026-11-30,0,600 tablets,500 tablets"
+const no_rate = "empty on every reported day, so decide this order by hand"
 const runs_short = "runs short for 7 days before the delivery"
 
 test "a period with no batch in date is refused, unless every day is empty" with scenarios {
@@ -355,6 +356,35 @@ test "the notes on a weak report come in order" with scenarios {
     ]
     expect run_hillside(rows, delivered: ["2026-12-15"])
       == hillside_table("   2000      20.00     0.3      0      2", notes, counted: "2026-10-08")
+  })
+}
+
+test "with no rate, stock that had all expired by the count is waste" with scenarios {
+  with_example(() => {
+    expect run_hillside([
+      "END,2026-12-01,2026-12-31,31,0,20 tablets",
+      "SEP,2026-12-01,2026-12-31,31,0,1500 tablets",
+      "NEW,2026-12-01,2026-12-31,31,0,0",
+    ])
+      == hillside_table("   1520          ?     0.0   1520      ?", [
+        no_rate,
+        "likely waste of 1,500 tablets in batch SEP, expiry 2026-09-29",
+        "likely waste of 20 tablets in batch END, expiry 2026-12-31",
+      ])
+  })
+}
+
+test "with no rate, waste is unknown if any tablet outlasted the count" with scenarios {
+  with_example(() => {
+    expect run_hillside([
+      "NEW,2026-11-01,2026-11-30,30,0,200 tablets",
+      "SOON,2026-12-01,2026-12-31,31,0,20 tablets",
+      "SEP,2026-12-01,2026-12-31,31,0,1500 tablets",
+    ])
+      == hillside_table("   1520          ?       ?      ?      ?", [
+        no_rate,
+        "batch NEW had 200 tablets on 2026-11-30, and is missing from the latest count",
+      ])
   })
 }
 

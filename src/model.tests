@@ -274,10 +274,15 @@ fn History.answer(self, buffer: Int) -> Answer? {
   Answer { waste, days_left, cartons: too_few + 1 }
 }
 
+fn History.has_stock_in_date(self) -> Bool {
+  @item.by_expiry()
+    .any(number => @shelf()[number] > 0 and @item.batches[number].expires > @counted())
+}
+
 // The cells for daily use, months, waste and the order.
 fn History.figures(self, buffer: Int, unknown: Text) -> List<Text> {
   answer = @answer(buffer) else {
-    if @shelf().sum() == 0 { return [unknown, "0.0", "0", unknown] }
+    if not @has_stock_in_date() { return [unknown, "0.0", "{@shelf().sum()}", unknown] }
     return List.filled(4, unknown)
   }
 
@@ -289,6 +294,7 @@ fn History.figures(self, buffer: Int, unknown: Text) -> List<Text> {
 fn History.notes(self) -> List<Text> {
   var notes: List<Text> = if @days() == 0 {
     ["empty on every reported day, so decide this order by hand"]
+      + if @has_stock_in_date() { [] } else { @waste_notes(@shelf()) }
   } else {
     @supply_notes()
   }
@@ -349,7 +355,6 @@ fn History.period_notes(self) -> List<Text> {
 }
 
 fn History.supply_notes(self) -> List<Text> {
-  waste = @waste()
   short = @short_days(0, @clinic.delivery_after(0) - 1).size
   var notes = List<Text>()
   if short > 0 {
@@ -357,6 +362,11 @@ fn History.supply_notes(self) -> List<Text> {
   }
 
   if @used() == 0 { notes.push("none was used, so there's no figure for months") }
+  notes + @waste_notes(@waste())
+}
+
+fn History.waste_notes(self, waste: [Int]) -> List<Text> {
+  var notes = List<Text>()
   for number in @item.by_expiry().filter(number => waste[number] > 0) {
     tablets = waste[number].with_noun("tablet", "tablets")
     expiry = day(@item.batches[number].expires)

@@ -2,7 +2,7 @@
 import csv
 import printf
 import unicode { Align }
-import ./expiry
+import ./expiry { Lot }
 import ./plan { ClinicPlan, ItemPlan, Plan }
 import ./reports { MissingLot, WeakPeriod }
 import ./supply { Schedule }
@@ -25,21 +25,30 @@ fn figures(item: ItemPlan) -> Figures {
     result.months == assessed.days_left.map(days => supply.months(days).text())
   }
 
-  // With no rate of use, months and waste are known only if nothing is on hand.
+  // With no rate of use, months and waste are known only if no tablet expires after the count.
   claim if item.supply is none {
-    if item.stock.on_hand == 0 {
-      result.months == "0.0" and result.waste == "0"
-    } else {
+    if any lot in item.stock.lots { lot.tablets > 0 and lot.expiry > item.stock.counted } {
       result.months is none and result.waste is none
+    } else {
+      result.months == "0.0" and result.waste == "{item.stock.on_hand}"
+    }
+  }
+
+  // So a figure for its waste is the one that every rate would give.
+  claim if item.supply is none and result.waste is not none and item.stock.adds_up() {
+    every rate: Rate {
+      if expiry.project(item.stock.lots, item.stock.counted, rate) returns projected {
+        expiry.total_waste(projected.outcomes) == item.stock.on_hand
+      }
     }
   }
 
   some(found) = item.supply else {
-    is_empty = item.stock.on_hand == 0
+    is_all_waste = expiry.have_all_expired(item.stock.lots, item.stock.counted)
     return Figures {
       daily_use: none,
-      months: if is_empty { "0.0" } else { none },
-      waste: if is_empty { "0" } else { none },
+      months: if is_all_waste { "0.0" } else { none },
+      waste: if is_all_waste { "{item.stock.on_hand}" } else { none },
       cartons: none,
     }
   }
@@ -76,13 +85,15 @@ fn notes(item: ItemPlan, schedule: Schedule) -> List<Text> {
     }
 
     for outcome in projected.outcomes.filter(outcome => outcome.waste > 0) {
-      tablets = outcome.waste.with_noun("tablet", "tablets")
-      found.push(
-        "likely waste of {tablets} in batch {outcome.lot.batch}, expiry {outcome.lot.expiry}"
-      )
+      found.push(waste_note(outcome.lot, outcome.waste))
     }
   } else {
     found.push("empty on every reported day, so decide this order by hand")
+    if expiry.have_all_expired(item.stock.lots, item.stock.counted) {
+      for lot in expiry.by_expiry(item.stock.lots).filter(lot => lot.tablets > 0) {
+        found.push(waste_note(lot, lot.tablets))
+      }
+    }
   }
 
   if item.uncounted_delivery is some(day) {
@@ -94,6 +105,11 @@ fn notes(item: ItemPlan, schedule: Schedule) -> List<Text> {
   for period in item.stock.weak_periods { found.push(weak_period_note(period)) }
 
   found
+}
+
+fn waste_note(lot: Lot, waste: Int) -> Text {
+  tablets = waste.with_noun("tablet", "tablets")
+  "likely waste of {tablets} in batch {lot.batch}, expiry {lot.expiry}"
 }
 
 fn missing_lot_note(missing: MissingLot) -> Text {
