@@ -129,3 +129,22 @@ pub proof fn outcomes_add_up(lots: [Lot], counted: Date, rate: Rate) {
     permutation_sum(found.outcomes.map(outcome => outcome.lot), lots, lot => lot.tablets)
   }
 }
+
+// Lots that have all expired are all waste, whatever the rate.
+pub proof fn expired_lots_are_waste(lots: [Lot], counted: Date, rate: Rate) {
+  claim if have_all_expired(lots, counted) and project(lots, counted, rate) returns found {
+    total_waste(found.outcomes) == lots.sum(lot => lot.tablets)
+  }
+
+  outcomes_add_up(lots, counted, rate)
+  if have_all_expired(lots, counted) {
+    prove every lot in lots {
+      lot.tablets == 0 or lot.expiry.day_number() <= counted.day_number()
+    } by {
+      time.epoch_day_is_monotonic(counted, lot.expiry)
+    }
+
+    // Nothing is in date after the count, so there's no cover.
+    prove cover_limit(lots, counted, rate, 0) == 0
+  }
+}

@@ -35,12 +35,15 @@ fn figures(item: ItemPlan) -> Figures {
   }
 
   // So a figure for its waste is the one that every rate would give.
-  claim if item.supply is none and result.waste is not none and item.stock.adds_up() {
-    every rate: Rate {
-      if expiry.project(item.stock.lots, item.stock.counted, rate) returns projected {
-        expiry.total_waste(projected.outcomes) == item.stock.on_hand
-      }
+  claim every rate: Rate {
+    if item.supply is none
+        and result.waste is not none
+        and item.stock.adds_up()
+        and expiry.project(item.stock.lots, item.stock.counted, rate) returns projected {
+      expiry.total_waste(projected.outcomes) == item.stock.on_hand
     }
+  } by {
+    expiry.expired_lots_are_waste(item.stock.lots, item.stock.counted, rate)
   }
 
   some(found) = item.supply else {

@@ -544,6 +544,16 @@ fn summarize(clinic: Str, item: Item, history: History) -> Stock {
   proof permutation_sum(reports, history.values(), report => report.days_to_count())
   proof permutation_sum(reports, history.values(), report => report.period.used)
 
+  // Only the last two of the sorted reports can be the last two periods.
+  prove every earlier in history.values() {
+    every later in history.values() {
+      not are_last_two(earlier, later, history)
+        or (reports is [.., previous, _]
+          and identical(earlier, previous)
+          and identical(later, latest))
+    }
+  }
+
   // Sorting by name keeps the order of the rows from deciding between batches that expire together.
   lots = latest.lots.values().sorted_by(lot => lot.batch)
   Stock {
