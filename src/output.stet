@@ -78,6 +78,11 @@ fn daily_use(rate: Rate) -> Text {
 }
 
 fn notes(item: ItemPlan, schedule: Schedule) -> List<Text> {
+  // Whatever was found weak in the reports gets its note, with or without a rate.
+  claim if item.old_count_days is some(elapsed) { result.has(old_count_note(elapsed)) }
+  claim every dropped in item.stock.missing_lots { result.has(missing_lot_note(dropped)) }
+  claim every weak in item.stock.weak_periods { result.has(weak_period_note(weak)) }
+
   var found = List<Text>()
   if item.supply is some(projected) {
     if projected.days_left is some(covered) {
@@ -103,17 +108,19 @@ fn notes(item: ItemPlan, schedule: Schedule) -> List<Text> {
     found.push("the delivery of {day} came after the count, so the order may be too large")
   }
 
-  if item.old_count_days is some(age) { found.push("the count is {days(age)} old") }
-  for missing in item.stock.missing_lots { found.push(missing_lot_note(missing)) }
-  for period in item.stock.weak_periods { found.push(weak_period_note(period)) }
+  if item.old_count_days is some(age) { found.push(old_count_note(age)) }
 
   found
+    + item.stock.missing_lots.map(missing => missing_lot_note(missing))
+    + item.stock.weak_periods.map(period => weak_period_note(period))
 }
 
 fn waste_note(lot: Lot, waste: Int) -> Text {
   tablets = waste.with_noun("tablet", "tablets")
   "likely waste of {tablets} in batch {lot.batch}, expiry {lot.expiry}"
 }
+
+fn old_count_note(age: Int) -> Text { "the count is {days(age)} old" }
 
 fn missing_lot_note(missing: MissingLot) -> Text {
   tablets = missing.lot.tablets.with_noun("tablet", "tablets")
