@@ -138,12 +138,6 @@ pub proof fn expired_lots_are_waste(lots: [Lot], counted: Date, rate: Rate) {
 
   outcomes_add_up(lots, counted, rate)
   if have_all_expired(lots, counted) {
-    prove every lot in lots {
-      lot.tablets == 0 or lot.expiry.day_number() <= counted.day_number()
-    } by {
-      time.epoch_day_is_monotonic(counted, lot.expiry)
-    }
-
     // Nothing is in date after the count, so there's no cover.
     prove cover_limit(lots, counted, rate, 0) == 0
   }
