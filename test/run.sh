@@ -31,3 +31,9 @@ code=0
 "$PROGRAM" in --on 2027-01-07 > /dev/full 2> err || code=$?
 test "$code" = 3
 grep -q 'the output is incomplete' err
+
+# If the batches had expired before the first period, each of the 600,000 gets its note.
+sed 's/,2027-01,/,2025-12,/' in/batches.csv > expired.csv
+mv expired.csv in/batches.csv
+"$PROGRAM" in --on 2027-01-07 > out
+test "$(grep -c 'no batch was in date for 28 days, so check days_empty$' out)" = 600000
