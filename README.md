@@ -109,8 +109,7 @@ From rows to periods:
 
 From periods to the plan:
 - An item's periods are refused if and only if two overlap, their total use is too large to hold, or
-  one is doubtful and lists no batch in date. Every other doubtful period is kept for a note, and no
-  period that isn't doubtful is.
+  one is doubtful and lists no batch in date.
 - The rate is the tablets used over the days in stock. A period that lists no batch in date and used
   nothing adds no days, and all the others count in full. Adding empty days to a period, or marking
   more of its days as empty, never lowers it, and a wholly empty period leaves it unchanged.
@@ -131,20 +130,34 @@ The figures:
   the order has no figure.
 - Months round down to a tenth, and daily use rounds up to a hundredth. The days that an item runs
   short are just those before the delivery that its supply doesn't cover.
+- With no rate, months and waste have figures if and only if no tablet on hand expires after the day
+  of the count. They're 0.0 and all that's on hand, which is the waste that every rate would give.
+
+Weak reports:
+- If an item's periods aren't refused, one is kept for a note if and only if it's doubtful, or claims
+  more days in stock than it had a batch in date. A doubtful one is kept only as doubtful, and any
+  other with its exact days after the latest expiry.
+- A batch is kept as missing if and only if the period before the latest left tablets of it, the
+  latest doesn't list it, and it expires after the latest count. Its tablets and date are the earlier
+  period's.
+- A count is marked as old, with its age, if and only if it's more than 90 days before the plan.
+- A note for each of these is among the item's notes that go to be printed, with or without a rate.
 
 ### Only tested
 - Reading the files: splitting them into rows, recording each row once, and reading dates, numbers and
   written quantities. The claims use the same readers for quantities and expiry dates as the code.
 - That an item gets the carton in items.csv, and which rows of items.csv, batches.csv and
   deliveries.csv are refused.
-- Passing on the options, putting each cell in its column, writing the daily use and the notes, and
-  naming the clinics that sent no report.
+- Passing on the options, putting each cell in its column, writing the daily use, and naming the
+  clinics that sent no report.
+- The words and order of all notes, printing each just once, and choosing those that aren't about
+  weak reports.
 - The order of clinics, items and problems, each problem's words and line, and the exit codes.
 
 src/model.tests compares every printed figure and note, in tables and CSV, with a model that hands out
 tablets day by day. It draws three clinics and three items, batches that come and go, and rows in any
-order. Another test checks through the command that exactly the doubtful periods are refused or noted.
-A script runs 600,000 report rows, which take about a second and 350 MB.
+order. Another test checks through the command which periods are refused or get a note on `days_empty`.
+A script runs 600,000 report rows, which take about a second and 350 MB, or 400 MB if each gets a note.
 
 ### Checked at run time
 Arithmetic overflow, and the ranges of numbers.
