@@ -61,7 +61,7 @@ test "with no date, the plan is for today, and warns of what it doesn't know" wi
   })
 }
 
-test "stock with no rate of use gets no figures, and not zeros" with scenarios {
+test "stock in date with no rate of use gets no figures, and not zeros" with scenarios {
   with_example(() => {
     write_reports("Hillside,Zinc sulfate,20 mg,Z9,2026-12-01,2026-12-31,31,0,1 strip\n")
     expect run_command("in --on 2027-01-07").stdout
