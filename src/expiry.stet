@@ -1,23 +1,72 @@
 // Works out how much of each batch will be used before it expires.
 import time { Date }
+import ./demand { Day, Demand, Stretch }
 import ./packs { Tablets }
 import ./usage { Rate }
 
-// The tablets of one batch on a clinic's shelf. They can be used up to and including `expiry`.
-pub data Lot { batch: Text, expiry: Date, tablets: Tablets }
+// Tablets of one batch, which can be used from the start of the day `arrives` to the end of the day
+// `expiry`. Those that were counted on the shelf have the count's date as `arrives`.
+pub data Lot { batch: Text, expiry: Date, tablets: Tablets, arrives: Date }
 
 pub data Outcome { lot: Lot, usable: Tablets, waste: Tablets }
 
-// `cover` is all the demand that the lots meet, in tablets times the rate's days. It isn't rounded
-// to whole tablets, since a part of one can be months of a slow item.
-pub data Projection { outcomes: List<Outcome>, cover: i128 }
+// The stretches hold every day after the count. Their demand is in tablets times the rate's days.
+// It isn't rounded to whole tablets, since a part of one can be months of a slow item.
+pub data Projection { outcomes: List<Outcome>, stretches: List<Stretch> }
 
-// Returns the days on which the lot can be used, after a count at the end of the day `counted`.
-fn Lot.days_to_use(self, counted: Date) -> Int { max(time.days_between(counted, @expiry), 0) }
+const end_of_time = Int.max_value()
+
+// The lot can be used after the first of these days, up to and including the second. They're
+// numbered from a count at the end of the day `counted`.
+fn Lot.window(self, counted: Date) -> (Day, Day) {
+  after = max(time.days_between(counted, @arrives) - 1, 0)
+  (after, max(time.days_between(counted, @expiry), after))
+}
 
 // Whether no tablet can be used after a count at the end of the day `counted`.
 pub fn have_all_expired(lots: [Lot], counted: Date) -> Bool {
-  lots.all(lot => lot.tablets == 0 or lot.expiry <= counted)
+  lots.all(lot => lot.tablets == 0 or lot.expiry <= counted or lot.expiry < lot.arrives)
+}
+
+pub spec fn days_from(since: Date, to: Date) -> Int { to.day_number() - since.day_number() }
+
+// The days after the count that pass before the lot arrives.
+pub spec fn Lot.wait(self, counted: Date) -> Int { max(days_from(counted, @arrives) - 1, 0) }
+
+// The last day on which it can be used, or the end of its wait if there's none.
+pub spec fn Lot.last_day(self, counted: Date) -> Int {
+  max(days_from(counted, @expiry), @wait(counted))
+}
+
+// The demand that goes unmet from the count to the end of a day. From its arrival to its expiry,
+// each lot meets what those ahead of it in the queue don't, until it runs out.
+pub spec fn unmet(queue: [Lot], counted: Date, rate: Rate, day: Int) -> Int {
+  lot = queue.last() else return rate.tablets * day
+  ahead = queue[..queue.size - 1]
+  until = max(min(day, lot.last_day(counted)), lot.wait(counted))
+  wanted = unmet(ahead, counted, rate, until) - unmet(ahead, counted, rate, lot.wait(counted))
+  unmet(ahead, counted, rate, day) - min(wanted, lot.tablets * rate.days)
+}
+
+// All the demand that the lots ever meet.
+pub spec fn cover(queue: [Lot], counted: Date, rate: Rate) -> Int {
+  rate.tablets * end_of_time - unmet(queue, counted, rate, end_of_time)
+}
+
+// Whether the stretches hold all time, and say what's unmet on each day of it.
+pub spec fn describe(stretches: [Stretch], queue: [Lot], counted: Date, rate: Rate) -> Bool {
+  demand.hold_all_time(stretches) and every stretch in stretches {
+    0 <= stretch.unmet <= rate.tablets * (stretch.until - stretch.after)
+      and every day in stretch.after..=stretch.until {
+        unmet(queue, counted, rate, stretch.until) - unmet(queue, counted, rate, day)
+          == min(stretch.unmet, rate.tablets * (stretch.until - day))
+      }
+  }
+}
+
+// Whether every lot is there from the first day after the count.
+pub spec fn are_on_shelf(lots: [Lot], counted: Date) -> Bool {
+  every lot in lots { lot.wait(counted) == 0 }
 }
 
 // Whether a clinic gets through this many tablets between the two dates.
@@ -46,13 +95,14 @@ spec fn is_used_fully(outcomes: [Outcome], at: Int, rate: Rate, counted: Date) -
     and (outcome.waste == 0 or not is_used_by(so_far + 1, rate, counted, outcome.lot.expiry))
 }
 
+// Returns the lots in the order that they're used, which keeps those of a batch together.
 pub fn by_expiry(lots: [Lot]) -> List<Lot> {
   claim is_permutation(result, lots)
   claim every i in 1..result.size {
     result[i - 1].expiry.day_number() <= result[i].expiry.day_number()
   }
 
-  lots.sorted_by(lot => lot.expiry.day_number())
+  lots.sorted_by(lot => (lot.expiry.day_number(), lot.batch[..], lot.arrives, lot.tablets))
 }
 
 // The cover can't be more than the demand of the first days, plus all that's in date after them.
@@ -68,55 +118,62 @@ pub spec fn is_full_cover(cover: Int, lots: [Lot], counted: Date, rate: Rate) ->
     }
 }
 
-// Uses the lots at a steady rate, beginning with the one that expires first, and returns them in
-// that order.
+// Uses the lots at a steady rate, beginning each day with the one that expires first of those that
+// have arrived, and returns them in the order of their expiry.
 pub fn project(lots: [Lot], counted: Date, rate: Rate) -> Projection {
   // Every tablet is either usable or waste.
   claim result.outcomes.map(outcome => outcome.lot) == by_expiry(lots)
   claim every outcome in result.outcomes { outcome.usable + outcome.waste == outcome.lot.tablets }
-  claim every i in 0..result.outcomes.size { is_used_fully(result.outcomes, i, rate, counted) }
+
+  // The usable tablets are the whole ones in each running total of the exact use.
+  claim every i in 0..=result.outcomes.size {
+    total_usable(result.outcomes[..i]) == cover(by_expiry(lots)[..i], counted, rate) / rate.days
+  }
+
+  claim describe(result.stretches, by_expiry(lots), counted, rate)
 
   // So all that's usable is gone by the time that one of the lots expires.
   claim total_usable(result.outcomes) == 0 or any lot in lots {
     is_used_by(total_usable(result.outcomes), rate, counted, lot.expiry)
   }
 
-  // The cover is all that the expiry dates allow, and its whole tablets are the usable ones.
-  claim is_full_cover(result.cover, lots, counted, rate)
-  claim result.cover >= 0 and result.cover / rate.days == total_usable(result.outcomes)
-
-  queue = by_expiry(lots)
-  var outcomes = List<Outcome>(), cover: i128 = 0
-  spec var limiting_day = 0  // The last day on which an expiry date cut the cover short.
-  for at, lot in queue {
-    invariant cover >= 0 and cover / rate.days == total_usable(outcomes)
-    invariant every i in 0..outcomes.size { is_used_fully(outcomes, i, rate, counted) }
-    invariant every days: Int {
-      days < 0 or cover <= cover_limit(queue[..at], counted, rate, days)
-    }
-
-    invariant limiting_day >= 0 and cover == cover_limit(queue[..at], counted, rate, limiting_day)
-
-    demand = i128(rate.tablets) * lot.days_to_use(counted)
-    with_lot = min(cover + i128(lot.tablets) * rate.days, demand)
-    spec limiting_day = if with_lot == demand { lot.days_to_use(counted) } else { limiting_day }
-
-    // This rounds down, so that a tablet that's in doubt is shown as waste.
-    usable = Int(with_lot / rate.days - cover / rate.days)
-    outcomes.push(Outcome { lot, usable, waste: lot.tablets - usable })
-    cover = with_lot
+  // If nothing is still to arrive, the cover is all that the expiry dates allow.
+  claim if are_on_shelf(lots, counted) {
+    is_full_cover(cover(by_expiry(lots), counted, rate), lots, counted, rate)
+      and every i in 0..result.outcomes.size { is_used_fully(result.outcomes, i, rate, counted) }
   }
 
-  proof reaches_its_limit(cover, lots, counted, rate, limiting_day)
+  // A lot never takes demand from one that's ahead of it, so each can be worked out in turn.
+  queue = by_expiry(lots)
+  days = turning_points(queue, counted)
+  var wanted = Demand.new(days, rate.tablets), outcomes = List<Outcome>(), used: i128 = 0
+  for lot in queue {
+    (after, until) = lot.window(counted)
+    first = days.partition_point(day => day < after)
+    end = days.partition_point(day => day < until)
+    with_lot = used + wanted.meet(first, end, i128(lot.tablets) * rate.days)
 
-  Projection { outcomes, cover }
+    // This rounds down, so that a tablet that's in doubt is shown as waste.
+    usable = Int(with_lot / rate.days - used / rate.days)
+    outcomes.push(Outcome { lot, usable, waste: lot.tablets - usable })
+    used = with_lot
+  }
+
+  Projection { outcomes, stretches: wanted.stretches }
 }
 
-// This shows the prover which day's limit is the least.
-proof fn reaches_its_limit(cover: i128, lots: [Lot], counted: Date, rate: Rate, day: Int) {
-  require every days: Int { days < 0 or cover <= cover_limit(lots, counted, rate, days) }
-  require day >= 0, cover == cover_limit(lots, counted, rate, day)
-  claim is_full_cover(cover, lots, counted, rate)
+// Returns the days after which a lot arrives or expires, and the two ends of time, in order.
+fn turning_points(lots: [Lot], counted: Date) -> List<Day> {
+  var days: List<Day> = [0, end_of_time]
+  for lot in lots {
+    (after, until) = lot.window(counted)
+    days.push(after)
+    days.push(until)
+  }
+
+  days.sort()
+  days.dedup()
+  days
 }
 
 // Projecting the lots neither gains nor loses a tablet in all.
@@ -137,8 +194,4 @@ pub proof fn expired_lots_are_waste(lots: [Lot], counted: Date, rate: Rate) {
   }
 
   outcomes_add_up(lots, counted, rate)
-  if have_all_expired(lots, counted) {
-    // Nothing is in date after the count, so there's no cover.
-    prove cover_limit(lots, counted, rate, 0) == 0
-  }
 }

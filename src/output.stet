@@ -5,7 +5,7 @@ import unicode { Align }
 import ./expiry { Lot }
 import ./plan { ClinicPlan, ItemPlan, Plan }
 import ./reports { MissingLot, WeakPeriod }
-import ./supply { Schedule }
+import ./supply
 import ./usage { Rate }
 
 // The cells of an item's row. Each is none if it can't be known.
@@ -27,7 +27,9 @@ fn figures(item: ItemPlan) -> Figures {
 
   // With no rate of use, months and waste are known only if no tablet expires after the count.
   claim if item.supply is none {
-    if any lot in item.stock.lots { lot.tablets > 0 and lot.expiry > item.stock.counted } {
+    if any lot in item.stock.lots {
+      lot.tablets > 0 and lot.expiry > item.stock.counted and lot.expiry >= lot.arrives
+    } {
       result.months is none and result.waste is none
     } else {
       result.months == "0.0" and result.waste == "{item.stock.on_hand}"
@@ -77,7 +79,7 @@ fn daily_use(rate: Rate) -> Text {
   "{hundredths / 100}.{Int(hundredths % 100).zero_pad(2)}"
 }
 
-fn notes(item: ItemPlan, schedule: Schedule) -> List<Text> {
+fn notes(item: ItemPlan) -> List<Text> {
   // Whatever was found weak in the reports gets its note, with or without a rate.
   claim if item.old_count_days is some(elapsed) { result.has(old_count_note(elapsed)) }
   claim every dropped in item.stock.missing_lots { result.has(missing_lot_note(dropped)) }
@@ -85,12 +87,11 @@ fn notes(item: ItemPlan, schedule: Schedule) -> List<Text> {
 
   var found = List<Text>()
   if item.supply is some(projected) {
-    if projected.days_left is some(covered) {
-      gap = schedule.days_short(covered)
-      if gap > 0 { found.push("runs short for {days(gap)} before the delivery") }
-    } else {
-      found.push("none was used, so there's no figure for months")
+    if projected.days_short > 0 {
+      found.push("runs short for {days(projected.days_short)} before the delivery")
     }
+
+    if projected.days_left is none { found.push("none was used, so there's no figure for months") }
 
     for outcome in projected.outcomes.filter(outcome => outcome.waste > 0) {
       found.push(waste_note(outcome.lot, outcome.waste))
@@ -162,7 +163,7 @@ fn clinic_table(clinic: ClinicPlan) -> Text {
       shown.cartons else "?",
       "{stock.item.carton}",
     ])
-    for note in notes(item, schedule) { footnotes += safe_line("* {stock.item}: {note}") }
+    for note in notes(item) { footnotes += safe_line("* {stock.item}: {note}") }
   }
 
   title = "{clinic.name} on {schedule.today}: cartons to deliver on {schedule.delivery}, "
@@ -198,7 +199,7 @@ pub fn as_csv(plan: Plan) -> Text {
         "{clinic.schedule.delivery}",
         shown.cartons else "",
         "{stock.item.carton}",
-        notes(item, clinic.schedule).join("; "),
+        notes(item).join("; "),
       ])
     }
   }

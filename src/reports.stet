@@ -248,7 +248,8 @@ spec fn Report.is_sum_of(self, before: Report, row: Row, batch: Batch?) -> Bool 
     and converted(row.left, named) is some(left)
     and @period.used == before.period.used + used
     and @on_hand == before.on_hand + left
-    and @lots.get(named.name) == Lot { batch: named.name, expiry: named.expiry, tablets: left }
+    and @lots.get(named.name)
+      == Lot { batch: named.name, expiry: named.expiry, tablets: left, arrives: @last_day }
     and (@line, @first_day, @last_day) == (before.line, before.first_day, before.last_day)
     and @period.days_empty == before.period.days_empty
     and every other: Text {
@@ -281,7 +282,12 @@ fn Report.add(edit self, row: Row, batch: Batch?) {
 
   @period.used = @period.used.checked_add(used) else fail BadRow { message: too_many }
   @on_hand = @on_hand.checked_add(left) else fail BadRow { message: too_many }
-  @lots[named.name] = Lot { batch: named.name, expiry: named.expiry, tablets: left }
+  @lots[named.name] = Lot {
+    batch: named.name,
+    expiry: named.expiry,
+    tablets: left,
+    arrives: @last_day,
+  }
 }
 
 const too_many = "there are too many tablets to count"
@@ -554,7 +560,6 @@ fn summarize(clinic: Str, item: Item, history: History) -> Stock {
     }
   }
 
-  // Sorting by name keeps the order of the rows from deciding between batches that expire together.
   lots = latest.lots.values().sorted_by(lot => lot.batch)
   Stock {
     clinic,

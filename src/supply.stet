@@ -1,6 +1,7 @@
 // Works out how long a clinic's stock will last, and what to order.
 import time { Date }
-import ./expiry { Lot, Outcome }
+import ./demand { Stretch }
+import ./expiry { Lot, Outcome, days_from, unmet }
 import ./packs { PackSize }
 import ./usage { Days, Rate }
 
@@ -13,11 +14,12 @@ pub data Schedule { today: Date, delivery: Date, following: Date, buffer_days: D
 
 pub data Supply {
   outcomes: List<Outcome>,
-  days_left: Size?,  // The whole days after today that are covered, or none if nothing is used.
+  days_left: Size?,  // The days from today to the first that's short, or none if nothing is used.
+  days_short: Size,  // The days between today and the delivery on which there won't be enough.
   cartons: i128,
 }
 
-// Projects the lots that were counted at the end of the day `counted`.
+// Projects the lots from a count at the end of the day `counted`.
 pub fn assess(
   lots: [Lot],
   counted: Date,
@@ -25,52 +27,70 @@ pub fn assess(
   schedule: Schedule,
   carton: PackSize,
 ) -> Supply {
+  require counted <= schedule.today
   claim result.outcomes == expiry.project(lots, counted, rate).outcomes
 
   // Only what's used in time counts towards the days that are left, and towards the order.
-  spec cover = expiry.project(lots, counted, rate).cover
-  claim result.days_left
-    == if rate.tablets == 0 {
-      none
-    } else {
-      max(cover / rate.tablets - days_from(counted, schedule.today), 0)
-    }
+  spec queue = expiry.by_expiry(lots)
+  spec elapsed = days_from(counted, schedule.today)
+  claim (result.days_left is none) == (rate.tablets == 0)
+  claim if result.days_left is some(days) { runs_for(days, queue, counted, rate, elapsed) }
 
   spec lead = days_from(counted, schedule.delivery) - 1
+  claim result.days_short == short_days(queue, counted, rate, elapsed, lead)
+
   spec horizon = days_from(counted, schedule.following) - 1 + schedule.buffer_days
-  claim is_smallest_order(result.cartons, carton, cover, rate, lead, horizon)
+  spec needed = unmet(queue, counted, rate, horizon) - unmet(queue, counted, rate, lead)
+  claim is_smallest_order(result.cartons, carton, needed, rate)
 
   // Judged by the shelf alone, a day is covered if and only if stock in date lasts until then, and
   // there's an order if and only if it doesn't last for the time that the order covers.
-  spec elapsed = days_from(counted, schedule.today)
-  claim if result.days_left is some(days) {
+  claim if expiry.are_on_shelf(lots, counted) and result.days_left is some(days) {
     (days == 0 or lasts(lots, counted, rate, elapsed + days))
       and not lasts(lots, counted, rate, elapsed + days + 1)
   }
 
-  claim (result.cartons == 0) == lasts(lots, counted, rate, horizon)
-
-  projected = expiry.project(lots, counted, rate)
-  prove every days: Int {
-    lasts(lots, counted, rate, days) == (projected.cover >= rate.tablets * days)
-  } by {
-    full_cover_lasts(projected.cover, lots, counted, rate, days)
+  claim if expiry.are_on_shelf(lots, counted) {
+    (result.cartons == 0) == lasts(lots, counted, rate, horizon)
   }
 
+  projected = expiry.project(lots, counted, rate)
+  spec cover = expiry.cover(queue, counted, rate)
+  prove every days: Int {
+    if expiry.are_on_shelf(lots, counted) {
+      lasts(lots, counted, rate, days) == (cover >= rate.tablets * days)
+    }
+  } by {
+    if expiry.are_on_shelf(lots, counted) { full_cover_lasts(cover, lots, counted, rate, days) }
+  }
+
+  today = time.days_between(counted, schedule.today)
+  lead_days = time.days_between(counted, schedule.delivery) - 1
+  horizon_days = time.days_between(counted, schedule.following) - 1 + schedule.buffer_days
+
+  // Demand that goes unmet before the delivery is lost, and isn't ordered for.
+  shortfall = unmet_between(projected.stretches, rate, lead_days, horizon_days)
   Supply {
     outcomes: projected.outcomes,
-    days_left: days_left(projected.cover, rate, time.days_between(counted, schedule.today)),
-    cartons: cartons_to_order(
-      carton,
-      projected.cover,
-      rate,
-      lead_days: time.days_between(counted, schedule.delivery) - 1,
-      horizon_days: time.days_between(counted, schedule.following) - 1 + schedule.buffer_days,
-    ),
+    days_left: days_left(projected.stretches, rate, today),
+    days_short: days_short(projected.stretches, rate, today, lead_days),
+    cartons: cartons_to_order(carton, shortfall, rate),
   }
 }
 
-spec fn days_from(since: Date, to: Date) -> Int { to.day_number() - since.day_number() }
+spec fn is_short(queue: [Lot], counted: Date, rate: Rate, day: Int) -> Bool {
+  unmet(queue, counted, rate, day) > unmet(queue, counted, rate, day - 1)
+}
+
+// Whether this many days after the day `start` are fully supplied, and the next one isn't.
+spec fn runs_for(days: Int, queue: [Lot], counted: Date, rate: Rate, start: Int) -> Bool {
+  unmet(queue, counted, rate, start + days) == unmet(queue, counted, rate, start)
+    and is_short(queue, counted, rate, start + days + 1)
+}
+
+spec fn short_days(queue: [Lot], counted: Date, rate: Rate, after: Int, until: Int) -> Int {
+  range_list(after + 1, until + 1).count(day => is_short(queue, counted, rate, day))
+}
 
 // Whether the lots meet all demand for this many days after the count. They do if, at every point,
 // those that are still in date hold enough for the days that remain.
@@ -80,61 +100,44 @@ spec fn lasts(lots: [Lot], counted: Date, rate: Rate, days: Int) -> Bool {
   }
 }
 
-proof fn full_cover_lasts(cover: i128, lots: [Lot], counted: Date, rate: Rate, days: Int) {
+proof fn full_cover_lasts(cover: Int, lots: [Lot], counted: Date, rate: Rate, days: Int) {
   require expiry.is_full_cover(cover, lots, counted, rate)
   claim lasts(lots, counted, rate, days) == (cover >= rate.tablets * days)
 }
 
-fn days_left(cover: i128, rate: Rate, days_since_count: Int) -> Size? {
+fn days_left(stretches: [Stretch], rate: Rate, today: Int) -> Size? {
   if rate.tablets == 0 { return none }
-  Size(max(cover / rate.tablets - days_since_count, 0))
+  gap = stretches.first_where(stretch => stretch.unmet > 0 and stretch.until > today)
+    else panic("every lot expires before the last stretch")
+  Size(max(gap.last_supplied(rate.tablets) - today, 0))
 }
 
-// Whether an order that arrives after `lead` days meets all demand from then until `horizon` days
-// have passed, together with whatever is left of the cover when it arrives.
-spec fn is_enough(order: Int, cover: Int, rate: Rate, lead: Int, horizon: Int) -> Bool {
-  left_on_arrival = max(cover - rate.tablets * lead, 0)
-  order * rate.days + left_on_arrival >= rate.tablets * (horizon - lead)
+fn days_short(stretches: [Stretch], rate: Rate, after: Int, until: Int) -> Size {
+  Size(stretches.sum(stretch => {
+    max(min(stretch.until, until) - max(stretch.last_supplied(rate.tablets), after), 0)
+  }))
 }
 
-spec fn is_smallest_order(
-  cartons: Int,
-  carton: Int,
-  cover: Int,
-  rate: Rate,
-  lead: Int,
-  horizon: Int,
-) -> Bool {
+// Returns the demand that's unmet from the end of one day to the end of a later one.
+fn unmet_between(stretches: [Stretch], rate: Rate, after: Int, until: Int) -> i128 {
+  stretches.sum(stretch => {
+    stretch.unmet_after(after, rate.tablets) - stretch.unmet_after(until, rate.tablets)
+  })
+}
+
+// Ordered cartons are used last, so they have to meet just the demand that the lots don't.
+spec fn is_smallest_order(cartons: Int, carton: Int, needed: Int, rate: Rate) -> Bool {
   cartons >= 0
-    and is_enough(cartons * carton, cover, rate, lead, horizon)
-    and (cartons == 0 or not is_enough((cartons - 1) * carton, cover, rate, lead, horizon))
+    and cartons * carton * rate.days >= needed
+    and (cartons == 0 or (cartons - 1) * carton * rate.days < needed)
 }
 
-fn cartons_to_order(
-  carton: PackSize,
-  cover: i128,
-  rate: Rate,
-  lead_days: Int,
-  horizon_days: Int,
-) -> i128 {
-  claim is_smallest_order(result, carton, cover, rate, lead_days, horizon_days)
+// The shortfall is in tablets times `rate.days`, so that only the answer is rounded.
+fn cartons_to_order(carton: PackSize, shortfall: i128, rate: Rate) -> i128 {
+  claim is_smallest_order(result, carton, shortfall, rate)
 
-  // These amounts are in tablets times `rate.days`, so that only the answer is rounded. Demand that
-  // goes unmet before the delivery is lost, and isn't ordered for.
-  past_or_covered = max(cover, i128(rate.tablets) * lead_days)
-  shortfall = i128(rate.tablets) * horizon_days - past_or_covered
   if shortfall <= 0 { return 0 }
   (shortfall - 1) / (i128(carton) * rate.days) + 1
-}
-
-// Returns the days between today and the delivery on which there won't be enough.
-pub fn Schedule.days_short(self, days_covered: Size) -> Size {
-  // The days that aren't covered are just the last `result` before the delivery.
-  spec wait = days_from(@today, @delivery)
-  claim result < wait
-  claim every day in 1..wait { (day > days_covered) == (day >= wait - result) }
-
-  max(time.days_between(@today, @delivery) - 1 - days_covered, 0)
 }
 
 pub type Months = Decimal(1)
@@ -162,10 +165,6 @@ pub proof fn supply_never_outlasts_expiry(
       and found.days_left is some(days) {
     days <= max(days_from(schedule.today, last_expiry), 0)
   }
-
-  // Nothing is in date after the last expiry date, so the lots can't last past it.
-  life = max(days_from(counted, last_expiry), 0)
-  prove expiry.in_date_after(lots, counted, life) == 0
 }
 
 // A clinic that uses an item is always sent some if all that it has will expire before the
@@ -184,8 +183,4 @@ pub proof fn expiring_stock_never_blocks_an_order(
 
   // The order has to last at least a day.
   time.epoch_day_is_monotonic(schedule.delivery, schedule.following)
-
-  // Nothing is in date when it arrives, so the lots can't last for that day.
-  time.epoch_day_is_monotonic(schedule.today, schedule.delivery)
-  prove expiry.in_date_after(lots, counted, days_from(counted, schedule.delivery) - 1) == 0
 }

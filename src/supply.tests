@@ -6,7 +6,9 @@ fn day(number: Int) -> Date {
   Date { year: 2027, month: 1, day: 1 }.plus_days(number) else panic("it's a date")
 }
 
-fn lot(tablets: Tablets, expires: Int) -> Lot { Lot { batch: "A", expiry: day(expires), tablets } }
+fn lot(tablets: Tablets, expires: Int, arrives: Int = 0) -> Lot {
+  Lot { batch: "A", expiry: day(expires), tablets, arrives: day(arrives) }
+}
 
 // The count is on day 0. The order arrives on day 11, and has to cover days 11 to 50.
 fn supply(lots: [Lot], rate: Rate = ten_a_day, today: Int = 0, carton: PackSize = 100) -> Supply {
@@ -66,17 +68,29 @@ test "the largest rate doesn't overflow" {
   expect supply([], rate: rate, carton: 1).cartons == i128(Int.max_value()) * 40
 }
 
-fn days_short_with(days_covered: Size) -> Size {
-  Schedule { today: day(0), delivery: day(11), following: day(41), buffer_days: 10 }.days_short(
-    days_covered
-  )
-}
+fn days_short_with(days_covered: Size) -> Size { supply([lot(days_covered * 10, 999)]).days_short }
 
 test days_short_with {
   0  => 10
   9  => 1
   10 => 0  // The delivery can be used on the day that it comes.
   99 => 0
+}
+
+test "the supply ends at the first gap after today, and every short day is counted" {
+  lots = [lot(25, 999), lot(30, 999, arrives: 5), lot(900, 999, arrives: 10)]
+  expect supply(lots).days_left == 2
+  expect supply(lots).days_short == 4
+  expect supply(lots, today: 3).days_left == 0
+  expect supply(lots, today: 4).days_left == 3
+  expect supply(lots, today: 4).days_short == 2
+}
+
+test "the order fills the gap before a later lot, however large that is" {
+  expect supply([lot(5000, 999, arrives: 11)]).cartons == 0
+  expect supply([lot(5000, 999, arrives: 21)]).cartons == 1
+  expect supply([lot(5000, 999, arrives: 22)]).cartons == 2
+  expect supply([lot(5000, 999, arrives: 51)]).cartons == 4
 }
 
 test months {
