@@ -10,11 +10,13 @@ import ./output
 import ./plan { Inputs }
 import ./reports
 import ./sheet { BadSheet }
+import ./shipments
 import ./usage { Days }
 
 // Prints months of supply, likely waste and an order in whole cartons for each clinic.
 data Options {
-  folder: cli.File,        // holds items.csv, batches.csv, deliveries.csv and reports.csv
+  // holds items.csv, batches.csv, deliveries.csv, reports.csv and any shipments.csv
+  folder: cli.File,
   on: Date?,               // plan as of the end of this day, and not today
   buffer_days: Days = 30,  // days of extra stock to order
   csv: Bool,               // print CSV, with a row for each clinic and item
@@ -34,6 +36,9 @@ fn read_inputs(folder: Path) -> Inputs {
     batches: io.read_text("{folder}/{catalog.batches_file}"),
     deliveries: io.read_text("{folder}/{deliveries.file}"),
     reports: io.read_text("{folder}/{reports.file}"),
+    shipments: io.read_text("{folder}/{shipments.file}") catch io.Error { reason: :missing, .. } {
+      none
+    },
   }
 }
 

@@ -388,6 +388,84 @@ test "with no rate, waste is unknown if any tablet outlasted the count" with sce
   })
 }
 
+// Plans for Hillside with shipments. Each row of either file begins with its medicine, and
+// `delivered` has the dates of past deliveries.
+fn run_with_shipments(
+  reported: [Str],
+  sent: [Str],
+  options: Str = "",
+  delivered: [Str] = ["2026-12-15"],
+) -> CommandResult {
+  write_file("in/items.csv", samples.items + "Zinc,20 mg,100\n")
+  write_file(
+    "in/batches.csv",
+    samples.batches_header
+      + "Amoxicillin,250 mg,NEW,2028-06-30,10,,1000\n"
+      + "Amoxicillin,250 mg,SOON,2027-01-20,14,,700\n"
+      + "Amoxicillin,250 mg,OLD,2026-12-20,10,,\n"
+      + "Amoxicillin,500 mg,NEW,2028-03-31,8,,400\n"
+      + "Amoxicillin,500 mg,OLD,2026-12-20,10,,\n"
+      + "Zinc,20 mg,Z9,2027-11-30,10,,100\n",
+  )
+  past = delivered.map(date => "Hillside,{date}\n").join("")
+  write_file("in/deliveries.csv", "clinic,date\n{past}Hillside,2027-01-15\nHillside,2027-02-15\n")
+  write_reports(reported.map(row => "Hillside,{row}\n").join(""))
+  write_shipments(sent.map(row => "Hillside,{row}\n").join(""))
+  run_command("in --on 2027-01-07 {options}".trim())
+}
+
+fn write_shipments(rows: Str) {
+  write_file("in/shipments.csv", samples.shipments_header + rows)
+}
+
+fn refused(problem: Str) -> CommandResult {
+  CommandResult { exit_code: 1, stderr: "stock-months: {problem}\n" }
+}
+
+const november = "Amoxicillin,250 mg,NEW,2026-11-01,2026-11-30,0,3 cartons,1500 tablets"
+const six_cartons = "Amoxicillin,250 mg,NEW,2026-12-15,6 cartons"
+
+test "a bad shipment stops the plan, even if it would add nothing" with scenarios {
+  with_example(() => {
+    expect run_with_shipments(
+      [november],
+      [
+        six_cartons,
+        "Amoxicillin,500 mg,NEW,2026-12-15,1 carton",
+        "Amoxicillin,250 mg,new,2026-12-15,6 cartons",
+      ],
+    ) == refused("shipments.csv:4: batch NEW is sent twice to this clinic on 2026-12-15")
+    expect run_with_shipments(
+      [november],
+      [six_cartons, "Amoxicillin,250 mg,NEW,2026-10-15,2 bottles"],
+    ) == refused("shipments.csv:3: quantity: batches.csv has no tablets_per_bottle for this batch")
+  })
+}
+
+test "shipments are checked after the reports, and before the deliveries to come" with scenarios {
+  with_example(() => {
+    write_shipments("Nowhere,Amoxicillin,250 mg,AX41,2027-01-02,0\n")
+    expect run_command("in --on 2027-02-01")
+      == refused("shipments.csv:2: the clinic Nowhere isn't in deliveries.csv")
+    write_reports("Hillside,Amoxicillin,250 mg,,2026-12-01,2026-12-31,0,0,0\n")
+    expect run_command("in --on 2027-02-01")
+      == CommandResult { exit_code: 1, stderr: no_batch_in_date(2, 31) }
+  })
+}
+
+test "a file of shipments that's empty or can't be read isn't taken for none" with scenarios {
+  with_example(() => {
+    write_file("in/shipments.csv", "")
+    expect run_command("in --on 2027-01-07") == refused(
+      "shipments.csv:1: the header lacks clinic, medicine, strength, batch, arrives, quantity"
+    )
+    not_text: List<u8> = [0xff]
+    write_file("in/shipments.csv", not_text)
+    ran = run_command("in --on 2027-01-07")
+    expect ran.exit_code == 2 and ran.stdout == "" and ran.stderr.contains("in/shipments.csv")
+  })
+}
+
 // The rest of this file draws up to four weeks of reports, in any order, and works out from the
 // README's rules what the command should say of them.
 type Few = Int where 0 <= it <= 2

@@ -6,14 +6,21 @@ import ./deliveries { Calendar, Clinic }
 import ./expiry
 import ./reports { Stock }
 import ./sheet { BadSheet, Problem }
+import ./shipments { Shipments }
 import ./supply { Schedule, Supply }
 import ./usage { Days }
 
 // A count that's older than this gets a note.
 const max_count_age_days = 90
 
-// The text of each input file.
-pub data Inputs { items: Text, batches: Text, deliveries: Text, reports: Text }
+// The text of each input file. There needn't be one of shipments.
+pub data Inputs {
+  items: Text,
+  batches: Text,
+  deliveries: Text,
+  reports: Text,
+  shipments: Text? = none,
+}
 
 pub data Plan {
   clinics: List<ClinicPlan>,
@@ -33,7 +40,8 @@ pub fn make(inputs: Inputs, today: Date, buffer_days: Days) -> Plan {
   // If the files can be read, the plan is for just what they hold. Otherwise there's none.
   claim if Catalog.read(inputs.items, inputs.batches) returns listed
       and Calendar.read(inputs.deliveries) returns dates
-      and reports.read(inputs.reports, listed, dates, today) returns reported {
+      and reports.read(inputs.reports, listed, dates, today) returns reported
+      and Shipments.read(inputs.shipments, listed, dates) returns _ {
     succeeds == can_schedule(reported, dates, today)
       and (fails or (result.has_each_once(reported) and result.follows(dates, today, buffer_days)))
   } else {
@@ -42,7 +50,9 @@ pub fn make(inputs: Inputs, today: Date, buffer_days: Days) -> Plan {
 
   known = Catalog.read(inputs.items, inputs.batches)
   calendar = Calendar.read(inputs.deliveries)
-  plan_clinics(reports.read(inputs.reports, known, calendar, today), calendar, today, buffer_days)
+  stocks = reports.read(inputs.reports, known, calendar, today)
+  _ = Shipments.read(inputs.shipments, known, calendar)
+  plan_clinics(stocks, calendar, today, buffer_days)
 }
 
 spec fn can_schedule(stocks: [Stock], calendar: Calendar, today: Date) -> Bool {

@@ -300,7 +300,7 @@ fn is_nothing(quantity: Str) -> Bool {
   counts.all(count => count.number == 0)
 }
 
-fn read_quantity(column: Str, text: Str, sizes: PackSizes) -> Tablets {
+pub fn read_quantity(column: Str, text: Str, sizes: PackSizes) -> Tablets {
   packs.to_tablets(packs.parse_counts(text), sizes) catch e {
     reason: Text = match e {
       :malformed =>

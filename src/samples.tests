@@ -18,5 +18,6 @@ pub const calendar =
   "clinic,date\nHill,2027-01-15\nHill,2027-02-15\n" + "Lake,2027-01-20\nLake,2027-03-20\n"
 
 pub const reports_header = "clinic,medicine,strength,batch,from,to,days_empty,used,left\n"
+pub const shipments_header = "clinic,medicine,strength,batch,arrives,quantity\n"
 
 pub fn date(text: Str) -> Date { Date.parse(text) else panic("it's a date") }
