@@ -466,6 +466,136 @@ test "a file of shipments that's empty or can't be read isn't taken for none" wi
   })
 }
 
+// Each row begins with a strength of amoxicillin, and each note with the strength that it's about.
+fn sent_table(rows: [Str], notes: [Str] = []) -> CommandResult {
+  CommandResult {
+    stdout: "Hillside on 2027-01-07: cartons to deliver on 2027-01-15, "
+      + "to last until 2027-02-15 + 30 days\n"
+      + "Item                Counted     On hand  Sent  Daily use  Months  Waste  Order  Carton of\n"
+      + rows.map(row => "Amoxicillin {row}\n").join("")
+      + notes.map(note => "* Amoxicillin {note}\n").join(""),
+  }
+}
+
+const sent_columns = "clinic,medicine,strength,counted,tablets_on_hand,tablets_sent,daily_use,"
+  + "months_of_supply,likely_waste,delivery,order_cartons,tablets_per_carton,notes\n"
+
+test "a file of shipments with no rows still adds its column" with scenarios {
+  with_example(() => {
+    expect run_with_shipments([november], [], delivered: []) == sent_table(
+      ["250 mg  2026-11-30     1500     0     100.00     0.0      0      7       1000"],
+      ["250 mg: {runs_short}"],
+    )
+    expect run_with_shipments([], [], "--csv").stdout == sent_columns
+  })
+}
+
+test "stock that was sent since the count adds to the months, and cuts the order" with scenarios {
+  with_example(() => {
+    expect run_with_shipments([november], [six_cartons], delivered: []) == sent_table([
+      "250 mg  2026-11-30     1500  6000     100.00     1.2      0      4       1000",
+    ])
+  })
+}
+
+test "a shipment counts only if it arrives after the count, and from its own day" with scenarios {
+  with_example(() => {
+    reported = [
+      "Amoxicillin,250 mg,NEW,2026-12-01,2026-12-31,0,3100 tablets,1 carton",
+      "Amoxicillin,500 mg,NEW,2026-12-01,2026-12-31,0,310 tablets,100 tablets",
+    ]
+    sent = [
+      "Amoxicillin,250 mg,NEW,2026-12-31,2 cartons",
+      "Amoxicillin,250 mg,new,2027-01-01,5 strips",
+      "Amoxicillin,500 mg,NEW,2027-01-15,1 carton + 5 strips",
+    ]
+    short = "runs short for 4 days before the delivery"
+    expect run_with_shipments(reported, sent, "--csv") == CommandResult {
+      stdout: sent_columns
+        + "Hillside,Amoxicillin,250 mg,2026-12-31,1000,50,100.00,0.1,0,2027-01-15,7,1000,{short}\n"
+        + "Hillside,Amoxicillin,500 mg,2026-12-31,100,440,10.00,0.1,0,2027-01-15,1,500,{short}\n",
+    }
+  })
+}
+
+test "stock that comes after a gap adds no months, and doesn't fill the gap" with scenarios {
+  with_example(() => {
+    reported = ["Amoxicillin,250 mg,NEW,2026-11-01,2026-11-30,0,3 cartons,500 tablets"]
+    sent = [
+      "Amoxicillin,250 mg,NEW,2027-03-12,7 cartons",
+      "Amoxicillin,250 mg,NEW,2027-01-12,15 strips",
+      "Amoxicillin,250 mg,NEW,2026-12-15,2 cartons + 70 strips",
+    ]
+    expect run_with_shipments(reported, sent, delivered: []) == sent_table(
+      ["250 mg  2026-11-30      500  9850     100.00     0.1      0      6       1000"],
+      ["250 mg: runs short for 3 days before the delivery"],
+    )
+  })
+}
+
+test "a batch's waste is for what was counted and sent together" with scenarios {
+  with_example(() => {
+    reported = [
+      "Amoxicillin,250 mg,NEW,2026-12-01,2026-12-31,0,0,2 cartons",
+      "Amoxicillin,250 mg,SOON,2026-12-01,2026-12-31,0,3100 tablets,300 tablets",
+    ]
+    sent = [
+      "Amoxicillin,250 mg,SOON,2027-01-11,2 cartons",
+      "Amoxicillin,250 mg,OLD,2027-01-02,5 strips",
+    ]
+    expect run_with_shipments(reported, sent) == sent_table(
+      ["250 mg  2026-12-31     2300  1450     100.00     0.8    450      5       1000"],
+      [
+        "250 mg: likely waste of 50 tablets in batch OLD, expiry 2026-12-20",
+        "250 mg: likely waste of 400 tablets in batch SOON, expiry 2027-01-20",
+      ],
+    )
+  })
+}
+
+test "with no rate, shipments are waste only if none could be used on any day" with scenarios {
+  with_example(() => {
+    reported = [
+      "Amoxicillin,250 mg,,2026-12-01,2026-12-31,31,0,0",
+      "Amoxicillin,500 mg,,2026-12-01,2026-12-31,31,0,0",
+    ]
+    sent = [
+      "Amoxicillin,250 mg,SOON,2027-01-20,1 strip",
+      "Amoxicillin,500 mg,OLD,2027-01-03,3 strips",
+    ]
+    expect run_with_shipments(reported, sent) == sent_table(
+      [
+        "250 mg  2026-12-31        0    14          ?       ?      ?      ?       1000",
+        "500 mg  2026-12-31        0    30          ?     0.0     30      ?        500",
+      ],
+      [
+        "250 mg: {no_rate}",
+        "500 mg: {no_rate}",
+        "500 mg: likely waste of 30 tablets in batch OLD, expiry 2026-12-20",
+      ],
+    )
+    expect run_with_shipments(reported[..1], ["Amoxicillin,250 mg,SOON,2027-01-21,1 strip"])
+      == sent_table(
+        ["250 mg  2026-12-31        0    14          ?     0.0     14      ?       1000"],
+        [
+          "250 mg: {no_rate}",
+          "250 mg: likely waste of 14 tablets in batch SOON, expiry 2027-01-20",
+        ],
+      )
+  })
+}
+
+test "the largest shipments add up exactly, with or without a rate" with scenarios {
+  with_example(() => {
+    most = "{Int.max_value()} tablets"
+    reported = ["Amoxicillin,250 mg,OLD,2026-12-01,2026-12-31,{each("31,0", "0,{most}")},{most}"]
+    sent = ["Amoxicillin,250 mg,OLD,2027-01-01,{most}", "Amoxicillin,250 mg,OLD,9999-12-31,{most}"]
+    cells = csv.rows(run_with_shipments(reported, sent, "--csv").stdout, ',')[1]
+    expect cells[5] == "18446744073709551614" and cells[8] == "27670116110564327421"
+    expect cells[12].contains("likely waste of 27,670,116,110,564,327,421 tablets in batch OLD")
+  })
+}
+
 // The rest of this file draws up to four weeks of reports, in any order, and works out from the
 // README's rules what the command should say of them.
 type Few = Int where 0 <= it <= 2

@@ -2,7 +2,7 @@
 import csv
 import printf
 import unicode { Align }
-import ./expiry { Lot }
+import ./expiry { Outcome }
 import ./plan { ClinicPlan, ItemPlan, Plan }
 import ./reports { MissingLot, WeakPeriod }
 import ./supply
@@ -25,14 +25,16 @@ fn figures(item: ItemPlan) -> Figures {
     result.months == assessed.days_left.map(days => supply.months(days).text())
   }
 
-  // With no rate of use, months and waste are known only if no tablet expires after the count.
+  // With no rate of use, months and waste are known only if no tablet could be used on any day.
   claim if item.supply is none {
-    if any lot in item.stock.lots {
+    if any lot in item.stock.lots + item.sent {
       lot.tablets > 0 and lot.expiry > item.stock.counted and lot.expiry >= lot.arrives
     } {
       result.months is none and result.waste is none
     } else {
-      result.months == "0.0" and result.waste == "{item.stock.on_hand}"
+      result.months == "0.0"
+        and result.waste is some(waste)
+        and waste == signed_decimal(item.stock.on_hand + item.sent.sum(lot => lot.tablets))
     }
   }
 
@@ -41,19 +43,19 @@ fn figures(item: ItemPlan) -> Figures {
     if item.supply is none
         and result.waste is not none
         and item.stock.adds_up()
-        and expiry.project(item.stock.lots, item.stock.counted, rate) returns projected {
-      expiry.total_waste(projected.outcomes) == item.stock.on_hand
+        and expiry.project(item.lots(), item.stock.counted, rate) returns projected {
+      expiry.total_waste(projected.outcomes) == item.stock.on_hand + item.tablets_sent()
     }
   } by {
-    expiry.expired_lots_are_waste(item.stock.lots, item.stock.counted, rate)
+    expiry.expired_lots_are_waste(item.lots(), item.stock.counted, rate)
   }
 
   some(found) = item.supply else {
-    is_all_waste = expiry.have_all_expired(item.stock.lots, item.stock.counted)
+    is_all_waste = expiry.have_all_expired(item.lots(), item.stock.counted)
     return Figures {
       daily_use: none,
       months: if is_all_waste { "0.0" } else { none },
-      waste: if is_all_waste { "{item.stock.on_hand}" } else { none },
+      waste: if is_all_waste { "{item.tablets_sent() + item.stock.on_hand}" } else { none },
       cartons: none,
     }
   }
@@ -61,7 +63,7 @@ fn figures(item: ItemPlan) -> Figures {
   Figures {
     daily_use: item.stock.rate.map(rate => daily_use(rate)),
     months: found.days_left.map(days => supply.months(days).text()),
-    waste: "{found.outcomes.sum(outcome => outcome.waste)}",
+    waste: "{found.outcomes.sum(outcome => i128(outcome.waste))}",
     cartons: "{found.cartons}",
   }
 }
@@ -93,15 +95,12 @@ fn notes(item: ItemPlan) -> List<Text> {
 
     if projected.days_left is none { found.push("none was used, so there's no figure for months") }
 
-    for outcome in projected.outcomes.filter(outcome => outcome.waste > 0) {
-      found.push(waste_note(outcome.lot, outcome.waste))
-    }
+    found += waste_notes(projected.outcomes)
   } else {
     found.push("empty on every reported day, so decide this order by hand")
-    if expiry.have_all_expired(item.stock.lots, item.stock.counted) {
-      for lot in expiry.by_expiry(item.stock.lots).filter(lot => lot.tablets > 0) {
-        found.push(waste_note(lot, lot.tablets))
-      }
+    if expiry.have_all_expired(item.lots(), item.stock.counted) {
+      queue = expiry.by_expiry(item.lots())
+      found += waste_notes(queue.map(lot => Outcome { lot, usable: 0, waste: lot.tablets }))
     }
   }
 
@@ -116,9 +115,15 @@ fn notes(item: ItemPlan) -> List<Text> {
     + item.stock.weak_periods.map(period => weak_period_note(period))
 }
 
-fn waste_note(lot: Lot, waste: Int) -> Text {
-  tablets = waste.with_noun("tablet", "tablets")
-  "likely waste of {tablets} in batch {lot.batch}, expiry {lot.expiry}"
+// Each batch gets one note, for what was counted and what was sent together.
+fn waste_notes(outcomes: [Outcome]) -> List<Text> {
+  wasted = outcomes.filter(outcome => outcome.waste > 0)
+  wasted.chunks_by(outcome => outcome.lot.batch[..]).map(batch => {
+    lot = batch[0].lot
+    waste = batch.sum(outcome => i128(outcome.waste))
+    tablets = if waste == 1 { "1 tablet" } else { "{waste.text().with_commas()} tablets" }
+    "likely waste of {tablets} in batch {lot.batch}, expiry {lot.expiry}"
+  })
 }
 
 fn old_count_note(age: Int) -> Text { "the count is {days(age)} old" }
@@ -139,60 +144,86 @@ fn weak_period_note(period: WeakPeriod) -> Text {
 
 fn days(count: Int) -> Text { count.with_noun("day", "days") }
 
-pub fn as_tables(plan: Plan) -> Text { plan.clinics.map(clinic => clinic_table(clinic)).join("\n") }
+pub fn as_tables(plan: Plan) -> Text {
+  plan.clinics.map(clinic => clinic_table(clinic, plan.has_shipments)).join("\n")
+}
+
+// Returns a row's cells, without the one for tablets sent unless there's a file of shipments.
+fn row<T>(take cells: List<T>, sent_at: Size, has_shipments: Bool) -> List<T> {
+  if not has_shipments { _ = cells.remove(sent_at) }
+  cells
+}
 
 const headings: List<Text> = [
-  "Item", "Counted", "On hand", "Daily use", "Months", "Waste", "Order", "Carton of",
+  "Item", "Counted", "On hand", "Sent", "Daily use", "Months", "Waste", "Order", "Carton of",
 ]
 
-const alignments: List<Align> = [:left, :left, :right, :right, :right, :right, :right, :right]
+const sent_in_table = 3
 
-fn clinic_table(clinic: ClinicPlan) -> Text {
+const alignments: List<Align> = [
+  :left,
+  :left,
+  :right,
+  :right,
+  :right,
+  :right,
+  :right,
+  :right,
+  :right,
+]
+
+fn clinic_table(clinic: ClinicPlan, has_shipments: Bool) -> Text {
   schedule = clinic.schedule
-  var rows: List<List<Text>> = [headings], footnotes = ""
+  var rows: List<List<Text>> = [row(headings, sent_in_table, has_shipments)], footnotes = ""
   for item in clinic.items {
     stock = item.stock
     shown = figures(item)
-    rows.push([
+    cells: List<Text> = [
       "{stock.item}",
       "{stock.counted}",
       "{stock.on_hand}",
+      "{item.tablets_sent()}",
       shown.daily_use else "?",
       shown.months else "?",
       shown.waste else "?",
       shown.cartons else "?",
       "{stock.item.carton}",
-    ])
+    ]
+    rows.push(row(cells, sent_in_table, has_shipments))
     for note in notes(item) { footnotes += safe_line("* {stock.item}: {note}") }
   }
 
   title = "{clinic.name} on {schedule.today}: cartons to deliver on {schedule.delivery}, "
     + "to last until {schedule.following} + {days(schedule.buffer_days)}"
-  safe_line(title) + unicode.format_table(rows, alignments) + footnotes
+  body = unicode.format_table(rows, row(alignments, sent_in_table, has_shipments))
+  safe_line(title) + body + footnotes
 }
 
 // Names come from other people's files, so they mustn't be able to control the terminal.
 fn safe_line(text: Str) -> Text { printf.replace_control_chars(text) + "\n" }
 
 const columns: List<Text> = [
-  "clinic", "medicine", "strength", "counted", "tablets_on_hand", "daily_use", "months_of_supply",
-  "likely_waste", "delivery", "order_cartons", "tablets_per_carton", "notes",
+  "clinic", "medicine", "strength", "counted", "tablets_on_hand", "tablets_sent", "daily_use",
+  "months_of_supply", "likely_waste", "delivery", "order_cartons", "tablets_per_carton", "notes",
 ]
+
+const sent_in_csv = 5
 
 // A figure that can't be known is an empty cell. No name can run as a formula in a spreadsheet.
 pub fn as_csv(plan: Plan) -> Text {
   var writer = csv.Writer.for_people(',', line_ending: :lf)
-  writer.write_row(columns)
+  writer.write_row(row(columns, sent_in_csv, plan.has_shipments))
   for clinic in plan.clinics {
     for item in clinic.items {
       stock = item.stock
       shown = figures(item)
-      writer.write_row([
+      cells: List<Text> = [
         clinic.name,
         stock.item.medicine,
         stock.item.strength,
         "{stock.counted}",
         "{stock.on_hand}",
+        "{item.tablets_sent()}",
         shown.daily_use else "",
         shown.months else "",
         shown.waste else "",
@@ -200,7 +231,8 @@ pub fn as_csv(plan: Plan) -> Text {
         shown.cartons else "",
         "{stock.item.carton}",
         notes(item).join("; "),
-      ])
+      ]
+      writer.write_row(row(cells, sent_in_csv, plan.has_shipments))
     }
   }
 

@@ -3,7 +3,7 @@ import time { Date }
 import unicode
 import ./catalog { Catalog }
 import ./deliveries { Calendar, Clinic }
-import ./expiry
+import ./expiry { Lot }
 import ./reports { Stock }
 import ./sheet { BadSheet, Problem }
 import ./shipments { Shipments }
@@ -25,25 +25,34 @@ pub data Inputs {
 pub data Plan {
   clinics: List<ClinicPlan>,
   unreported: List<Text>,  // Clinics that have a delivery to come, and no reports.
+  has_shipments: Bool,     // Whether there's a file of them, even with no rows.
 }
 
 pub data ClinicPlan { name: Text, schedule: Schedule, items: List<ItemPlan> }
 
 pub data ItemPlan {
   stock: Stock,
+  sent: List<Lot>,            // The shipments that arrive after the count.
   supply: Supply?,            // This is none if there's no rate of use.
   uncounted_delivery: Date?,  // The first delivery since the count, if it has already come.
   old_count_days: Int?,       // The count's age, if it's old enough for a note.
 }
+
+// Returns all that counts, whether it's on hand or sent.
+pub fn ItemPlan.lots(self) -> List<Lot> { @stock.lots + @sent }
+
+// Each shipment fits in an Int, but their total needn't.
+pub fn ItemPlan.tablets_sent(self) -> i128 { @sent.sum(lot => i128(lot.tablets)) }
 
 pub fn make(inputs: Inputs, today: Date, buffer_days: Days) -> Plan {
   // If the files can be read, the plan is for just what they hold. Otherwise there's none.
   claim if Catalog.read(inputs.items, inputs.batches) returns listed
       and Calendar.read(inputs.deliveries) returns dates
       and reports.read(inputs.reports, listed, dates, today) returns reported
-      and Shipments.read(inputs.shipments, listed, dates) returns _ {
+      and Shipments.read(inputs.shipments, listed, dates) returns received {
     succeeds == can_schedule(reported, dates, today)
-      and (fails or (result.has_each_once(reported) and result.follows(dates, today, buffer_days)))
+      and (fails
+        or (result.has_each_once(reported) and result.follows(dates, received, today, buffer_days)))
   } else {
     fails
   }
@@ -51,8 +60,8 @@ pub fn make(inputs: Inputs, today: Date, buffer_days: Days) -> Plan {
   known = Catalog.read(inputs.items, inputs.batches)
   calendar = Calendar.read(inputs.deliveries)
   stocks = reports.read(inputs.reports, known, calendar, today)
-  _ = Shipments.read(inputs.shipments, known, calendar)
-  plan_clinics(stocks, calendar, today, buffer_days)
+  shipped = Shipments.read(inputs.shipments, known, calendar)
+  plan_clinics(stocks, calendar, shipped, today, buffer_days)
 }
 
 spec fn can_schedule(stocks: [Stock], calendar: Calendar, today: Date) -> Bool {
@@ -76,31 +85,52 @@ spec fn ClinicPlan.has_just(self, stocks: [Stock]) -> Bool {
   is_permutation(@items.map(item => item.stock), stocks)
 }
 
-// Whether each clinic's items are assessed against its own next two deliveries.
-spec fn Plan.follows(self, calendar: Calendar, today: Date, buffer_days: Days) -> Bool {
+// Whether each clinic's items are assessed against its own shipments and next two deliveries.
+spec fn Plan.follows(
+  self,
+  calendar: Calendar,
+  shipped: Shipments,
+  today: Date,
+  buffer_days: Days,
+) -> Bool {
   every part in @clinics {
-    any clinic in calendar.clinics.values() { part.is_for(clinic, today, buffer_days) }
+    any clinic in calendar.clinics.values() { part.is_for(clinic, shipped, today, buffer_days) }
   }
 }
 
-spec fn ClinicPlan.is_for(self, clinic: Clinic, today: Date, buffer_days: Days) -> Bool {
-  @name == clinic.name and clinic.schedule(today, buffer_days) == @schedule and @is_assessed(clinic)
+spec fn ClinicPlan.is_for(
+  self,
+  clinic: Clinic,
+  shipped: Shipments,
+  today: Date,
+  buffer_days: Days,
+) -> Bool {
+  @name == clinic.name
+    and clinic.schedule(today, buffer_days) == @schedule
+    and @is_assessed(clinic, shipped)
 }
 
-spec fn ClinicPlan.is_assessed(self, clinic: Clinic) -> Bool {
-  every item in @items { item == plan_item(item.stock, clinic, @schedule) }
+spec fn ClinicPlan.is_assessed(self, clinic: Clinic, shipped: Shipments) -> Bool {
+  every item in @items { item == plan_item(item.stock, clinic, shipped, @schedule) }
 }
 
-fn plan_clinics(stocks: [Stock], calendar: Calendar, today: Date, buffer_days: Days) -> Plan {
+fn plan_clinics(
+  stocks: [Stock],
+  calendar: Calendar,
+  shipped: Shipments,
+  today: Date,
+  buffer_days: Days,
+) -> Plan {
   proved require every stock in stocks { calendar.lists(stock.clinic) }
   claim succeeds == can_schedule(stocks, calendar, today)
   claim if succeeds { result.has_each_once(stocks) }
-  claim if succeeds { result.follows(calendar, today, buffer_days) }
+  claim if succeeds { result.follows(calendar, shipped, today, buffer_days) }
 
   by_clinic = stocks.group_by(stock => stock.clinic)
   clinics = by_name(calendar)
 
-  var plan = Plan { clinics: [], unreported: [] }, problems = List<Problem>()
+  var plan = Plan { clinics: [], unreported: [], has_shipments: shipped.has_file }
+  var problems = List<Problem>()
   for at, clinic in clinics {
     invariant problems.is_empty() == every i in 0..at {
       clinics[i].has_two_deliveries_after(today) or not by_clinic.has(clinics[i].name)
@@ -108,7 +138,7 @@ fn plan_clinics(stocks: [Stock], calendar: Calendar, today: Date, buffer_days: D
 
     invariant plan.clinics.all_distinct(part => part.name)
     invariant every part in plan.clinics {
-      any i in 0..at { part.is_for(clinics[i], today, buffer_days) }
+      any i in 0..at { part.is_for(clinics[i], shipped, today, buffer_days) }
     }
 
     invariant every part in plan.clinics {
@@ -132,7 +162,7 @@ fn plan_clinics(stocks: [Stock], calendar: Calendar, today: Date, buffer_days: D
       continue
     }
 
-    plan.clinics.push(plan_clinic(own, clinic, schedule))
+    plan.clinics.push(plan_clinic(own, clinic, shipped, schedule))
   }
 
   if not problems.is_empty() { fail BadSheet { file: deliveries.file, problems } }
@@ -146,30 +176,41 @@ fn by_name(calendar: Calendar) -> List<Clinic> {
   calendar.clinics.values().sorted_by(clinic => unicode.name_key(clinic.name))
 }
 
-fn plan_clinic(stocks: [Stock], clinic: Clinic, schedule: Schedule) -> ClinicPlan {
+fn plan_clinic(
+  stocks: [Stock],
+  clinic: Clinic,
+  shipped: Shipments,
+  schedule: Schedule,
+) -> ClinicPlan {
   claim result.name == clinic.name and result.schedule == schedule
   claim result.has_just(stocks)
-  claim result.is_assessed(clinic)
+  claim result.is_assessed(clinic, shipped)
 
   items = stocks
     .sorted_by(stock => (unicode.name_key(stock.item.medicine), stock.item.strength))
-    .map(stock => plan_item(stock, clinic, schedule))
+    .map(stock => plan_item(stock, clinic, shipped, schedule))
   ClinicPlan { name: clinic.name, schedule, items }
 }
 
-fn plan_item(stock: Stock, clinic: Clinic, schedule: Schedule) -> ItemPlan {
+fn plan_item(stock: Stock, clinic: Clinic, shipped: Shipments, schedule: Schedule) -> ItemPlan {
   claim result.stock == stock
+
+  // A shipment that may be in the count is never added to it, and every later one is.
+  claim result.sent
+    == shipped.of(stock.clinic, stock.item).filter(lot => stock.counted < lot.arrives)
   claim if stock.rate is some(rate) {
-    result.supply == supply.assess(stock.lots, stock.counted, rate, schedule, stock.item.carton)
+    result.supply
+      == supply.assess(stock.lots + result.sent, stock.counted, rate, schedule, stock.item.carton)
   } else {
     result.supply is none
   }
 
-  // Every tablet on hand is either expected to be used, or is likely waste.
+  // Every tablet that's on hand or sent is either expected to be used, or is likely waste.
   claim if stock.adds_up() and result.supply is some(found) {
-    expiry.total_usable(found.outcomes) + expiry.total_waste(found.outcomes) == stock.on_hand
+    expiry.total_usable(found.outcomes) + expiry.total_waste(found.outcomes)
+      == stock.on_hand + result.tablets_sent()
   } by {
-    if stock.rate is some(rate) { expiry.outcomes_add_up(stock.lots, stock.counted, rate) }
+    if stock.rate is some(rate) { expiry.outcomes_add_up(result.lots(), stock.counted, rate) }
   }
 
   claim (result.uncounted_delivery is not none)
@@ -178,12 +219,15 @@ fn plan_item(stock: Stock, clinic: Clinic, schedule: Schedule) -> ItemPlan {
   spec elapsed = schedule.today.day_number() - stock.counted.day_number()
   claim if elapsed > 90 { result.old_count_days == elapsed } else { result.old_count_days is none }
 
+  sent = shipped.of(stock.clinic, stock.item).filter(lot => lot.arrives > stock.counted)
+  lots = stock.lots + sent
   next = clinic.first_delivery_after(stock.counted)
   age = time.days_between(stock.counted, schedule.today)
   ItemPlan {
     stock,
+    sent,
     supply: stock.rate.map(rate => {
-      supply.assess(stock.lots, stock.counted, rate, schedule, stock.item.carton)
+      supply.assess(lots, stock.counted, rate, schedule, stock.item.carton)
     }),
     uncounted_delivery: if next is some(day) and day <= schedule.today { day } else { none },
     old_count_days: if age > max_count_age_days { age } else { none },

@@ -21,15 +21,18 @@ data Row {
 
 Row is csv.Csv
 
-// Each clinic's lots of each item, by their day and batch.
-pub type Shipments { lots: Map<(Text, Item), Map<(Date, Text), Lot>> }
+pub type Shipments {
+  pub readonly has_file: Bool,
+  // By clinic and item, then by day and batch.
+  lots: Map<(Text, Item), Map<(Date, Text), Lot>> = Map(),
+}
 
 // With no file, nothing was sent.
 pub fn Shipments.read(text: Str?, catalog: Catalog, calendar: Calendar) -> Shipments {
   // A row that's refused is never just left out.
   claim if succeeds { Shipments.add never failed }
 
-  var shipments = Shipments { lots: Map() }
+  var shipments = Shipments { has_file: text is not none }
   if text is some(rows) {
     sheet.each_row<Row>(file, rows, (row, _) => shipments.add(row, catalog, calendar))
   }
