@@ -7,6 +7,7 @@ import ./output
 import ./plan { Inputs }
 import ./samples
 import ./sheet { Problem }
+import ./supply { Supply }
 
 type Few = Int where 0 <= it <= 12
 type Gap = Int where 0 <= it <= 14
@@ -31,8 +32,20 @@ data Period { days_in_stock: Few, days_empty: Few, gap: Gap, shelf: [Held?; 4] }
 
 type Periods = List<Period> where it.size <= 3  // The latest comes first.
 type OtherDeliveries = List<Day> where it.size <= 3
-data Clinic { wait: Some, interval: Some, others: OtherDeliveries, reports: [Periods; 3] }
-data World { items: [Item; 3], clinics: [Clinic; 3], buffer: Few }
+
+type BatchNumber = Int where 0 <= it <= 3
+data Shipment { batch: BatchNumber, arrives: Day, cartons: Few, strips: Few }
+type Shipments = List<Shipment> where it.size <= 5
+
+data Clinic {
+  wait: Some,
+  interval: Some,
+  others: OtherDeliveries,
+  reports: [Periods; 3],
+  shipments: [Shipments; 3],
+}
+
+data World { items: [Item; 3], clinics: [Clinic; 3], buffer: Few, has_shipments: Bool }
 
 fn day(number: Int) -> Date {
   samples.date("2027-01-07").plus_days(number) else panic("it's a date")
@@ -70,6 +83,12 @@ fn Clinic.delivery_after(self, start: Int) -> Int {
   now
 }
 
+// An item's rows in shipments.csv, which has at most one for each batch and day.
+fn World.shipped(self, clinic: Int, item: Int) -> List<Shipment> {
+  if not @has_shipments { return [] }
+  Map.of(@clinics[clinic].shipments[item], it => ((it.batch, it.arrives), it)).values()
+}
+
 // One clinic's reports on one item.
 data History {
   name: Text,
@@ -78,6 +97,7 @@ data History {
   clinic: Clinic,
   item: Item,
   periods: Periods,
+  shipments: List<Shipment>,
 }
 
 fn World.histories(self) -> List<History> {
@@ -87,7 +107,8 @@ fn World.histories(self) -> List<History> {
       if periods.is_empty() { continue }
       (medicine, strength) = item_names[number]
       item = @items[number]
-      found.push(History { name: clinic_names[at], medicine, strength, clinic, item, periods })
+      (name, shipments) = (clinic_names[at], @shipped(at, number))
+      found.push(History { name, medicine, strength, clinic, item, periods, shipments })
     }
   }
 
@@ -153,12 +174,31 @@ fn World.shuffled_rows(self, seed: Int) -> List<Row> {
   rows
 }
 
-fn World.inputs(self, rows: [Row]) -> Inputs {
+fn World.shipments_file(self, seed: Int) -> Text? {
+  if not @has_shipments { return none }
+  var rows = List<Text>()
+  for at, clinic in clinic_names {
+    for number, (medicine, strength) in item_names {
+      names = "{clinic.upper_ascii()},{medicine.upper_ascii()},{strength}"
+      for it in @shipped(at, number) {
+        quantity = "{it.cartons} cartons + {it.strips} strips"
+        rows.push("{names},b{it.batch},{day(it.arrives)},{quantity}\n")
+      }
+    }
+  }
+
+  var rng = random.new(seed)
+  rng.shuffle(edit rows)
+  samples.shipments_header + rows.join("")
+}
+
+fn World.inputs(self, rows: [Row], seed: Int) -> Inputs {
   var inputs = Inputs {
     items: samples.items_header,
     batches: samples.batches_header,
     deliveries: "clinic,date\n",
     reports: samples.reports_header + rows.map(row => row.text).join(""),
+    shipments: @shipments_file(seed),
   }
 
   for at, item in reverse @items {
@@ -213,13 +253,77 @@ fn History.counted(self) -> Int { span_of(@periods, 0).1 }
 fn History.used(self) -> Int { @periods.sum(period => @item.used_in(period)) }
 fn History.days(self) -> Int { @periods.sum(period => Int(period.days_in_stock)) }
 
+fn Item.tablets_in(self, shipment: Shipment) -> Int {
+  batch = @batches[shipment.batch]
+  shipment.cartons * batch.carton + shipment.strips * batch.strip
+}
+
+fn History.later_shipments(self) -> List<Shipment> {
+  @shipments.filter(it => it.arrives > @counted())
+}
+
+fn History.sent(self) -> Int { @later_shipments().sum(it => @item.tablets_in(it)) }
+
+// The tablets of each batch that were counted or sent.
+fn History.totals(self) -> List<Int> {
+  var totals = @shelf()
+  for it in @later_shipments() { totals[it.batch] += @item.tablets_in(it) }
+  totals
+}
+
 fn Item.by_expiry(self) -> List<Int> {
   List.filled_by(4, number => Int(number)).sorted_by(number => (@batches[number].expires, number))
 }
 
-// Hands out each tablet on the day that it's wanted, from the first batch to expire, and returns
-// what's left of each batch.
+// The days after the plan's on which there isn't enough, and what's left of each batch. Amounts are
+// in parts of a tablet, so that a day's use is a whole number.
+data Life { short_days: List<Int>, shelf: List<Int> }
+
+// Meets each day's demand from the first batch to expire, and only then from the order.
+fn History.live(self, cartons: Int, until: Int) -> Life {
+  (daily_use, parts, arrival) = (@used(), @days(), @clinic.delivery_after(0))
+  (queue, sent) = (@item.by_expiry(), @later_shipments())
+  var shelf = @shelf().map(tablets => tablets * parts), delivered = 0, short_days = List<Int>()
+  for now in @counted() + 1..=until {
+    if now == arrival { delivered = cartons * @item.carton * parts }
+    for it in sent {
+      if it.arrives == now { shelf[it.batch] += @item.tablets_in(it) * parts }
+    }
+
+    var wanted = daily_use
+    for number in queue {
+      given = if @item.batches[number].expires >= now { min(wanted, shelf[number]) } else { 0 }
+      shelf[number] -= given
+      wanted -= given
+    }
+
+    if now > 0 and delivered < wanted { short_days.push(now) }
+    delivered = max(delivered - wanted, 0)
+  }
+
+  Life { short_days, shelf }
+}
+
+fn History.short_days(self, cartons: Int, until: Int) -> List<Int> {
+  @live(cartons, until).short_days
+}
+
+// Returns each batch's waste, from the running totals of the exact use.
 fn History.waste(self) -> List<Int> {
+  (left, parts) = (@live(0, last_day).shelf, @days())
+  var waste = @totals(), used = 0
+  for number in @item.by_expiry() {
+    before = used
+    used += waste[number] * parts - left[number]
+    waste[number] -= used / parts - before / parts
+  }
+
+  waste
+}
+
+// Hands out each whole tablet on the day that it's wanted, from the first batch to expire, and
+// returns what's left of each batch. With no shipments, that's another way to find the waste.
+fn History.whole_tablets_left(self) -> List<Int> {
   (used, days, counted, queue) = (@used(), @days(), @counted(), @item.by_expiry())
   var shelf = @shelf()
   for now in counted + 1..=last_day {
@@ -232,28 +336,6 @@ fn History.waste(self) -> List<Int> {
   }
 
   shelf
-}
-
-// Returns the days from 1 to `until` on which there isn't enough. The amounts are in parts of a
-// tablet, so that a day's use is a whole number.
-fn History.short_days(self, cartons: Int, until: Int) -> List<Int> {
-  (daily_use, parts, arrival) = (@used(), @days(), @clinic.delivery_after(0))
-  queue = @item.by_expiry()
-  var shelf = @shelf().map(tablets => tablets * parts), delivered = 0, found = List<Int>()
-  for now in @counted() + 1..=until {
-    if now == arrival { delivered = cartons * @item.carton * parts }
-    var wanted = daily_use
-    for number in queue {
-      given = if @item.batches[number].expires >= now { min(wanted, shelf[number]) } else { 0 }
-      shelf[number] -= given
-      wanted -= given
-    }
-
-    if now > 0 and delivered < wanted { found.push(now) }
-    delivered = max(delivered - wanted, 0)
-  }
-
-  found
 }
 
 data Answer { waste: Int, days_left: Int?, cartons: i128 }
@@ -276,13 +358,15 @@ fn History.answer(self, buffer: Int) -> Answer? {
 
 fn History.has_stock_in_date(self) -> Bool {
   @item.by_expiry()
-    .any(number => @shelf()[number] > 0 and @item.batches[number].expires > @counted())
+      .any(number => @shelf()[number] > 0 and @item.batches[number].expires > @counted())
+    or @later_shipments()
+      .any(it => @item.tablets_in(it) > 0 and @item.batches[it.batch].expires >= it.arrives)
 }
 
 // The cells for daily use, months, waste and the order.
 fn History.figures(self, buffer: Int, unknown: Text) -> List<Text> {
   answer = @answer(buffer) else {
-    if not @has_stock_in_date() { return [unknown, "0.0", "{@shelf().sum()}", unknown] }
+    if not @has_stock_in_date() { return [unknown, "0.0", "{@totals().sum()}", unknown] }
     return List.filled(4, unknown)
   }
 
@@ -294,7 +378,7 @@ fn History.figures(self, buffer: Int, unknown: Text) -> List<Text> {
 fn History.notes(self) -> List<Text> {
   var notes: List<Text> = if @days() == 0 {
     ["empty on every reported day, so decide this order by hand"]
-      + if @has_stock_in_date() { [] } else { @waste_notes(@shelf()) }
+      + if @has_stock_in_date() { [] } else { @waste_notes(@totals()) }
   } else {
     @supply_notes()
   }
@@ -376,23 +460,14 @@ fn History.waste_notes(self, waste: [Int]) -> List<Text> {
   notes
 }
 
-fn History.csv_row(self, buffer: Int) -> List<Text> {
-  [daily_use, months, waste, cartons] = @figures(buffer, "") else panic("there are four")
+fn History.csv_row(self, world: World) -> List<Text> {
+  [daily_use, months, waste, cartons] = @figures(world.buffer, "") else panic("there are four")
   delivery = day(@clinic.delivery_after(0))
-  [
-    @name,
-    @medicine,
-    @strength,
-    "{day(@counted())}",
-    "{@shelf().sum()}",
-    daily_use,
-    months,
-    waste,
-    "{delivery}",
-    cartons,
-    "{@item.carton}",
-    @notes().join("; "),
-  ]
+  count: List<Text> = [@name, @medicine, @strength, "{day(@counted())}", "{@shelf().sum()}"]
+  sent: List<Text> = if world.has_shipments { ["{@sent()}"] } else { [] }
+  count
+    + sent
+    + [daily_use, months, waste, "{delivery}", cartons, "{@item.carton}", @notes().join("; ")]
 }
 
 fn History.title(self, buffer: Int) -> Text {
@@ -407,11 +482,13 @@ fn World.table_lines(self) -> List<Text> {
   for _, histories in @histories().group_by(history => history.name) {
     if not lines.is_empty() { lines.push("") }
     lines.push(histories[0].title(@buffer))
-    lines.push("Item Counted On hand Daily use Months Waste Order Carton of")
+    stock = if @has_shipments { "On hand Sent" } else { "On hand" }
+    lines.push("Item Counted {stock} Daily use Months Waste Order Carton of")
     var notes = List<Text>()
     for history in histories {
       item = "{history.medicine} {history.strength}"
-      count = "{day(history.counted())} {history.shelf().sum()}"
+      var count = "{day(history.counted())} {history.shelf().sum()}"
+      if @has_shipments { count += " {history.sent()}" }
       lines.push("{item} {count} {history.figures(@buffer, "?").join(" ")} {history.item.carton}")
       notes += history.notes().map(note => "* {item}: {note}")
     }
@@ -424,7 +501,7 @@ fn World.table_lines(self) -> List<Text> {
 
 fn expect_agreement(world: World, seed: Int) {
   rows = world.shuffled_rows(seed)
-  made = plan.make(world.inputs(rows), day(0), world.buffer) catch e {
+  made = plan.make(world.inputs(rows, seed), day(0), world.buffer) catch e {
     expect e.problems == world.refusals(rows)
     return
   }
@@ -440,8 +517,12 @@ fn expect_agreement(world: World, seed: Int) {
 
   histories = world.histories()
   expect found == histories.map(history => history.answer(world.buffer))
+  for history in histories.filter(it => it.days() > 0 and it.sent() == 0) {
+    expect history.waste() == history.whole_tablets_left()
+  }
+
   expect made.unreported == clinic_names.filter(name => histories.all(it => it.name != name))
-  expect csv.rows(output.as_csv(made), ',')[1..] == histories.map(it => it.csv_row(world.buffer))
+  expect csv.rows(output.as_csv(made), ',')[1..] == histories.map(it => it.csv_row(world))
   expect output.as_tables(made).lines().map(line => line.words().list().join(" "))
     == world.table_lines()
 }
@@ -453,4 +534,27 @@ test "every figure and note agrees with a day-by-day model" (world: World, seed:
   // One refusal stops the whole plan, so also try the reports once they're mended.
   mended = world.mended()
   if mended != world { expect_agreement(mended, seed) }
+}
+
+fn supplies(world: World) -> List<Supply> {
+  made = plan.make(world.inputs(world.shuffled_rows(0), 0), day(0), world.buffer)
+  made.clinics.flat_map(clinic => clinic.items).filter_map(item => item.supply)
+}
+
+test "one more shipment never makes an order larger, or the months fewer" (drawn: World) {
+  set_time_limit(120s)
+  more = World { ..drawn.mended(), has_shipments: true }
+  var fewer = copy more
+  for edit clinic in fewer.clinics {
+    for edit shipments in clinic.shipments {
+      last = shipments.last() else continue
+      shipments.retain(it => (it.batch, it.arrives) != (last.batch, last.arrives))
+    }
+  }
+
+  before = supplies(fewer)
+  for at, after in supplies(more) {
+    expect after.cartons <= before[at].cartons
+    expect (after.days_left else 0) >= (before[at].days_left else 0)
+  }
 }
