@@ -492,7 +492,7 @@ test "a file of shipments with no rows still adds its column" with scenarios {
 
 test "stock that was sent since the count adds to the months, and cuts the order" with scenarios {
   with_example(() => {
-    expect run_with_shipments([november], [six_cartons], delivered: []) == sent_table([
+    expect run_with_shipments([november], [six_cartons]) == sent_table([
       "250 mg  2026-11-30     1500  6000     100.00     1.2      0      4       1000",
     ])
   })
@@ -526,7 +526,7 @@ test "stock that comes after a gap adds no months, and doesn't fill the gap" wit
       "Amoxicillin,250 mg,NEW,2027-01-12,15 strips",
       "Amoxicillin,250 mg,NEW,2026-12-15,2 cartons + 70 strips",
     ]
-    expect run_with_shipments(reported, sent, delivered: []) == sent_table(
+    expect run_with_shipments(reported, sent) == sent_table(
       ["250 mg  2026-11-30      500  9850     100.00     0.1      0      6       1000"],
       ["250 mg: runs short for 3 days before the delivery"],
     )
@@ -593,6 +593,19 @@ test "the largest shipments add up exactly, with or without a rate" with scenari
     cells = csv.rows(run_with_shipments(reported, sent, "--csv").stdout, ',')[1]
     expect cells[5] == "18446744073709551614" and cells[8] == "27670116110564327421"
     expect cells[12].contains("likely waste of 27,670,116,110,564,327,421 tablets in batch OLD")
+  })
+}
+
+test "the note on a delivery skips those that its clinic has a row for" with scenarios {
+  with_example(() => {
+    delivered: [Str] = ["2027-01-05", "2026-12-15", "2026-12-20"]
+    ran = run_with_shipments([november], ["Zinc,20 mg,Z9,2026-12-15,0"], delivered: delivered)
+    expect ran.stdout.count("the delivery of") == 1
+    expect ran.stdout.contains("the delivery of 2026-12-20 came after the count")
+
+    write_file("in/deliveries.csv", calendar + "Hillside,2026-12-15\n")
+    write_shipments("Lakeview,{six_cartons}\n")
+    expect run_command("in --on 2027-01-07").stdout.contains("the delivery of 2026-12-15 came")
   })
 }
 

@@ -98,17 +98,28 @@ data History {
   item: Item,
   periods: Periods,
   shipments: List<Shipment>,
+  shipment_days: List<Int>,  // These are of all the clinic's items.
 }
 
 fn World.histories(self) -> List<History> {
   var found = List<History>()
   for at, clinic in @clinics {
+    shipment_days = [0, 1, 2].flat_map(number => @shipped(at, number)).map(it => Int(it.arrives))
     for number, periods in clinic.reports {
       if periods.is_empty() { continue }
       (medicine, strength) = item_names[number]
       item = @items[number]
       (name, shipments) = (clinic_names[at], @shipped(at, number))
-      found.push(History { name, medicine, strength, clinic, item, periods, shipments })
+      found.push(History {
+        name,
+        medicine,
+        strength,
+        clinic,
+        item,
+        periods,
+        shipments,
+        shipment_days,
+      })
     }
   }
 
@@ -383,7 +394,8 @@ fn History.notes(self) -> List<Text> {
     @supply_notes()
   }
 
-  next = @clinic.delivery_after(@counted())
+  var next = @clinic.delivery_after(@counted())
+  while next <= 0 and @shipment_days.has(next) { next = @clinic.delivery_after(next) }
   if next <= 0 {
     notes.push("the delivery of {day(next)} came after the count, so the order may be too large")
   }

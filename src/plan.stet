@@ -34,7 +34,7 @@ pub data ItemPlan {
   stock: Stock,
   sent: List<Lot>,            // The shipments that arrive after the count.
   supply: Supply?,            // This is none if there's no rate of use.
-  uncounted_delivery: Date?,  // The first delivery since the count, if it has already come.
+  uncounted_delivery: Date?,  // The first that has come since the count, and has no shipment.
   old_count_days: Int?,       // The count's age, if it's old enough for a note.
 }
 
@@ -213,15 +213,15 @@ fn plan_item(stock: Stock, clinic: Clinic, shipped: Shipments, schedule: Schedul
     if stock.rate is some(rate) { expiry.outcomes_add_up(result.lots(), stock.counted, rate) }
   }
 
-  claim (result.uncounted_delivery is not none)
-    == any date in clinic.deliveries { stock.counted < date and date <= schedule.today }
+  claim (result.uncounted_delivery is not none) == any date in clinic.deliveries {
+    stock.counted < date and date <= schedule.today and not shipped.has_day(clinic.name, date)
+  }
 
   spec elapsed = schedule.today.day_number() - stock.counted.day_number()
   claim if elapsed > 90 { result.old_count_days == elapsed } else { result.old_count_days is none }
 
   sent = shipped.of(stock.clinic, stock.item).filter(lot => lot.arrives > stock.counted)
   lots = stock.lots + sent
-  next = clinic.first_delivery_after(stock.counted)
   age = time.days_between(stock.counted, schedule.today)
   ItemPlan {
     stock,
@@ -229,7 +229,11 @@ fn plan_item(stock: Stock, clinic: Clinic, shipped: Shipments, schedule: Schedul
     supply: stock.rate.map(rate => {
       supply.assess(lots, stock.counted, rate, schedule, stock.item.carton)
     }),
-    uncounted_delivery: if next is some(day) and day <= schedule.today { day } else { none },
+    uncounted_delivery: clinic.deliveries
+      .filter(
+        day => stock.counted < day <= schedule.today and not shipped.has_day(clinic.name, day)
+      )
+      .min(),
     old_count_days: if age > max_count_age_days { age } else { none },
   }
 }

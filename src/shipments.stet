@@ -25,6 +25,7 @@ pub type Shipments {
   pub readonly has_file: Bool,
   // By clinic and item, then by day and batch.
   lots: Map<(Text, Item), Map<(Date, Text), Lot>> = Map(),
+  days: Map<Text, Set<Date>> = Map(),  // The days for which each clinic has a row.
 }
 
 // With no file, nothing was sent.
@@ -43,6 +44,11 @@ pub fn Shipments.read(text: Str?, catalog: Catalog, calendar: Calendar) -> Shipm
 // Returns all of a clinic's shipments of an item, whenever they arrive.
 pub fn Shipments.of(self, clinic: Text, item: Item) -> List<Lot> {
   if @lots.get((clinic, item)) is some(own) { own.values() } else { [] }
+}
+
+// Whether there's a row for the clinic and day, of any item.
+pub fn Shipments.has_day(self, clinic: Str, day: Date) -> Bool {
+  @days.get(clinic) is some(own) and own.has(day)
 }
 
 spec fn Shipments.has_row(self, clinic: Text, item: Item, arrives: Date, batch: Text) -> Bool {
@@ -72,6 +78,16 @@ fn Shipments.add(edit self, row: Row, catalog: Catalog, calendar: Calendar) {
     fails
   }
 
+  // Its clinic's day is recorded, and no other.
+  claim if succeeds and calendar.clinic_name(row.clinic) returns own_clinic {
+    every name: Text {
+      every day: Date {
+        @has_day(name, day)
+          == ((old self).has_day(name, day) or (name == own_clinic and day == row.arrives))
+      }
+    }
+  }
+
   clinic = calendar.clinic_name(row.clinic)
   item = catalog.item(row.medicine, row.strength)
   batch = catalog.batch(item, row.batch)
@@ -82,6 +98,7 @@ fn Shipments.add(edit self, row: Row, catalog: Catalog, calendar: Calendar) {
     fail BadRow { message: "batch {batch.name} is sent twice to this clinic on {row.arrives}" }
   }
 
+  _ = @days.get_or_insert(clinic, Set()).add(row.arrives)
   own[(row.arrives, batch.name)] = Lot {
     batch: batch.name,
     expiry: batch.expiry,
