@@ -609,6 +609,64 @@ test "the note on a delivery skips those that its clinic has a row for" with sce
   })
 }
 
+test "a shipment that the latest period should list gets a note, and adds nothing" with scenarios {
+  with_example(() => {
+    reported = [
+      "Amoxicillin,250 mg,OLD,2026-11-01,2026-11-30,0,100 tablets,100 tablets",
+      "Amoxicillin,500 mg,NEW,2026-11-01,2026-11-30,0,300 tablets,3 cartons",
+    ]
+    sent = [
+      "Amoxicillin,250 mg,NEW,2026-11-29,1 carton",
+      "Amoxicillin,250 mg,SOON,2026-12-15,10 strips",
+    ]
+    uncounted = "the delivery of 2027-01-05 came after the count, so the order may be too large"
+    expect run_with_shipments(reported, sent, delivered: ["2026-12-15", "2027-01-05"])
+      == sent_table(
+        [
+          "250 mg  2026-11-30      100   140       3.34     0.4     70      1       1000",
+          "500 mg  2026-11-30     1200     0      10.00     2.7      0      0        500",
+        ],
+        [
+          "250 mg: likely waste of 34 tablets in batch OLD, expiry 2026-12-20",
+          "250 mg: likely waste of 36 tablets in batch SOON, expiry 2027-01-20",
+          "250 mg: {uncounted}",
+          "250 mg: batch NEW was due on 2026-11-29, and is missing from the latest count",
+          "500 mg: {uncounted}",
+        ],
+      )
+  })
+}
+
+test "missing shipments go by date and then by name, after the missing batches" with scenarios {
+  with_example(() => {
+    write_shipments(
+      [
+        "NEW,2026-12-31,1 strip",
+        "OLD,2026-12-01,1 strip",
+        "NEXT,2026-12-01,1 strip",
+        "NEW,2026-12-01,1 strip",
+        "NEW,2026-11-30,1 strip",  // It's before the period.
+        "NEW,2026-12-10,0",
+        "end,2026-12-10,1 strip",  // A row of zeros lists it.
+      ]
+        .map(row => "Hillside,Amoxicillin,250 mg,{row}\n")
+        .join("")
+    )
+    rows = ["TWIN,2026-11-01,2026-11-30,0,0,1 tablet", "END,2026-12-01,2026-12-31,0,0,0"]
+    missing = "and is missing from the latest count"
+    expect csv.rows(run_hillside(rows, "--csv").stdout, ',')[1][12].ends_with(
+      [
+        "batch TWIN had 1 tablet on 2026-11-30, {missing}",
+        "batch NEW was due on 2026-12-01, {missing}",
+        "batch NEXT was due on 2026-12-01, {missing}",
+        "batch OLD was due on 2026-12-01, {missing}",
+        "batch NEW was due on 2026-12-31, {missing}",
+        "no usable stock shows from 2026-12-01 to 2026-12-31, so check days_empty",
+      ].join("; ")
+    )
+  })
+}
+
 // The rest of this file draws up to four weeks of reports, in any order, and works out from the
 // README's rules what the command should say of them.
 type Few = Int where 0 <= it <= 2

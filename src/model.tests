@@ -404,7 +404,7 @@ fn History.notes(self) -> List<Text> {
     notes.push("the count is {(-@counted()).with_commas()} days old")
   }
 
-  notes + @missing_notes() + @period_notes()
+  notes + @missing_notes() + @due_notes() + @period_notes()
 }
 
 fn History.missing_notes(self) -> List<Text> {
@@ -416,6 +416,22 @@ fn History.missing_notes(self) -> List<Text> {
     if @item.batches[number].expires <= @counted() { continue }
     had = "{left.with_noun("tablet", "tablets")} on {day(span_of(@periods, 1).1)}"
     notes.push("batch B{number} had {had}, and is missing from the latest count")
+  }
+
+  notes
+}
+
+fn History.due_notes(self) -> List<Text> {
+  (first, last) = span_of(@periods, 0)
+  var notes = List<Text>()
+  for now in first..=last {
+    for number, listed in @periods[0].shelf {
+      is_due =
+        @shipments.any(it => it.batch == number and it.arrives == now and @item.tablets_in(it) > 0)
+      if is_due and listed is none {
+        notes.push("batch B{number} was due on {day(now)}, and is missing from the latest count")
+      }
+    }
   }
 
   notes

@@ -2,7 +2,7 @@
 import csv
 import printf
 import unicode { Align }
-import ./expiry { Outcome }
+import ./expiry { Lot, Outcome }
 import ./plan { ClinicPlan, ItemPlan, Plan }
 import ./reports { MissingLot, WeakPeriod }
 import ./supply
@@ -85,6 +85,7 @@ fn notes(item: ItemPlan) -> List<Text> {
   // Whatever was found weak in the reports gets its note, with or without a rate.
   claim if item.old_count_days is some(elapsed) { result.has(old_count_note(elapsed)) }
   claim every dropped in item.stock.missing_lots { result.has(missing_lot_note(dropped)) }
+  claim every due in item.missing_shipments { result.has(missing_shipment_note(due)) }
   claim every weak in item.stock.weak_periods { result.has(weak_period_note(weak)) }
 
   var found = List<Text>()
@@ -112,6 +113,7 @@ fn notes(item: ItemPlan) -> List<Text> {
 
   found
     + item.stock.missing_lots.map(missing => missing_lot_note(missing))
+    + item.missing_shipments.map(lot => missing_shipment_note(lot))
     + item.stock.weak_periods.map(period => weak_period_note(period))
 }
 
@@ -132,6 +134,10 @@ fn missing_lot_note(missing: MissingLot) -> Text {
   tablets = missing.lot.tablets.with_noun("tablet", "tablets")
   "batch {missing.lot.batch} had {tablets} on {missing.counted}, "
     + "and is missing from the latest count"
+}
+
+fn missing_shipment_note(lot: Lot) -> Text {
+  "batch {lot.batch} was due on {lot.arrives}, and is missing from the latest count"
 }
 
 fn weak_period_note(period: WeakPeriod) -> Text {

@@ -32,10 +32,11 @@ pub data ClinicPlan { name: Text, schedule: Schedule, items: List<ItemPlan> }
 
 pub data ItemPlan {
   stock: Stock,
-  sent: List<Lot>,            // The shipments that arrive after the count.
-  supply: Supply?,            // This is none if there's no rate of use.
-  uncounted_delivery: Date?,  // The first that has come since the count, and has no shipment.
-  old_count_days: Int?,       // The count's age, if it's old enough for a note.
+  sent: List<Lot>,               // The shipments that arrive after the count.
+  missing_shipments: List<Lot>,  // These go by date, and then by name.
+  supply: Supply?,               // This is none if there's no rate of use.
+  uncounted_delivery: Date?,     // The first that has come since the count, and has no shipment.
+  old_count_days: Int?,          // The count's age, if it's old enough for a note.
 }
 
 // Returns all that counts, whether it's on hand or sent.
@@ -213,6 +214,7 @@ fn plan_item(stock: Stock, clinic: Clinic, shipped: Shipments, schedule: Schedul
     if stock.rate is some(rate) { expiry.outcomes_add_up(result.lots(), stock.counted, rate) }
   }
 
+  claim result.missing_shipments == missing_shipments(stock, shipped.of(stock.clinic, stock.item))
   claim (result.uncounted_delivery is not none) == any date in clinic.deliveries {
     stock.counted < date and date <= schedule.today and not shipped.has_day(clinic.name, date)
   }
@@ -220,12 +222,14 @@ fn plan_item(stock: Stock, clinic: Clinic, shipped: Shipments, schedule: Schedul
   spec elapsed = schedule.today.day_number() - stock.counted.day_number()
   claim if elapsed > 90 { result.old_count_days == elapsed } else { result.old_count_days is none }
 
-  sent = shipped.of(stock.clinic, stock.item).filter(lot => lot.arrives > stock.counted)
+  own = shipped.of(stock.clinic, stock.item)
+  sent = own.filter(lot => lot.arrives > stock.counted)
   lots = stock.lots + sent
   age = time.days_between(stock.counted, schedule.today)
   ItemPlan {
     stock,
     sent,
+    missing_shipments: missing_shipments(stock, own),
     supply: stock.rate.map(rate => {
       supply.assess(lots, stock.counted, rate, schedule, stock.item.carton)
     }),
@@ -236,4 +240,26 @@ fn plan_item(stock: Stock, clinic: Clinic, shipped: Shipments, schedule: Schedul
       .min(),
     old_count_days: if age > max_count_age_days { age } else { none },
   }
+}
+
+// Whether the latest period should have listed a shipment's batch, and doesn't.
+spec fn is_missing(shipment: Lot, stock: Stock) -> Bool {
+  shipment.tablets > 0
+    and stock.period_start <= shipment.arrives
+    and shipment.arrives <= stock.counted
+    and every lot in stock.lots { lot.batch != shipment.batch }
+}
+
+fn missing_shipments(stock: Stock, shipped: [Lot]) -> List<Lot> {
+  claim every lot in shipped { not is_missing(lot, stock) or result.has(lot) }
+  claim every lot in result { shipped.has(lot) and is_missing(lot, stock) }
+
+  listed = Set.of(stock.lots.map(lot => lot.batch))
+  shipped
+    .filter(
+      lot => lot.tablets > 0
+        and stock.period_start <= lot.arrives <= stock.counted
+        and not listed.has(lot.batch)
+    )
+    .sorted_by(lot => (lot.arrives, lot.batch))
 }

@@ -15,6 +15,7 @@ pub const file = "reports.csv"
 pub data Stock {
   clinic: Text,
   item: Item,
+  period_start: Date,  // The latest period runs from this day to the count.
   counted: Date,
   lots: List<Lot>,
   on_hand: Tablets,
@@ -468,7 +469,8 @@ spec fn Stock.has_latest_count_of(self, history: History) -> Bool {
   @adds_up()
     and (every report in history.values() { report.last_day <= @counted })
     and any report in history.values() {
-      @counted == report.last_day
+      @period_start == report.first_day
+        and @counted == report.last_day
         and @on_hand == report.on_hand
         and is_permutation(@lots, report.lots.values())
     }
@@ -564,6 +566,7 @@ fn summarize(clinic: Str, item: Item, history: History) -> Stock {
   Stock {
     clinic,
     item,
+    period_start: latest.first_day,
     counted: latest.last_day,
     lots,
     on_hand: latest.on_hand,
