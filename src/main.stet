@@ -71,5 +71,9 @@ fn main() -> u8 {
   }
 
   for clinic in made.unreported { _ = report(0, "{clinic} has no reports, and so no order") }
+  for (clinic, item) in made.unreported_items {
+    _ = report(0, "{clinic} has no reports of {item}, so its shipments aren't counted")
+  }
+
   0
 }

@@ -422,6 +422,10 @@ fn refused(problem: Str) -> CommandResult {
   CommandResult { exit_code: 1, stderr: "stock-months: {problem}\n" }
 }
 
+fn not_counted(clinic: Str, item: Str) -> Text {
+  "stock-months: {clinic} has no reports of {item}, so its shipments aren't counted\n"
+}
+
 const november = "Amoxicillin,250 mg,NEW,2026-11-01,2026-11-30,0,3 cartons,1500 tablets"
 const six_cartons = "Amoxicillin,250 mg,NEW,2026-12-15,6 cartons"
 
@@ -562,8 +566,9 @@ test "with no rate, shipments are waste only if none could be used on any day" w
     sent = [
       "Amoxicillin,250 mg,SOON,2027-01-20,1 strip",
       "Amoxicillin,500 mg,OLD,2027-01-03,3 strips",
+      "Zinc,20 mg,Z9,2027-01-03,2 cartons",
     ]
-    expect run_with_shipments(reported, sent) == sent_table(
+    wanted = sent_table(
       [
         "250 mg  2026-12-31        0    14          ?       ?      ?      ?       1000",
         "500 mg  2026-12-31        0    30          ?     0.0     30      ?        500",
@@ -574,6 +579,8 @@ test "with no rate, shipments are waste only if none could be used on any day" w
         "500 mg: likely waste of 30 tablets in batch OLD, expiry 2026-12-20",
       ],
     )
+    expect run_with_shipments(reported, sent)
+      == CommandResult { ..wanted, stderr: not_counted("Hillside", "Zinc 20 mg") }
     expect run_with_shipments(reported[..1], ["Amoxicillin,250 mg,SOON,2027-01-21,1 strip"])
       == sent_table(
         ["250 mg  2026-12-31        0    14          ?     0.0     14      ?       1000"],
@@ -664,6 +671,23 @@ test "missing shipments go by date and then by name, after the missing batches" 
         "no usable stock shows from 2026-12-01 to 2026-12-31, so check days_empty",
       ].join("; ")
     )
+  })
+}
+
+test "an item that was sent and never reported is named once, and gets no row" with scenarios {
+  with_example(() => {
+    write_reports("Hillside,Amoxicillin,250 mg,AX41,2026-12-01,2026-12-31,0,1 strip,0\n")
+    write_shipments(
+      "Lakeview,Amoxicillin,250 mg,AX41,2020-01-01,0\n"
+        + "HILLSIDE,zinc sulfate,20 mg,Z9,2027-01-02,1 strip\n"
+        + "Hillside,Zinc sulfate,20 mg,Z9,2027-01-03,1 strip\n"
+    )
+    ran = run_command("in --on 2027-01-07")
+    expect ran.exit_code == 0 and not ran.stdout.contains("Zinc")
+    expect ran.stderr
+      == "stock-months: Lakeview has no reports, and so no order\n"
+        + not_counted("Hillside", "Zinc sulfate 20 mg")
+        + not_counted("Lakeview", "Amoxicillin 250 mg")
   })
 }
 

@@ -504,6 +504,19 @@ fn History.title(self, buffer: Int) -> Text {
     + "to last until {day(@clinic.delivery_after(arrival))} + {buffer.with_noun("day", "days")}"
 }
 
+fn World.unreported_items(self) -> List<Text> {
+  var found = List<Text>()
+  for at, clinic in @clinics {
+    for number, (medicine, strength) in item_names {
+      if clinic.reports[number].is_empty() and not @shipped(at, number).is_empty() {
+        found.push("{clinic_names[at]} {medicine} {strength}")
+      }
+    }
+  }
+
+  found
+}
+
 // The lines of the tables, with one space between cells.
 fn World.table_lines(self) -> List<Text> {
   var lines = List<Text>()
@@ -550,6 +563,7 @@ fn expect_agreement(world: World, seed: Int) {
   }
 
   expect made.unreported == clinic_names.filter(name => histories.all(it => it.name != name))
+  expect made.unreported_items.map(key => "{key.0} {key.1}") == world.unreported_items()
   expect csv.rows(output.as_csv(made), ',')[1..] == histories.map(it => it.csv_row(world))
   expect output.as_tables(made).lines().map(line => line.words().list().join(" "))
     == world.table_lines()

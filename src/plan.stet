@@ -1,7 +1,7 @@
 // Puts the reports and the calendar together into a plan for each clinic. It uses no ports.
 import time { Date }
 import unicode
-import ./catalog { Catalog }
+import ./catalog { Catalog, Item }
 import ./deliveries { Calendar, Clinic }
 import ./expiry { Lot }
 import ./reports { Stock }
@@ -24,8 +24,9 @@ pub data Inputs {
 
 pub data Plan {
   clinics: List<ClinicPlan>,
-  unreported: List<Text>,  // Clinics that have a delivery to come, and no reports.
-  has_shipments: Bool,     // Whether there's a file of them, even with no rows.
+  unreported: List<Text>,                // Clinics that have a delivery to come, and no reports.
+  unreported_items: List<(Text, Item)>,  // Each clinic's items that have shipments, and no reports.
+  has_shipments: Bool,                   // Whether there's a file of them, even with no rows.
 }
 
 pub data ClinicPlan { name: Text, schedule: Schedule, items: List<ItemPlan> }
@@ -130,7 +131,13 @@ fn plan_clinics(
   by_clinic = stocks.group_by(stock => stock.clinic)
   clinics = by_name(calendar)
 
-  var plan = Plan { clinics: [], unreported: [], has_shipments: shipped.has_file }
+  var plan = Plan {
+    clinics: [],
+    unreported: [],
+    unreported_items: unreported_items(stocks, shipped),
+    has_shipments: shipped.has_file,
+  }
+
   var problems = List<Problem>()
   for at, clinic in clinics {
     invariant problems.is_empty() == every i in 0..at {
@@ -168,6 +175,15 @@ fn plan_clinics(
 
   if not problems.is_empty() { fail BadSheet { file: deliveries.file, problems } }
   plan
+}
+
+fn unreported_items(stocks: [Stock], shipped: Shipments) -> List<(Text, Item)> {
+  reported = Set.of(stocks.map(stock => (stock.clinic, stock.item)))
+  shipped.items()
+    .filter(key => not reported.has(key))
+    .sorted_by(
+      ((clinic, item)) => (unicode.name_key(clinic), unicode.name_key(item.medicine), item.strength)
+    )
 }
 
 fn by_name(calendar: Calendar) -> List<Clinic> {

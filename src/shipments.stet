@@ -46,6 +46,9 @@ pub fn Shipments.of(self, clinic: Text, item: Item) -> List<Lot> {
   if @lots.get((clinic, item)) is some(own) { own.values() } else { [] }
 }
 
+// Returns each clinic and item that has a row.
+pub fn Shipments.items(self) -> List<(Text, Item)> { @lots.keys() }
+
 // Whether there's a row for the clinic and day, of any item.
 pub fn Shipments.has_day(self, clinic: Str, day: Date) -> Bool {
   @days.get(clinic) is some(own) and own.has(day)
