@@ -1,4 +1,6 @@
 // Works out how much of each batch will be used before it expires.
+part proofs/expiry
+
 import time { Date }
 import ./demand { Day, Demand, Stretch }
 import ./packs { Tablets }
@@ -19,6 +21,8 @@ const end_of_time = Int.max_value()
 // The lot can be used after the first of these days, up to and including the second. They're
 // numbered from a count at the end of the day `counted`.
 fn Lot.window(self, counted: Date) -> (Day, Day) {
+  claim result.0 == @wait(counted) and result.1 == @last_day(counted)
+
   after = max(time.days_between(counted, @arrives) - 1, 0)
   (after, max(time.days_between(counted, @expiry), after))
 }
@@ -38,12 +42,17 @@ pub spec fn Lot.last_day(self, counted: Date) -> Int {
   max(days_from(counted, @expiry), @wait(counted))
 }
 
+// The nearest day to this one from the end of its wait to its last day.
+pub spec fn Lot.within(self, counted: Date, day: Int) -> Int {
+  max(min(day, @last_day(counted)), @wait(counted))
+}
+
 // The demand that goes unmet from the count to the end of a day. From its arrival to its expiry,
 // each lot meets what those ahead of it in the queue don't, until it runs out.
 pub spec fn unmet(queue: [Lot], counted: Date, rate: Rate, day: Int) -> Int {
   lot = queue.last() else return rate.tablets * day
   ahead = queue[..queue.size - 1]
-  until = max(min(day, lot.last_day(counted)), lot.wait(counted))
+  until = lot.within(counted, day)
   wanted = unmet(ahead, counted, rate, until) - unmet(ahead, counted, rate, lot.wait(counted))
   unmet(ahead, counted, rate, day) - min(wanted, lot.tablets * rate.days)
 }
@@ -55,13 +64,24 @@ pub spec fn cover(queue: [Lot], counted: Date, rate: Rate) -> Int {
 
 // Whether the stretches hold all time, and say what's unmet on each day of it.
 pub spec fn describe(stretches: [Stretch], queue: [Lot], counted: Date, rate: Rate) -> Bool {
-  demand.hold_all_time(stretches) and every stretch in stretches {
-    0 <= stretch.unmet <= rate.tablets * (stretch.until - stretch.after)
-      and every day in stretch.after..=stretch.until {
-        unmet(queue, counted, rate, stretch.until) - unmet(queue, counted, rate, day)
-          == min(stretch.unmet, rate.tablets * (stretch.until - day))
-      }
+  demand.hold_all_time(stretches)
+    and every stretch in stretches { stretch_describes(stretch, queue, counted, rate) }
+}
+
+pub spec fn stretch_describes(stretch: Stretch, queue: [Lot], counted: Date, rate: Rate) -> Bool {
+  stretch.is_possible(rate.tablets) and every day in stretch.after..=stretch.until {
+    unmet(queue, counted, rate, stretch.until) - unmet(queue, counted, rate, day)
+      == min(stretch.unmet, rate.tablets * (stretch.until - day))
   }
+}
+
+// The tablets that have arrived and are in date on any day after the first of these, up to the
+// second.
+pub spec fn available(lots: [Lot], counted: Date, after: Int, until: Int) -> Int {
+  lots.sum(lot => {
+    first = max(days_from(counted, lot.arrives), max(after, 0) + 1)
+    if first <= min(days_from(counted, lot.expiry), until) { lot.tablets } else { 0 }
+  })
 }
 
 // Whether every lot is there from the first day after the count.
@@ -95,12 +115,16 @@ spec fn is_used_fully(outcomes: [Outcome], at: Int, rate: Rate, counted: Date) -
     and (outcome.waste == 0 or not is_used_by(so_far + 1, rate, counted, outcome.lot.expiry))
 }
 
+spec fn are_by_expiry(queue: [Lot]) -> Bool {
+  every j in 0..queue.size {
+    every i in 0..j { queue[i].expiry.day_number() <= queue[j].expiry.day_number() }
+  }
+}
+
 // Returns the lots in the order that they're used, which keeps those of a batch together.
 pub fn by_expiry(lots: [Lot]) -> List<Lot> {
   claim is_permutation(result, lots)
-  claim every i in 1..result.size {
-    result[i - 1].expiry.day_number() <= result[i].expiry.day_number()
-  }
+  claim are_by_expiry(result)
 
   lots.sorted_by(lot => (lot.expiry.day_number(), lot.batch[..], lot.arrives, lot.tablets))
 }
@@ -130,6 +154,7 @@ pub fn project(lots: [Lot], counted: Date, rate: Rate) -> Projection {
     total_usable(result.outcomes[..i]) == cover(by_expiry(lots)[..i], counted, rate) / rate.days
   }
 
+  claim total_usable(result.outcomes) == cover(by_expiry(lots), counted, rate) / rate.days
   claim describe(result.stretches, by_expiry(lots), counted, rate)
 
   // So all that's usable is gone by the time that one of the lots expires.
@@ -147,11 +172,31 @@ pub fn project(lots: [Lot], counted: Date, rate: Rate) -> Projection {
   queue = by_expiry(lots)
   days = turning_points(queue, counted)
   var wanted = Demand.new(days, rate.tablets), outcomes = List<Outcome>(), used: i128 = 0
-  for lot in queue {
+  for at, lot in queue {
+    invariant tracks(wanted.stretches, days, queue[..at], counted, rate)
+    invariant used >= 0 and used == cover(queue[..at], counted, rate)
+    invariant outcomes.size == at
+    invariant every i in 0..=at {
+      total_usable(outcomes[..i]) == cover(queue[..i], counted, rate) / rate.days
+    }
+
     (after, until) = lot.window(counted)
     first = days.partition_point(day => day < after)
     end = days.partition_point(day => day < until)
+    prove first <= end < days.size and days[first] == after and days[end] == until
+    spec before = wanted.stretches
     with_lot = used + wanted.meet(first, end, i128(lot.tablets) * rate.days)
+    prove queue[..at + 1][..at] == queue[..at]
+    proof meeting_adds_a_lot(
+      wanted.stretches,
+      before,
+      days,
+      queue[..at + 1],
+      counted,
+      rate,
+      first,
+      end,
+    )
 
     // This rounds down, so that a tablet that's in doubt is shown as waste.
     usable = Int(with_lot / rate.days - used / rate.days)
@@ -159,21 +204,80 @@ pub fn project(lots: [Lot], counted: Date, rate: Rate) -> Projection {
     used = with_lot
   }
 
+  proof tracking_describes(wanted.stretches, days, queue, counted, rate)
+  proof cover_is_used_in_time(queue, counted, rate)
+  prove if are_on_shelf(lots, counted) {
+    is_full_cover(cover(queue, counted, rate), lots, counted, rate)
+      and every i in 0..outcomes.size { is_used_fully(outcomes, i, rate, counted) }
+  } by {
+    shelf_cover_is_full(lots, queue, counted, rate)
+    prove every i in 0..outcomes.size { is_used_fully(outcomes, i, rate, counted) } by {
+      shelf_is_used_fully(outcomes, queue, counted, rate, i)
+    }
+  }
+
   Projection { outcomes, stretches: wanted.stretches }
+}
+
+spec fn are_turning_points(days: [Day], lots: [Lot], counted: Date) -> Bool {
+  days.size >= 2
+    and days[0] == 0
+    and days[days.size - 1] == end_of_time
+    and demand.are_rising(days)
+    and every lot in lots {
+      (any day in days { day == lot.wait(counted) })
+        and any day in days { day == lot.last_day(counted) }
+    }
 }
 
 // Returns the days after which a lot arrives or expires, and the two ends of time, in order.
 fn turning_points(lots: [Lot], counted: Date) -> List<Day> {
+  claim are_turning_points(result, lots, counted)
+
   var days: List<Day> = [0, end_of_time]
-  for lot in lots {
+  for at, lot in lots {
+    invariant days.has(0) and days.has(end_of_time)
+    invariant every done in lots[..at] {
+      (any day in days { day == done.wait(counted) })
+        and any day in days { day == done.last_day(counted) }
+    }
+
     (after, until) = lot.window(counted)
     days.push(after)
     days.push(until)
   }
 
+  distinct_in_order(days)
+}
+
+fn distinct_in_order(take days: List<Day>) -> List<Day> {
+  claim demand.are_rising(result)
+  claim every day in old days { result.has(day) }
+
   days.sort()
   days.dedup()
   days
+}
+
+// No tablet supplies a day before it arrives or after it expires, or supplies two: the demand
+// that's met in any run of days is at most the tablets that were there and in date on one of them.
+pub proof fn tablets_supply_only_their_days(
+  queue: [Lot],
+  counted: Date,
+  rate: Rate,
+  after: Int,
+  until: Int,
+) {
+  require after <= until
+  claim rate.tablets * (until - after)
+      - (unmet(queue, counted, rate, until) - unmet(queue, counted, rate, after))
+    <= available(queue, counted, after, until) * rate.days
+
+  if queue.last() is some(lot) {
+    ahead = queue[..queue.size - 1]
+    tablets_supply_only_their_days(ahead, counted, rate, after, until)
+    unmet_grows(ahead, counted, rate, lot.wait(counted), lot.within(counted, after))
+  }
 }
 
 // Projecting the lots neither gains nor loses a tablet in all.
@@ -194,4 +298,22 @@ pub proof fn expired_lots_are_waste(lots: [Lot], counted: Date, rate: Rate) {
   }
 
   outcomes_add_up(lots, counted, rate)
+  if have_all_expired(lots, counted) and project(lots, counted, rate) returns found {
+    // Nothing is there and in date on any day, so there's no cover.
+    queue = by_expiry(lots)
+    prove every lot in queue {
+      lot.tablets == 0 or lot.last_day(counted) == lot.wait(counted)
+    } by {
+      time.epoch_day_is_monotonic(counted, lot.expiry)
+      time.epoch_day_is_monotonic(lot.expiry, lot.arrives)
+    }
+
+    prove available(queue, counted, 0, end_of_time) == 0
+    tablets_supply_only_their_days(queue, counted, rate, 0, end_of_time)
+    nothing_is_unmet_at_first(queue, counted, rate)
+    unmet_grows(queue, counted, rate, 0, end_of_time)
+    prove cover(queue, counted, rate) == 0
+    prove found.outcomes.size == queue.size
+    prove total_usable(found.outcomes) == 0
+  }
 }

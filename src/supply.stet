@@ -1,4 +1,6 @@
 // Works out how long a clinic's stock will last, and what to order.
+part proofs/supply
+
 import time { Date }
 import ./demand { Stretch }
 import ./expiry { Lot, Outcome, days_from, unmet }
@@ -48,28 +50,33 @@ pub fn assess(
   claim if expiry.are_on_shelf(lots, counted) and result.days_left is some(days) {
     (days == 0 or lasts(lots, counted, rate, elapsed + days))
       and not lasts(lots, counted, rate, elapsed + days + 1)
+  } by {
+    if result.days_left is some(days) {
+      if days > 0 {
+        shelf_lasts(lots, queue, counted, rate, elapsed, elapsed + days)
+      }
+
+      shelf_lasts(lots, queue, counted, rate, elapsed + days, elapsed + days + 1)
+    }
   }
 
   claim if expiry.are_on_shelf(lots, counted) {
     (result.cartons == 0) == lasts(lots, counted, rate, horizon)
+  } by {
+    shelf_lasts(lots, queue, counted, rate, lead, horizon)
   }
 
   projected = expiry.project(lots, counted, rate)
-  spec cover = expiry.cover(queue, counted, rate)
-  prove every days: Int {
-    if expiry.are_on_shelf(lots, counted) {
-      lasts(lots, counted, rate, days) == (cover >= rate.tablets * days)
-    }
-  } by {
-    if expiry.are_on_shelf(lots, counted) { full_cover_lasts(cover, lots, counted, rate, days) }
-  }
-
   today = time.days_between(counted, schedule.today)
   lead_days = time.days_between(counted, schedule.delivery) - 1
   horizon_days = time.days_between(counted, schedule.following) - 1 + schedule.buffer_days
+  proof days_are_in_order(counted, schedule)
 
   // Demand that goes unmet before the delivery is lost, and isn't ordered for.
   shortfall = unmet_between(projected.stretches, rate, lead_days, horizon_days)
+  proof stretches_give_the_figures(
+    projected.stretches, queue, counted, rate, elapsed, lead, horizon,
+  )
   Supply {
     outcomes: projected.outcomes,
     days_left: days_left(projected.stretches, rate, today),
@@ -100,12 +107,11 @@ spec fn lasts(lots: [Lot], counted: Date, rate: Rate, days: Int) -> Bool {
   }
 }
 
-proof fn full_cover_lasts(cover: Int, lots: [Lot], counted: Date, rate: Rate, days: Int) {
-  require expiry.is_full_cover(cover, lots, counted, rate)
-  claim lasts(lots, counted, rate, days) == (cover >= rate.tablets * days)
-}
-
 fn days_left(stretches: [Stretch], rate: Rate, today: Int) -> Size? {
+  proved require every stretch in stretches { stretch.is_possible(rate.tablets) }
+  claim (result is none) == (rate.tablets == 0)
+  claim if result is some(days) { days_to_gap(stretches, rate, today) is some(n) and n == days }
+
   if rate.tablets == 0 { return none }
   gap = stretches.first_where(stretch => stretch.unmet > 0 and stretch.until > today)
     else panic("every lot expires before the last stretch")
@@ -113,6 +119,10 @@ fn days_left(stretches: [Stretch], rate: Rate, today: Int) -> Size? {
 }
 
 fn days_short(stretches: [Stretch], rate: Rate, after: Int, until: Int) -> Size {
+  proved require 0 <= after <= until,
+    every stretch in stretches { stretch.is_possible(rate.tablets) }
+  claim result == total_short_days(stretches, rate, after, until)
+
   Size(stretches.sum(stretch => {
     max(min(stretch.until, until) - max(stretch.last_supplied(rate.tablets), after), 0)
   }))
@@ -120,6 +130,10 @@ fn days_short(stretches: [Stretch], rate: Rate, after: Int, until: Int) -> Size 
 
 // Returns the demand that's unmet from the end of one day to the end of a later one.
 fn unmet_between(stretches: [Stretch], rate: Rate, after: Int, until: Int) -> i128 {
+  proved require 0 <= after <= until,
+    every stretch in stretches { stretch.is_possible(rate.tablets) }
+  claim result == total_unmet_between(stretches, rate, after, until)
+
   stretches.sum(stretch => {
     stretch.unmet_after(after, rate.tablets) - stretch.unmet_after(until, rate.tablets)
   })
@@ -165,6 +179,15 @@ pub proof fn supply_never_outlasts_expiry(
       and found.days_left is some(days) {
     days <= max(days_from(schedule.today, last_expiry), 0)
   }
+
+  if assess(lots, counted, rate, schedule, carton) returns found
+      and found.days_left is some(days)
+      and days > max(days_from(schedule.today, last_expiry), 0) {
+    // Nothing is in date on the last of those days, so it would be short.
+    (queue, today) = (expiry.by_expiry(lots), days_from(counted, schedule.today))
+    expiry.nothing_is_met_after_expiry(queue, counted, rate, today + days - 1, today + days)
+    expiry.unmet_grows(queue, counted, rate, today, today + days - 1)
+  }
 }
 
 // A clinic that uses an item is always sent some if all that it has will expire before the
@@ -182,5 +205,12 @@ pub proof fn expiring_stock_never_blocks_an_order(
   claim if assess(lots, counted, rate, schedule, carton) returns found { found.cartons >= 1 }
 
   // The order has to last at least a day.
-  time.epoch_day_is_monotonic(schedule.delivery, schedule.following)
+  days_are_in_order(counted, schedule)
+
+  // Nothing is in date when it arrives, so all of that time's demand is unmet.
+  if assess(lots, counted, rate, schedule, carton) returns _ {
+    lead = days_from(counted, schedule.delivery) - 1
+    horizon = days_from(counted, schedule.following) - 1 + schedule.buffer_days
+    expiry.nothing_is_met_after_expiry(expiry.by_expiry(lots), counted, rate, lead, horizon)
+  }
 }
