@@ -1,5 +1,5 @@
 // Works out how much of each batch will be used before it expires.
-part proofs/expiry
+part proofs/expiry, proofs/more_lots
 
 import time { Date }
 import ./demand { Day, Demand, Stretch }
@@ -121,12 +121,24 @@ spec fn are_by_expiry(queue: [Lot]) -> Bool {
   }
 }
 
+// Where the lot goes in the queue for use. Only equal lots tie, so the rows' order can't matter.
+fn Lot.place(self) -> (Int, Str, Date, Int) {
+  (@expiry.day_number(), @batch[..], @arrives, @tablets)
+}
+
+spec fn is_queue(lots: [Lot]) -> Bool {
+  every j in 0..lots.size {
+    every i in 0..j { lots[i].place() <= lots[j].place() }
+  }
+}
+
 // Returns the lots in the order that they're used, which keeps those of a batch together.
 pub fn by_expiry(lots: [Lot]) -> List<Lot> {
   claim is_permutation(result, lots)
   claim are_by_expiry(result)
+  claim is_queue(result)
 
-  lots.sorted_by(lot => (lot.expiry.day_number(), lot.batch[..], lot.arrives, lot.tablets))
+  lots.sorted_by(lot => lot.place())
 }
 
 // The cover can't be more than the demand of the first days, plus all that's in date after them.
@@ -278,6 +290,40 @@ pub proof fn tablets_supply_only_their_days(
     tablets_supply_only_their_days(ahead, counted, rate, after, until)
     unmet_grows(ahead, counted, rate, lot.wait(counted), lot.within(counted, after))
   }
+}
+
+// Whether each of the fewer lots is among the others, at least as many times.
+pub spec fn holds_all(more: [Lot], fewer: [Lot]) -> Bool {
+  every lot: Lot { fewer.count_of(lot) <= more.count_of(lot) }
+}
+
+// Whether the first queue leaves no more demand unmet, from the end of day `a` to the end of `b`.
+spec fn is_no_worse(more: [Lot], fewer: [Lot], counted: Date, rate: Rate, a: Int, b: Int) -> Bool {
+  a > b
+    or unmet(more, counted, rate, b) - unmet(more, counted, rate, a)
+      <= unmet(fewer, counted, rate, b) - unmet(fewer, counted, rate, a)
+}
+
+// More lots never leave more demand unmet, in any run of days.
+pub proof fn more_lots_never_harm(
+  more: [Lot],
+  fewer: [Lot],
+  counted: Date,
+  rate: Rate,
+  after: Int,
+  until: Int,
+) {
+  require holds_all(more, fewer)
+  claim is_no_worse(by_expiry(more), by_expiry(fewer), counted, rate, after, until)
+
+  prove every lot: Lot {
+    by_expiry(fewer).count_of(lot) <= by_expiry(more).count_of(lot)
+  } by {
+    permutation_count_of(by_expiry(fewer), fewer, lot)
+    permutation_count_of(by_expiry(more), more, lot)
+  }
+
+  a_longer_queue_is_no_worse(by_expiry(more), by_expiry(fewer), counted, rate, after, until)
 }
 
 // Projecting the lots neither gains nor loses a tablet in all.

@@ -216,8 +216,10 @@ fn plan_item(stock: Stock, clinic: Clinic, shipped: Shipments, schedule: Schedul
   claim result.sent
     == shipped.of(stock.clinic, stock.item).filter(lot => stock.counted < lot.arrives)
   claim if stock.rate is some(rate) {
-    result.supply
-      == supply.assess(stock.lots + result.sent, stock.counted, rate, schedule, stock.item.carton)
+    held = stock.lots + result.sent
+    held.size <= Size.max_items()
+      and supply.assess(held, stock.counted, rate, schedule, stock.item.carton) returns _
+      and result.supply == supply.assess(held, stock.counted, rate, schedule, stock.item.carton)
   } else {
     result.supply is none
   }
@@ -255,6 +257,46 @@ fn plan_item(stock: Stock, clinic: Clinic, shipped: Shipments, schedule: Schedul
       )
       .min(),
     old_count_days: if age > max_count_age_days { age } else { none },
+  }
+}
+
+// One more shipment, wherever its row comes, never makes an order larger or the months fewer.
+pub proof fn one_more_shipment_never_harms(
+  stock: Stock,
+  clinic: Clinic,
+  schedule: Schedule,
+  fewer: Shipments,
+  more: Shipments,
+  extra: Lot,
+) {
+  require stock.counted <= schedule.today
+  require is_permutation(
+    more.of(stock.clinic, stock.item),
+    fewer.of(stock.clinic, stock.item) + [extra],
+  )
+  claim if plan_item(stock, clinic, fewer, schedule) returns before
+      and plan_item(stock, clinic, more, schedule) returns after
+      and before.supply is some(was) {
+    after.supply is some(now) and now.is_no_worse_than(was)
+  }
+
+  if plan_item(stock, clinic, fewer, schedule) returns before
+      and plan_item(stock, clinic, more, schedule) returns after
+      and stock.rate is some(rate) {
+    permutation_filter(
+      more.of(stock.clinic, stock.item),
+      fewer.of(stock.clinic, stock.item) + [extra],
+      lot => stock.counted < lot.arrives,
+    )
+    prove expiry.holds_all(after.sent, before.sent)
+    supply.more_lots_never_cut_the_supply(
+      stock.lots + after.sent,
+      stock.lots + before.sent,
+      stock.counted,
+      rate,
+      schedule,
+      stock.item.carton,
+    )
   }
 }
 

@@ -214,3 +214,44 @@ pub proof fn expiring_stock_never_blocks_an_order(
     expiry.nothing_is_met_after_expiry(expiry.by_expiry(lots), counted, rate, lead, horizon)
   }
 }
+
+// More lots never make an order larger, or the supply shorter, whenever they arrive or expire.
+pub proof fn more_lots_never_cut_the_supply(
+  more: [Lot],
+  fewer: [Lot],
+  counted: Date,
+  rate: Rate,
+  schedule: Schedule,
+  carton: PackSize,
+) {
+  require expiry.holds_all(more, fewer), counted <= schedule.today
+  claim if assess(fewer, counted, rate, schedule, carton) returns was
+      and assess(more, counted, rate, schedule, carton) returns now {
+    now.is_no_worse_than(was)
+  }
+
+  if assess(fewer, counted, rate, schedule, carton) returns was
+      and assess(more, counted, rate, schedule, carton) returns now {
+    days_are_in_order(counted, schedule)
+    lead = days_from(counted, schedule.delivery) - 1
+    horizon = days_from(counted, schedule.following) - 1 + schedule.buffer_days
+    expiry.more_lots_never_harm(more, fewer, counted, rate, lead, horizon)
+
+    // The first day that's short now was short before, so it wasn't among the days that were left.
+    if was.days_left is some(had) and now.days_left is some(days) {
+      (queue, today) = (expiry.by_expiry(fewer), days_from(counted, schedule.today))
+      expiry.more_lots_never_harm(more, fewer, counted, rate, today + days, today + days + 1)
+      expiry.unmet_grows(queue, counted, rate, today, today + days)
+      expiry.unmet_grows(queue, counted, rate, today + days + 1, today + had)
+    }
+  }
+}
+
+pub spec fn Supply.is_no_worse_than(self, other: Supply) -> Bool {
+  @cartons <= other.cartons
+    and if other.days_left is some(had) {
+      @days_left is some(days) and days >= had
+    } else {
+      @days_left is none
+    }
+}
