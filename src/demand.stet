@@ -106,12 +106,8 @@ pub fn Demand.meet(edit self, first: Size, end: Size, stock: i128) -> i128 {
 
   var left = stock, at = first
   while at < end and left > 0 {
-    invariant first <= at <= @stretches.size and left >= 0
     invariant is_met(@stretches, old @stretches, first, end, stock - left)
-    invariant stock - left <= total_unmet((old @stretches)[first..end])
     invariant left == 0 or stock - left == total_unmet((old @stretches)[first..min(at, end)])
-    invariant left == 0 or every i in first..at { @stretches[i].unmet == 0 }
-    invariant left == 0 or every i in at..@stretches.size { @stretches[i] == (old @stretches)[i] }
 
     given = min(left, @stretches[at].unmet)
     @stretches[at].unmet -= given

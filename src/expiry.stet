@@ -187,7 +187,6 @@ pub fn project(lots: [Lot], counted: Date, rate: Rate) -> Projection {
   for at, lot in queue {
     invariant tracks(wanted.stretches, days, queue[..at], counted, rate)
     invariant used >= 0 and used == cover(queue[..at], counted, rate)
-    invariant outcomes.size == at
     invariant every i in 0..=at {
       total_usable(outcomes[..i]) == cover(queue[..i], counted, rate) / rate.days
     }
@@ -198,7 +197,6 @@ pub fn project(lots: [Lot], counted: Date, rate: Rate) -> Projection {
     prove first <= end < days.size and days[first] == after and days[end] == until
     spec before = wanted.stretches
     with_lot = used + wanted.meet(first, end, i128(lot.tablets) * rate.days)
-    prove queue[..at + 1][..at] == queue[..at]
     proof meeting_adds_a_lot(
       wanted.stretches,
       before,
@@ -248,7 +246,6 @@ fn turning_points(lots: [Lot], counted: Date) -> List<Day> {
 
   var days: List<Day> = [0, end_of_time]
   for at, lot in lots {
-    invariant days.has(0) and days.has(end_of_time)
     invariant every done in lots[..at] {
       (any day in days { day == done.wait(counted) })
         and any day in days { day == done.last_day(counted) }
@@ -316,13 +313,6 @@ pub proof fn more_lots_never_harm(
   require holds_all(more, fewer)
   claim is_no_worse(by_expiry(more), by_expiry(fewer), counted, rate, after, until)
 
-  prove every lot: Lot {
-    by_expiry(fewer).count_of(lot) <= by_expiry(more).count_of(lot)
-  } by {
-    permutation_count_of(by_expiry(fewer), fewer, lot)
-    permutation_count_of(by_expiry(more), more, lot)
-  }
-
   a_longer_queue_is_no_worse(by_expiry(more), by_expiry(fewer), counted, rate, after, until)
 }
 
@@ -347,19 +337,9 @@ pub proof fn expired_lots_are_waste(lots: [Lot], counted: Date, rate: Rate) {
   if have_all_expired(lots, counted) and project(lots, counted, rate) returns found {
     // Nothing is there and in date on any day, so there's no cover.
     queue = by_expiry(lots)
-    prove every lot in queue {
-      lot.tablets == 0 or lot.last_day(counted) == lot.wait(counted)
-    } by {
-      time.epoch_day_is_monotonic(counted, lot.expiry)
-      time.epoch_day_is_monotonic(lot.expiry, lot.arrives)
-    }
-
     prove available(queue, counted, 0, end_of_time) == 0
     tablets_supply_only_their_days(queue, counted, rate, 0, end_of_time)
     nothing_is_unmet_at_first(queue, counted, rate)
-    unmet_grows(queue, counted, rate, 0, end_of_time)
-    prove cover(queue, counted, rate) == 0
     prove found.outcomes.size == queue.size
-    prove total_usable(found.outcomes) == 0
   }
 }

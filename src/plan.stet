@@ -203,9 +203,9 @@ fn plan_clinic(
   claim result.has_just(stocks)
   claim result.is_assessed(clinic, shipped)
 
-  items = stocks
-    .sorted_by(stock => (unicode.name_key(stock.item.medicine), stock.item.strength))
-    .map(stock => plan_item(stock, clinic, shipped, schedule))
+  sorted = stocks.sorted_by(stock => (unicode.name_key(stock.item.medicine), stock.item.strength))
+  items = sorted.map(stock => plan_item(stock, clinic, shipped, schedule))
+  prove items.map(item => item.stock) == sorted  // Planning an item keeps its stock.
   ClinicPlan { name: clinic.name, schedule, items }
 }
 
@@ -283,12 +283,6 @@ pub proof fn one_more_shipment_never_harms(
   if plan_item(stock, clinic, fewer, schedule) returns before
       and plan_item(stock, clinic, more, schedule) returns after
       and stock.rate is some(rate) {
-    permutation_filter(
-      more.of(stock.clinic, stock.item),
-      fewer.of(stock.clinic, stock.item) + [extra],
-      lot => stock.counted < lot.arrives,
-    )
-    prove expiry.holds_all(after.sent, before.sent)
     supply.more_lots_never_cut_the_supply(
       stock.lots + after.sent,
       stock.lots + before.sent,

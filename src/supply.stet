@@ -70,7 +70,6 @@ pub fn assess(
   today = time.days_between(counted, schedule.today)
   lead_days = time.days_between(counted, schedule.delivery) - 1
   horizon_days = time.days_between(counted, schedule.following) - 1 + schedule.buffer_days
-  proof days_are_in_order(counted, schedule)
 
   // Demand that goes unmet before the delivery is lost, and isn't ordered for.
   shortfall = unmet_between(projected.stretches, rate, lead_days, horizon_days)

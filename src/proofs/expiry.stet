@@ -32,7 +32,6 @@ pub proof fn unmet_comes_last(queue: [Lot], counted: Date, rate: Rate, a: Int, d
     ahead = queue[..queue.size - 1]
     unmet_comes_last(ahead, counted, rate, a, day, b)
     unmet_grows(queue, counted, rate, a, day)
-    unmet_grows(ahead, counted, rate, lot.within(counted, day), lot.within(counted, b))
     unmet_grows(ahead, counted, rate, lot.within(counted, a), lot.within(counted, day))
   }
 }
@@ -98,10 +97,6 @@ proof fn meeting_adds_a_lot(
     if first <= i < end {
       stretches_add_up(before, days, ahead, counted, rate, first, i)
       unmet_grows(ahead, counted, rate, days[i], days[i + 1])
-      prove lot.within(counted, days[i]) == days[i]
-      prove lot.within(counted, days[i + 1]) == days[i + 1]
-    } else {
-      prove lot.within(counted, days[i]) == lot.within(counted, days[i + 1])
     }
   }
 }
@@ -116,13 +111,11 @@ proof fn tracking_describes(
   require are_turning_points(days, queue, counted), tracks(stretches, days, queue, counted, rate)
   claim describe(stretches, queue, counted, rate)
 
-  prove demand.hold_all_time(stretches)
   prove every i, stretch in stretches { stretch_describes(stretch, queue, counted, rate) } by {
     prove every lot in queue {
       lot.wait(counted) <= days[i] or lot.wait(counted) >= days[i + 1]
     }
 
-    unmet_grows(queue, counted, rate, stretch.after, stretch.until)
     prove every day in stretch.after..=stretch.until {
       unmet(queue, counted, rate, stretch.until) - unmet(queue, counted, rate, day)
         == min(stretch.unmet, rate.tablets * (stretch.until - day))
@@ -144,10 +137,6 @@ pub proof fn nothing_is_met_after_expiry(
   require 0 <= after <= until, every lot in queue { days_from(counted, lot.expiry) <= after }
   claim unmet(queue, counted, rate, until) - unmet(queue, counted, rate, after)
     == rate.tablets * (until - after)
-
-  tablets_supply_only_their_days(queue, counted, rate, after, until)
-  prove available(queue, counted, after, until) == 0
-  unmet_grows(queue, counted, rate, after, until)
 }
 
 proof fn cover_ends_by(queue: [Lot], counted: Date, rate: Rate, day: Int) {
@@ -164,9 +153,7 @@ pub proof fn shelf_has_no_gap(queue: [Lot], counted: Date, rate: Rate, day: Int)
   require are_on_shelf(queue, counted), 0 <= day <= end_of_time
   claim unmet(queue, counted, rate, day) == max(rate.tablets * day - cover(queue, counted, rate), 0)
 
-  unmet_comes_last(queue, counted, rate, 0, day, end_of_time)
   nothing_is_unmet_at_first(queue, counted, rate)
-  unmet_grows(queue, counted, rate, 0, day)
   unmet_grows(queue, counted, rate, day, end_of_time)
 }
 
@@ -183,8 +170,6 @@ proof fn shelf_cover(queue: [Lot], counted: Date, rate: Rate, at: Int) {
 
   cover_ends_by(queue[..at], counted, rate, lot.last_day(counted))
   shelf_has_no_gap(queue[..at], counted, rate, lot.last_day(counted))
-  nothing_is_unmet_at_first(queue[..at], counted, rate)
-  prove queue[..at + 1][..at] == queue[..at]
 }
 
 // The last day on which an expiry date cut short the cover of the first `count` lots.
@@ -207,16 +192,8 @@ proof fn shelf_cover_has_limits(queue: [Lot], counted: Date, rate: Rate, count: 
   decreases count
 
   if count > 0 {
-    lot = queue[count - 1]
     shelf_cover_has_limits(queue, counted, rate, count - 1, days)
     shelf_cover(queue, counted, rate, count - 1)
-    if days >= lot.last_day(counted) {
-      prove in_date_after(queue[..count], counted, days) == 0
-      prove in_date_after(queue[..count - 1], counted, days) == 0
-    } else {
-      prove in_date_after(queue[..count], counted, days)
-        == in_date_after(queue[..count - 1], counted, days) + lot.tablets
-    }
   }
 }
 
@@ -234,14 +211,6 @@ proof fn shelf_cover_is_full(lots: [Lot], queue: [Lot], counted: Date, rate: Rat
 
   day = limiting_day(queue, counted, rate, queue.size)
   shelf_cover_has_limits(queue, counted, rate, queue.size, day)
-  reaches_its_limit(cover(queue, counted, rate), lots, counted, rate, day)
-}
-
-// This shows the prover which day's limit is the least.
-proof fn reaches_its_limit(met: Int, lots: [Lot], counted: Date, rate: Rate, day: Day) {
-  require every days: Int { days < 0 or met <= cover_limit(lots, counted, rate, days) }
-  require met == cover_limit(lots, counted, rate, day)
-  claim is_full_cover(met, lots, counted, rate)
 }
 
 proof fn shelf_is_used_fully(

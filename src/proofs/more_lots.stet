@@ -49,6 +49,7 @@ proof fn a_longer_queue_is_no_worse(
   claim is_no_worse(more, fewer, counted, rate, a, b)
   decreases more.size
 
+  // Taking off the last lot leaves two shorter queues, of which one still holds all of the other.
   queues_line_up(more, fewer)
   if a <= b and more.last() is some(lot) {
     ahead = more[..more.size - 1]
@@ -79,21 +80,4 @@ proof fn queues_line_up(more: [Lot], fewer: [Lot]) {
   } else {
     fewer.size == 0
   }
-
-  if fewer.last() is some(own) {
-    prove fewer.count_of(own) > 0
-    prove more.has(own)
-    lot = more[more.size - 1]
-    prove own.place() <= lot.place()
-    prove if fewer.has(lot) { lot.place() <= own.place() }
-    only_equal_lots_tie(own, lot)
-    prove own == lot or fewer.count_of(lot) == 0
-  }
-}
-
-proof fn only_equal_lots_tie(a: Lot, b: Lot) {
-  claim if a.place() <= b.place() and b.place() <= a.place() { a == b }
-
-  time.epoch_day_is_monotonic(a.expiry, b.expiry)
-  time.epoch_day_is_monotonic(b.expiry, a.expiry)
 }

@@ -6,11 +6,6 @@ proof fn days_are_in_order(counted: Date, schedule: Schedule) {
   claim (counted <= schedule.today) == (days_from(counted, schedule.today) >= 0)
   claim days_from(schedule.today, schedule.delivery) > 0
   claim days_from(schedule.delivery, schedule.following) > 0
-
-  time.epoch_day_is_monotonic(schedule.today, counted)
-  time.epoch_day_is_monotonic(counted, schedule.today)
-  time.epoch_day_is_monotonic(schedule.today, schedule.delivery)
-  time.epoch_day_is_monotonic(schedule.delivery, schedule.following)
 }
 
 spec fn days_to_gap(stretches: [Stretch], rate: Rate, today: Int) -> Int? {
@@ -37,13 +32,6 @@ spec fn reach(stretches: [Stretch], count: Int) -> Int {
 
 spec fn nearest(day: Int, after: Int, until: Int) -> Int { max(min(day, until), after) }
 
-proof fn unmet_in_stretch(stretch: Stretch, queue: [Lot], counted: Date, rate: Rate, day: Int) {
-  require expiry.stretch_describes(stretch, queue, counted, rate), stretch.after < stretch.until
-  claim stretch.unmet_past(day, rate.tablets)
-    == unmet(queue, counted, rate, stretch.until)
-      - unmet(queue, counted, rate, nearest(day, stretch.after, stretch.until))
-}
-
 proof fn unmet_adds_up(
   stretches: [Stretch],
   queue: [Lot],
@@ -64,8 +52,6 @@ proof fn unmet_adds_up(
     stretch = stretches[count - 1]
     prove reach(stretches, count - 1) == stretch.after
     unmet_adds_up(stretches, queue, counted, rate, after, until, count - 1)
-    unmet_in_stretch(stretch, queue, counted, rate, after)
-    unmet_in_stretch(stretch, queue, counted, rate, until)
   }
 }
 
@@ -78,22 +64,6 @@ proof fn short_days_come_last(stretch: Stretch, queue: [Lot], counted: Date, rat
   claim is_supplied
     == (unmet(queue, counted, rate, day) == unmet(queue, counted, rate, stretch.after))
   claim day == stretch.after or is_short(queue, counted, rate, day) != is_supplied
-
-  short_days_round_up(stretch, rate.tablets, stretch.until - day)
-}
-
-proof fn short_days_round_up(stretch: Stretch, daily: Int, days: Int) {
-  require daily >= 0, days >= 0, stretch.is_possible(daily)
-  claim (stretch.short_days(daily) <= days) == (stretch.unmet <= daily * days)
-}
-
-proof fn one_more_day(queue: [Lot], counted: Date, rate: Rate, after: Int, day: Int) {
-  require after < day
-  claim short_days(queue, counted, rate, after, day)
-    == short_days(queue, counted, rate, after, day - 1)
-      + if is_short(queue, counted, rate, day) { 1 } else { 0 }
-
-  range_list_join(after + 1, day, day + 1)
 }
 
 proof fn short_days_in_stretch(
@@ -114,7 +84,6 @@ proof fn short_days_in_stretch(
   short_days_come_last(stretch, queue, counted, rate, day)
   if day > max(stretch.after, after) {
     short_days_in_stretch(stretch, queue, counted, rate, after, day - 1)
-    one_more_day(queue, counted, rate, after, day)
   }
 }
 
@@ -135,12 +104,9 @@ proof fn short_days_add_up(
 
   if count > 0 {
     stretch = stretches[count - 1]
-    prove reach(stretches, count - 1) == stretch.after
     short_days_add_up(stretches, queue, counted, rate, after, until, count - 1)
     if after <= stretch.until and stretch.after <= until {
       short_days_in_stretch(stretch, queue, counted, rate, after, min(stretch.until, until))
-    } else {
-      short_days_round_up(stretch, rate.tablets, stretch.until - stretch.after)
     }
   }
 }
@@ -161,10 +127,7 @@ proof fn all_is_met_before_a_gap(
   decreases count
 
   if count > 0 {
-    stretch = stretches[count - 1]
-    prove reach(stretches, count - 1) == stretch.after
     all_is_met_before_a_gap(stretches, queue, counted, rate, today, count - 1)
-    unmet_in_stretch(stretch, queue, counted, rate, today)
   }
 }
 
@@ -183,13 +146,8 @@ proof fn supply_runs_to_the_gap(
   if stretches.find_where(stretch => stretch.unmet > 0 and stretch.until > today) is some(at) {
     gap = stretches[at]
     last = max(gap.until - gap.short_days(rate.tablets), today)
-    prove reach(stretches, at) == gap.after
     all_is_met_before_a_gap(stretches, queue, counted, rate, today, at)
-    short_days_round_up(gap, rate.tablets, 0)
-    short_days_round_up(gap, rate.tablets, gap.until - gap.after)
-    short_days_come_last(gap, queue, counted, rate, max(gap.after, today))
     short_days_come_last(gap, queue, counted, rate, last)
-    short_days_come_last(gap, queue, counted, rate, last + 1)
   }
 }
 
@@ -219,11 +177,6 @@ proof fn stretches_give_the_figures(
   unmet_adds_up(stretches, queue, counted, rate, lead, horizon, stretches.size)
 }
 
-proof fn full_cover_lasts(cover: Int, lots: [Lot], counted: Date, rate: Rate, days: Int) {
-  require expiry.is_full_cover(cover, lots, counted, rate), days <= Int.max_value()
-  claim lasts(lots, counted, rate, days) == (cover >= rate.tablets * days)
-}
-
 // Lots that are all on the shelf last until the first demand that's unmet, and meet none after it.
 proof fn shelf_lasts(lots: [Lot], queue: [Lot], counted: Date, rate: Rate, after: Int, until: Int) {
   require expiry.are_on_shelf(queue, counted), 0 <= after < until <= Int.max_value()
@@ -231,9 +184,5 @@ proof fn shelf_lasts(lots: [Lot], queue: [Lot], counted: Date, rate: Rate, after
   claim lasts(lots, counted, rate, until)
     == (unmet(queue, counted, rate, until) <= unmet(queue, counted, rate, after))
 
-  full_cover_lasts(expiry.cover(queue, counted, rate), lots, counted, rate, until)
   expiry.shelf_has_no_gap(queue, counted, rate, 0)
-  expiry.nothing_is_unmet_at_first(queue, counted, rate)
-  expiry.shelf_has_no_gap(queue, counted, rate, after)
-  expiry.shelf_has_no_gap(queue, counted, rate, until)
 }
