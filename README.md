@@ -1,7 +1,8 @@
 # stock-months
 
 Turns clinics' stock reports into months of supply, likely waste and an order in whole cartons. It
-converts mixed packs by each batch's own sizes, and allows for empty shelves and expiry dates.
+converts mixed packs by each batch's own sizes, and allows for empty shelves, expiry dates and stock
+that was sent since the count.
 
     stet build -o tmp/stock-months
     tmp/stock-months example --on 2027-01-07
@@ -26,8 +27,8 @@ It exits with 1 for bad rows, which it lists by file and line, with 2 for a bad 
 that can't be read, with 3 if output was lost, and with 141 if its pipe was closed.
 
 ## Input
-The folder holds four UTF-8 CSV files, as example/ does. Dates are written as 2027-01-31. A link that
-leads out of the folder isn't followed.
+The folder holds four UTF-8 CSV files, as example/ does, and may hold shipments.csv too. Dates are
+written as 2027-01-31. A link that leads out of the folder isn't followed.
 
 | File | Columns | One row for each |
 |-|-|-|
@@ -35,6 +36,7 @@ leads out of the folder isn't followed.
 | batches.csv | medicine, strength, batch, expiry, tablets_per_strip, tablets_per_bottle, tablets_per_carton | batch. Leave a size blank if there's no such pack. An expiry of 2027-01 means the month's last day |
 | deliveries.csv | clinic, date | delivery. A clinic that reports needs at least two still to come |
 | reports.csv | clinic, medicine, strength, batch, from, to, days_empty, used, left | batch that a clinic held in a period |
+| shipments.csv | clinic, medicine, strength, batch, arrives, quantity | batch that reaches a clinic on a day |
 
 In a report:
 - The period includes both `from` and `to`, and can be of any length.
@@ -53,6 +55,44 @@ its expiry date.
   asks you to check `days_empty`.
 
 In any period that isn't refused, `days_empty` is believed.
+
+## Shipments
+Add this shipments.csv to a copy of example/:
+
+    clinic,medicine,strength,batch,arrives,quantity
+    Hillside,Amoxicillin,500 mg,AY08,2027-01-04,3 cartons
+
+Hillside no longer runs short of that item, and needs 2 cartons and not 4:
+
+    Item                Counted     On hand  Sent  Daily use  Months  Waste  Order  Carton of
+    Amoxicillin 250 mg  2026-12-31     2760     0      20.00     1.7   1580      1       1000
+    Amoxicillin 500 mg  2026-12-31       95  1500      30.00     1.5      0      2        500
+    Paracetamol 500 mg  2026-12-31     6000     0      50.00     3.7      0      0       2000
+
+Whenever the file is there, tables have the column `Sent`, and CSV has `tablets_sent` after
+`tablets_on_hand`. It's the tablets of all shipments that arrive after the item's latest count. Each
+can be used from the start of its day, and never earlier. A shipment that arrives on or before the
+count adds nothing, and none changes daily use or on hand.
+
+The file is checked after reports.csv, by the same rules for names, quantities and bad rows. A quantity
+uses its batch's own pack sizes, and `arrives` is any date, past or future. A blank batch is refused,
+and so is a second row for one clinic, item, batch and day.
+
+**A delivery with no row.** An item gets this note for the first delivery after its count, up to the day
+of the plan, for which shipments.csv has no row with that clinic and date, for any item:
+
+    the delivery of 2027-01-05 came after the count, so the order may be too large
+
+**A late lorry.** A shipment with tablets gets this note if it arrives within the item's latest period,
+and that period doesn't list its batch. The note changes no figure. These follow the notes on forgotten
+rows (see below), by date and then by name.
+
+    batch NEW was due on 2026-11-29, and is missing from the latest count
+
+**An item with no reports.** It gets no row, even if it has shipments. Then this is said once on
+standard error, and the exit code is still 0:
+
+    Hillside has no reports of Zinc 20 mg, so its shipments aren't counted
 
 ## Notes on weak reports
 These say that a report needs checking. They change no figure, and refuse nothing.
@@ -79,17 +119,22 @@ the plan, whatever deliveries.csv holds. At 90 days it gets none.
     the count is 91 days old
 
 ## How it's worked out
+From the latest count on, each day's demand takes the stock that has arrived and is in date, first by
+expiry and then by name. A day that isn't fully supplied is *short*, and its unmet demand is lost.
 - **Daily use** is all that was used, divided by all the days that the item was on the shelf.
-- **Waste** is what won't be used by its expiry date, if the latest count is used at that rate,
-  beginning with the batch that expires first. It's rounded up to whole tablets.
-- **Months** are how long stock in date will last after the day of the plan, in months of 30 days.
-- **The order** arrives with the next delivery, and lasts until the one after it, plus the buffer.
-  Demand that goes unmet before it arrives isn't added.
+- **Waste** is what's on hand or sent, and won't be used by its expiry date. So a shipment that arrives
+  expired is all waste. The batches' exact use is added up by expiry and name, and each running total
+  is rounded down to whole tablets. A batch gets one note, for what was counted and sent together.
+- **Months** run from the day after the plan up to the first short day, in months of 30 days. Stock that
+  comes after that gap adds none.
+- **"Runs short"** counts every short day between the plan and the delivery, consecutive or not.
+- **The order** arrives with the next delivery, and is used last. It's the fewest cartons that leave no
+  day short until the delivery after it, plus the buffer.
 
 A figure that can't be known is `?`, or an empty cell in CSV, and a note says why. An item that was
-empty on every reported day has no rate, and so no daily use or order. If every tablet that it has
-expires on or before the day of the count, it has 0.0 months and is all waste. If even one expires
-later, those are unknown too. NOTES.md has the smaller rules.
+empty on every reported day has no rate, and so no daily use or order. If any tablet that's on hand or
+sent could be used on some day after the count, its months and waste are unknown too. Otherwise it has
+0.0 months and is all waste. NOTES.md has the smaller rules.
 
 ## What's proved, and what's tested
 ### Proved

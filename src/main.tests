@@ -484,6 +484,20 @@ fn sent_table(rows: [Str], notes: [Str] = []) -> CommandResult {
 const sent_columns = "clinic,medicine,strength,counted,tablets_on_hand,tablets_sent,daily_use,"
   + "months_of_supply,likely_waste,delivery,order_cartons,tablets_per_carton,notes\n"
 
+test "the example with the README's shipment gives the README's table" with scenarios {
+  with_example(() => {
+    write_shipments("Hillside,Amoxicillin,500 mg,AY08,2027-01-04,3 cartons\n")
+    ran = run_command("in --on 2027-01-07")
+    expect ran.stdout.lines()[1..5] == [
+      "Item                Counted     On hand  Sent  Daily use  Months  Waste  Order  Carton of",
+      "Amoxicillin 250 mg  2026-12-31     2760     0      20.00     1.7   1580      1       1000",
+      "Amoxicillin 500 mg  2026-12-31       95  1500      30.00     1.5      0      2        500",
+      "Paracetamol 500 mg  2026-12-31     6000     0      50.00     3.7      0      0       2000",
+    ]
+    expect not ran.stdout.contains("runs short")
+  })
+}
+
 test "a file of shipments with no rows still adds its column" with scenarios {
   with_example(() => {
     expect run_with_shipments([november], [], delivered: []) == sent_table(
