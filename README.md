@@ -151,6 +151,9 @@ From rows to periods:
   converted or counted, or contradicts itself or its period's earlier rows. Then there's no plan.
   So too if a period ends after the day of the plan. That no other row is refused before it's
   recorded is only tested.
+- Recording a shipment's row adds just its tablets, by its own batch's sizes, to its own clinic and
+  item. It fails if and only if it has an unknown name, can't be converted, or repeats an earlier row's
+  clinic, item, batch and day. Then there's no plan.
 
 From periods to the plan:
 - An item's periods are refused if and only if two overlap, their total use is too large to hold, or
@@ -160,23 +163,33 @@ From periods to the plan:
   more of its days as empty, never lowers it, and a wholly empty period leaves it unchanged.
 - Each item that's recorded for a clinic is in that clinic's plan exactly once. It's assessed from
   its latest period's batches and date, at its own rate, and that date is never after the plan's.
+- Its own shipments count if and only if they arrive after that date. None changes its rate or on hand.
 - A clinic's plan is for its own next two deliveries. Once the files are accepted, a plan is refused
   if and only if a clinic that reported has fewer than two.
 
-The figures:
-- If there's a rate, the usable tablets and the waste add up to what's on hand. What's usable is used
-  by its expiry date, and there's waste only if not one more tablet could be.
-- A day counts as supplied if and only if stock that's in date meets all demand until then. Cartons
-  are ordered if and only if that stock doesn't last for the time that the order covers.
+The figures. These claims take the stock in order of expiry, and let each counted batch or shipment meet
+the earliest demand that's still unmet from its arrival to its expiry. That this is the same as handing
+out tablets day by day is only tested, as is going by name when batches expire together.
+- If there's a rate, the usable tablets and the waste add up to what's on hand plus what's sent. The
+  usable tablets are the whole ones in each running total of the exact use.
+- No tablet supplies a day before it arrives or after it expires, or is used twice: the demand that's met
+  in any run of days is at most the tablets that had arrived and were in date on one of them.
+- The supply lasts up to the first short day after the plan. The days that an item runs short are just
+  the short days between the plan and the delivery.
+- The order is the fewest whole cartons that meet the unmet demand in the time that it covers.
+- With a rate, one more shipment never makes an item's order larger, or its months fewer.
 - The supply never outlasts the last expiry date, and a clinic that uses an item is sent some if all
-  its stock will expire before the delivery.
-- The order is the fewest whole cartons that meet demand for the time that it covers.
+  its stock, on hand or sent, will expire before the delivery.
+- If nothing arrives later than the day after the count, there's a second check, by expiry dates alone.
+  What's usable is used by its expiry date, and there's waste only if not one more tablet could be. A day
+  counts as supplied if and only if stock that's in date meets all demand until then. Cartons are
+  ordered if and only if that stock doesn't last for the time that the order covers.
 - The months, waste and order that go to be printed are those that were worked out. With no rate,
   the order has no figure.
-- Months round down to a tenth, and daily use rounds up to a hundredth. The days that an item runs
-  short are just those before the delivery that its supply doesn't cover.
-- With no rate, months and waste have figures if and only if no tablet on hand expires after the day
-  of the count. They're 0.0 and all that's on hand, which is the waste that every rate would give.
+- Months round down to a tenth, and daily use rounds up to a hundredth.
+- With no rate, months and waste have figures if and only if no tablet on hand or sent could be used on
+  a day after the count. They're 0.0 and all that's on hand or sent, which is the waste that every rate
+  would give.
 
 Weak reports:
 - If an item's periods aren't refused, one is kept for a note if and only if it's doubtful, or claims
@@ -185,6 +198,8 @@ Weak reports:
 - A batch is kept as missing if and only if the period before the latest left tablets of it, the
   latest doesn't list it, and it expires after the latest count. Its tablets and date are the earlier
   period's.
+- A shipment is kept as missing if and only if it has tablets, arrives within the latest period, and
+  that period doesn't list its batch.
 - A count is marked as old, with its age, if and only if it's more than 90 days before the plan.
 - A note for each of these is among the item's notes that go to be printed, with or without a rate.
 
@@ -192,17 +207,18 @@ Weak reports:
 - Reading the files: splitting them into rows, recording each row once, and reading dates, numbers and
   written quantities. The claims use the same readers for quantities and expiry dates as the code.
 - That an item gets the carton in items.csv, and which rows of items.csv, batches.csv and
-  deliveries.csv are refused.
+  deliveries.csv are refused. So too that a shipment's batch can't be blank.
 - Passing on the options, putting each cell in its column, writing the daily use, and naming the
-  clinics that sent no report.
+  clinics that sent no report and the items that have shipments and no reports.
 - The words and order of all notes, printing each just once, and choosing those that aren't about
-  weak reports.
+  weak reports. That includes which delivery is named, and adding up a batch's waste for its note.
 - The order of clinics, items and problems, each problem's words and line, and the exit codes.
 
 src/model.tests compares every printed figure and note, in tables and CSV, with a model that hands out
-tablets day by day. It draws three clinics and three items, batches that come and go, and rows in any
-order. Another test checks through the command which periods are refused or get a note on `days_empty`.
-A script runs 600,000 report rows, which take about a second and 350 MB, or 400 MB if each gets a note.
+tablets day by day. It draws three clinics and three items, batches that come and go, shipments, and rows
+in any order. Another test checks through the command which periods are refused or get a note on
+`days_empty`. A script runs 600,000 report rows, which take about a second and 370 MB, or 420 MB if each
+gets a note. Another adds as many shipments, dated up to 9999, which takes about a second and 460 MB.
 
 ### Checked at run time
 Arithmetic overflow, and the ranges of numbers.
