@@ -33,7 +33,7 @@ None.
   its batch, even if the batch has expired. A row of zeros lists it.
 - shipments.csv is checked after all of reports.csv, and before a clinic is refused for having too few
   deliveries. Every row is checked, even one that adds nothing. If the file is there and can't be read,
-  or has no header, there's no plan.
+  or has no header, there's no plan. A link that leads nowhere counts as no file.
 - Each shipment has to fit the limit on a quantity, but their total has no limit.
 - An item whose shelf was empty on every reported day has no rate of use, and borrows none from other
   clinics. Its order is left open, with a note, and is never shown as 0.
