@@ -1,7 +1,11 @@
 # Notes
 
 ## Open questions
-None.
+- Should a wholly empty period take one of the N places of `--recent-periods`? The ticket counts every
+  period. But an empty one can then push out a busier one, or the only one with stock, against rules 1
+  and 8. For now it takes a place unless that would lower daily use or leave none (see README.md).
+  Never giving it one would be simpler, but then marking a period's last day in stock as empty could
+  bring in an older, slower period, against rule 1.
 
 ## Rules that must always hold
 1. Days with an empty shelf never lower the estimated rate of use.
@@ -21,6 +25,8 @@ None.
 12. With no rate, a figure for waste is shown only if it would be the same at every rate.
 13. No tablet supplies a day before it arrives or after it expires.
 14. One more shipment never makes an order larger, or the months fewer.
+15. Without `--recent-periods`, every period that's given counts towards the rate, however old.
+16. `--recent-periods` never changes the date of the count, on hand or sent, or which reports are refused.
 
 ## Other rules
 - A shipment counts only if it arrives after its item's latest count, and then from the start of its
@@ -45,7 +51,10 @@ None.
   however old, if more of its days than that come after the latest expiry of the batches that it lists.
 - A latest count that's more than 90 days before the day of the plan gets a note, whatever the delivery
   calendar holds.
-- Every period that's given counts towards the rate, however old. Days between periods don't count.
+- Days between periods don't count towards the rate.
+- With `--recent-periods N`, the rate is pooled from the item's N latest periods at that clinic, by date.
+  The notes on weak reports ignore N, and so does the limit on an item's total use.
+- N has no upper limit, and may have a + or zeros before it.
 - An item's periods may not overlap at one clinic, or end after the day of the plan.
 - The stock is what the item's latest period lists. A batch that it leaves out is taken to be gone. That
   batch gets a note if the period just before left tablets of it, and it expires after the latest count.
