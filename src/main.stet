@@ -8,6 +8,7 @@ import ./catalog
 import ./deliveries
 import ./output
 import ./plan { Inputs }
+import ./recent { PeriodCount }
 import ./reports
 import ./sheet { BadSheet }
 import ./shipments
@@ -17,13 +18,34 @@ import ./usage { Days }
 data Options {
   // holds items.csv, batches.csv, deliveries.csv, reports.csv and any shipments.csv
   folder: cli.File,
-  on: Date?,               // plan as of the end of this day, and not today
-  buffer_days: Days = 30,  // days of extra stock to order
-  csv: Bool,               // print CSV, with a row for each clinic and item
+  on: Date?,                       // plan as of the end of this day, and not today
+  buffer_days: Days = 30,          // days of extra stock to order
+  recent_periods: RecentPeriods?,  // take daily use from each item's N latest periods
+  csv: Bool,                       // print CSV, with a row for each clinic and item
 }
 
 Options is cli.Cli {
-  folder as "FOLDER", on as "--on DATE", buffer_days as "--buffer-days DAYS"
+  folder as "FOLDER",
+  on as "--on DATE",
+  buffer_days as "--buffer-days DAYS",
+  recent_periods as "--recent-periods N"
+}
+
+// Any whole number from 1 up, even one that's too large for an Int.
+data RecentPeriods { count: PeriodCount }
+
+RecentPeriods is Shown {
+  fn text(self) -> Text { "{@count}" }
+}
+
+RecentPeriods is FromText {
+  misfit = "must be a whole number, 1 or more"
+
+  fn read(text: Str) -> RecentPeriods? {
+    // No list is longer than the largest Size, so any larger number gives the same plan.
+    number = try text.trim_prefix("+").bytes.parse_size_clamped()
+    RecentPeriods { count: try PeriodCount.of(number) }
+  }
 }
 
 const bad_input: u8 = 1
@@ -63,7 +85,9 @@ fn main() -> u8 {
   })
 
   inputs = read_inputs(options.folder.path()) catch e { return report(could_not_start, "{e}") }
-  made = plan.make(inputs, today, options.buffer_days) catch e { return report_problems(e) }
+  made = plan.make(inputs, today, options.buffer_days, options.recent_periods?.count) catch e {
+    return report_problems(e)
+  }
 
   text = if options.csv { output.as_csv(made) } else { output.as_tables(made) }
   io.with_stdout(add => add(text)) catch e {

@@ -4,6 +4,7 @@ import unicode
 import ./catalog { Catalog, Item }
 import ./deliveries { Calendar, Clinic }
 import ./expiry { Lot }
+import ./recent { PeriodCount }
 import ./reports { Stock }
 import ./sheet { BadSheet, Problem }
 import ./shipments { Shipments }
@@ -46,11 +47,16 @@ pub fn ItemPlan.lots(self) -> List<Lot> { @stock.lots + @sent }
 // Each shipment fits in an Int, but their total needn't.
 pub fn ItemPlan.tablets_sent(self) -> i128 { @sent.sum(lot => i128(lot.tablets)) }
 
-pub fn make(inputs: Inputs, today: Date, buffer_days: Days) -> Plan {
+pub fn make(
+  inputs: Inputs,
+  today: Date,
+  buffer_days: Days,
+  recent_periods: PeriodCount? = none,
+) -> Plan {
   // If the files can be read, the plan is for just what they hold. Otherwise there's none.
   claim if Catalog.read(inputs.items, inputs.batches) returns listed
       and Calendar.read(inputs.deliveries) returns dates
-      and reports.read(inputs.reports, listed, dates, today) returns reported
+      and reports.read(inputs.reports, listed, dates, today, recent_periods) returns reported
       and Shipments.read(inputs.shipments, listed, dates) returns received {
     succeeds == can_schedule(reported, dates, today)
       and (fails
@@ -61,7 +67,7 @@ pub fn make(inputs: Inputs, today: Date, buffer_days: Days) -> Plan {
 
   known = Catalog.read(inputs.items, inputs.batches)
   calendar = Calendar.read(inputs.deliveries)
-  stocks = reports.read(inputs.reports, known, calendar, today)
+  stocks = reports.read(inputs.reports, known, calendar, today, recent_periods)
   shipped = Shipments.read(inputs.shipments, known, calendar)
   plan_clinics(stocks, calendar, shipped, today, buffer_days)
 }

@@ -6,6 +6,7 @@ import ./catalog { Batch, Catalog, Item }
 import ./deliveries { Calendar }
 import ./expiry { Lot }
 import ./packs { PackSizes, Tablets }
+import ./recent { PeriodCount }
 import ./sheet { BadRow, BadSheet, Name, Problem }
 import ./usage { Days, Period, Rate }
 
@@ -77,9 +78,15 @@ spec fn Ledger.report(self, key: (Text, Item), span: (Date, Date)) -> Report? {
   if @histories.get(key) is some(history) { history.get(span) } else { none }
 }
 
-pub fn read(text: Str, catalog: Catalog, calendar: Calendar, today: Date) -> List<Stock> {
+pub fn read(
+  text: Str,
+  catalog: Catalog,
+  calendar: Calendar,
+  today: Date,
+  recent_periods: PeriodCount?,
+) -> List<Stock> {
   claim if Ledger.read(text, catalog, calendar, today) returns ledger
-      and ledger.stocks() returns stocks {
+      and ledger.stocks(recent_periods) returns stocks {
     succeeds and result == stocks
   } else {
     fails
@@ -93,7 +100,7 @@ pub fn read(text: Str, catalog: Catalog, calendar: Calendar, today: Date) -> Lis
     }
   }
 
-  Ledger.read(text, catalog, calendar, today).stocks()
+  Ledger.read(text, catalog, calendar, today).stocks(recent_periods)
 }
 
 // Whether it has only the calendar's clinics, and only periods that have ended.
@@ -120,7 +127,7 @@ fn Ledger.read(text: Str, catalog: Catalog, calendar: Calendar, today: Date) -> 
   ledger
 }
 
-fn Ledger.stocks(self) -> List<Stock> {
+fn Ledger.stocks(self, recent_periods: PeriodCount?) -> List<Stock> {
   claim succeeds == every _, history in @histories { is_consistent(history) }
 
   // Each item that a clinic reported is summed up once, from its own reports alone.
@@ -138,7 +145,7 @@ fn Ledger.stocks(self) -> List<Stock> {
 
   var stocks = List<Stock>(), problems = List<Problem>()
   for (clinic, item), history in @histories {
-    stock = summarize(clinic, item, history) catch bad {
+    stock = summarize(clinic, item, history, recent_periods) catch bad {
       problems.extend(bad.problems)
       continue
     }
@@ -519,7 +526,7 @@ spec fn Stock.has_missing_lots_of(self, history: History) -> Bool {
   }
 }
 
-fn summarize(clinic: Str, item: Item, history: History) -> Stock {
+fn summarize(clinic: Str, item: Item, history: History, recent_periods: PeriodCount?) -> Stock {
   claim succeeds == is_consistent(history)
   claim if fails BadSheet(bad) { not bad.problems.is_empty() }
   claim if succeeds { result.clinic == clinic and result.item == item }
@@ -531,7 +538,10 @@ fn summarize(clinic: Str, item: Item, history: History) -> Stock {
   reports = in_order(history)
   latest = reports.last() else panic("a history begins with a report")
   var problems = reports.filter_map(report => report.problem())
-  rate = usage.estimate(reports.map(report => report.period)) catch _ {
+  periods = reports.map(report => report.period)
+
+  // A total that's too large is refused, whichever periods give the rate.
+  overall = usage.estimate(periods) catch _ {
     problems.push(Problem { line: latest.line, message: too_many })
     none
   }
@@ -570,7 +580,7 @@ fn summarize(clinic: Str, item: Item, history: History) -> Stock {
     counted: latest.last_day,
     lots,
     on_hand: latest.on_hand,
-    rate,
+    rate: if recent_periods is some(count) { recent.estimate(periods, count) } else { overall },
     missing_lots: if reports is [.., previous, _] { missing_lots(previous, latest) } else { [] },
     weak_periods: reports.filter_map(report => report.weak_period()),
   }

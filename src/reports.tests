@@ -1,10 +1,10 @@
 import ./samples { date }
 
 // Each row is Hill's, and begins with a strength of amoxicillin.
-fn read_rows(rows: [Str]) -> List<Stock> {
+fn read_rows(rows: [Str], recent_periods: PeriodCount? = none) -> List<Stock> {
   text = samples.reports_header + rows.map(row => "Hill,Amoxicillin,{row}\n").join("")
   known = Catalog.read(samples.items, samples.batches)
-  read(text, known, Calendar.read(samples.calendar), date("2027-01-07"))
+  read(text, known, Calendar.read(samples.calendar), date("2027-01-07"), recent_periods)
 }
 
 fn problem_in(rows: [Str]) -> Text {
@@ -121,6 +121,17 @@ test "totals that are too large are refused" {
   expect problem_in([first, "250 mg,{second}"]) == "3: there are too many tablets to count"
   expect problem_with("A1,2026-12-01,2026-12-10,0,0,{Int.max_value()} strips")
     == "2: left: there are too many tablets to count"
+}
+
+test "a total that's too large is refused, even if the latest periods' isn't" {
+  rows = [
+    "250 mg,A1,2026-11-01,2026-11-30,0,{Int.max_value()} tablets,0",
+    "250 mg,A1,2026-12-01,2026-12-31,0,1 tablet,0",
+  ]
+  expect read_rows(rows, 1) fails BadSheet {
+    file,
+    problems: [Problem { line: 3, message: too_many }],
+  }
 }
 
 test "a period can span the whole calendar" {
