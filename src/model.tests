@@ -30,7 +30,7 @@ data Held { strips_used: Few, cartons: Few, bottles: Few, strips: Few, loose: Fe
 // `shelf` is none for a batch that it doesn't list.
 data Period { days_in_stock: Few, days_empty: Few, gap: Gap, shelf: [Held?; 4] }
 
-type Periods = List<Period> where it.size <= 3  // The latest comes first.
+type Periods = List<Period> where it.size <= 4  // The latest comes first.
 type OtherDeliveries = List<Day> where it.size <= 3
 
 type BatchNumber = Int where 0 <= it <= 3
@@ -45,7 +45,15 @@ data Clinic {
   shipments: [Shipments; 3],
 }
 
-data World { items: [Item; 3], clinics: [Clinic; 3], buffer: Few, has_shipments: Bool }
+type Recent = Int where 1 <= it <= 3
+
+data World {
+  items: [Item; 3],
+  clinics: [Clinic; 3],
+  buffer: Few,
+  has_shipments: Bool,
+  recent: Recent?,
+}
 
 fn day(number: Int) -> Date {
   samples.date("2027-01-07").plus_days(number) else panic("it's a date")
@@ -97,6 +105,7 @@ data History {
   clinic: Clinic,
   item: Item,
   periods: Periods,
+  pooled: List<Period>,  // Those that give the daily use.
   shipments: List<Shipment>,
   shipment_days: List<Int>,  // These are of all the clinic's items.
 }
@@ -117,6 +126,7 @@ fn World.histories(self) -> List<History> {
         clinic,
         item,
         periods,
+        pooled: if @recent is some(count) { item.latest(periods, count) } else { periods },
         shipments,
         shipment_days,
       })
@@ -134,6 +144,24 @@ fn span_of(periods: [Period], at: Int) -> (Int, Int) {
 
 fn Item.used_in(self, period: Period) -> Int {
   period.rows().sum(((number, held)) => held.strips_used * @batches[number].strip)
+}
+
+// Returns the `count` latest periods, unless daily use would be higher had an empty one not been
+// reported.
+fn Item.latest(self, periods: [Period], count: Recent) -> List<Period> {
+  var chosen = copy periods.first_items(count)
+  for at, period in periods {
+    if period.days_in_stock > 0 { continue }
+    without = @latest(periods[..at] + periods[at + 1..], count)
+    if (@daily_use(without) else -1.0) > (@daily_use(chosen) else -1.0) { chosen = without }
+  }
+
+  chosen
+}
+
+fn Item.daily_use(self, periods: [Period]) -> F64? {
+  days = periods.sum(period => Int(period.days_in_stock))
+  if days == 0 { none } else { F64(periods.sum(period => @used_in(period))) / F64(days) }
 }
 
 // Whether a period has days in stock, though nothing was used and no batch was in date.
@@ -261,8 +289,8 @@ fn History.shelf(self, at: Int = 0) -> List<Int> {
 }
 
 fn History.counted(self) -> Int { span_of(@periods, 0).1 }
-fn History.used(self) -> Int { @periods.sum(period => @item.used_in(period)) }
-fn History.days(self) -> Int { @periods.sum(period => Int(period.days_in_stock)) }
+fn History.used(self) -> Int { @pooled.sum(period => @item.used_in(period)) }
+fn History.days(self) -> Int { @pooled.sum(period => Int(period.days_in_stock)) }
 
 fn Item.tablets_in(self, shipment: Shipment) -> Int {
   batch = @batches[shipment.batch]
@@ -542,7 +570,7 @@ fn World.table_lines(self) -> List<Text> {
 
 fn expect_agreement(world: World, seed: Int) {
   rows = world.shuffled_rows(seed)
-  made = plan.make(world.inputs(rows, seed), day(0), world.buffer) catch e {
+  made = plan.make(world.inputs(rows, seed), day(0), world.buffer, world.recent) catch e {
     expect e.problems == world.refusals(rows)
     return
   }
@@ -579,7 +607,7 @@ test "every figure and note agrees with a day-by-day model" (world: World, seed:
 }
 
 fn supplies(world: World) -> List<Supply> {
-  made = plan.make(world.inputs(world.shuffled_rows(0), 0), day(0), world.buffer)
+  made = plan.make(world.inputs(world.shuffled_rows(0), 0), day(0), world.buffer, world.recent)
   made.clinics.flat_map(clinic => clinic.items).filter_map(item => item.supply)
 }
 

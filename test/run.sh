@@ -26,6 +26,10 @@ awk 'BEGIN {
 "$PROGRAM" in --on 2027-01-07 > out
 test "$(grep -cE '2026-12-28 +1000 +10.00 +0.8 +660 +5 +100$' out)" = 50000
 
+# Every period has the same use, so the latest ones give the same plan.
+"$PROGRAM" in --on 2027-01-07 --recent-periods 3 > recent
+cmp out recent
+
 # A plan that couldn't be written is never taken for a success.
 code=0
 "$PROGRAM" in --on 2027-01-07 > /dev/full 2> err || code=$?
@@ -37,3 +41,16 @@ sed 's/,2027-01,/,2025-12,/' in/batches.csv > expired.csv
 mv expired.csv in/batches.csv
 "$PROGRAM" in --on 2027-01-07 > out
 test "$(grep -c 'no batch was in date for 28 days, so check days_empty$' out)" = 600000
+
+# Now one item has all 600,000 periods, and the later half are empty. Its 1,000 latest with stock
+# used 10 a day, and all before them 90.
+awk 'BEGIN {
+  print "clinic,medicine,strength,batch,from,to,days_empty,used,left"
+  for (n = 0; n < 600000; n++) {
+    day = sprintf("%04d-%02d-%02d", 200 + int(n / 336), 1 + int(n % 336 / 28), 1 + n % 28)
+    printf "Clinic 1,Medicine,1 mg,B,%s,%s,%s,0\n", day, day,
+      n < 299000 ? "0,9 strips" : n < 300000 ? "0,1 strip" : "1,0"
+  }
+}' > in/reports.csv
+"$PROGRAM" in --on 2027-01-07 --recent-periods 1000 > out 2> err
+grep -qE ' 0 +10.00 +0.0 +0 +7 +100$' out
