@@ -136,7 +136,7 @@ fn Ledger.stocks(self, recent_periods: PeriodCount?) -> List<Stock> {
     every at, entry in @histories.entry_list() {
       result.get(at) is some(stock)
         and (stock.clinic, stock.item) == entry.key
-        and stock.has_rate_of(entry.value)
+        and stock.has_rate_of(entry.value, recent_periods)
         and stock.has_weak_periods_of(entry.value)
         and stock.has_latest_count_of(entry.value)
         and stock.has_missing_lots_of(entry.value)
@@ -145,6 +145,11 @@ fn Ledger.stocks(self, recent_periods: PeriodCount?) -> List<Stock> {
 
   var stocks = List<Stock>(), problems = List<Problem>()
   for (clinic, item), history in @histories {
+    invariant not problems.is_empty() or every at, done in stocks {
+      @histories.entry_list().get(at) is some(entry)
+        and done.has_rate_of(entry.value, recent_periods)
+    }
+
     stock = summarize(clinic, item, history, recent_periods) catch bad {
       problems.extend(bad.problems)
       continue
@@ -455,8 +460,15 @@ spec fn is_consistent(history: History) -> Bool {
     and every report in history.values() { not report.contradicts_itself() }
 }
 
+spec fn Stock.has_rate_of(self, history: History, recent_periods: PeriodCount?) -> Bool {
+  opaque
+  some(count) = recent_periods else return @has_overall_rate_of(history)
+  in_order(history) returns reports
+    and recent.is_estimate(@rate, reports.map(report => report.period), count)
+}
+
 // A period with nothing to give out never lowers the rate, and all the others count in full.
-spec fn Stock.has_rate_of(self, history: History) -> Bool {
+spec fn Stock.has_overall_rate_of(self, history: History) -> Bool {
   days = history.values().sum(report => report.days_to_count())
   some(found) = @rate else return days == 0
   found.days == days and found.tablets == history.values().sum(report => report.period.used)
@@ -530,7 +542,7 @@ fn summarize(clinic: Str, item: Item, history: History, recent_periods: PeriodCo
   claim succeeds == is_consistent(history)
   claim if fails BadSheet(bad) { not bad.problems.is_empty() }
   claim if succeeds { result.clinic == clinic and result.item == item }
-  claim if succeeds { result.has_rate_of(history) }
+  claim if succeeds { result.has_rate_of(history, recent_periods) }
   claim if succeeds { result.has_weak_periods_of(history) }
   claim if succeeds { result.has_latest_count_of(history) }
   claim if succeeds { result.has_missing_lots_of(history) }

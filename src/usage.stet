@@ -32,13 +32,13 @@ pub fn estimate(periods: [Period]) -> Rate? {
   if days == 0 { none } else { Rate { tablets, days } }
 }
 
-spec fn total_used(periods: [Period]) -> Int { periods.sum(period => period.used) }
+pub spec fn total_used(periods: [Period]) -> Int { periods.sum(period => period.used) }
 
-spec fn days_in_stock(periods: [Period]) -> Int {
+pub spec fn days_in_stock(periods: [Period]) -> Int {
   periods.sum(period => period.days - period.days_empty)
 }
 
-spec fn is_at_least(a: Rate, b: Rate) -> Bool { a.tablets * b.days >= b.tablets * a.days }
+pub spec fn is_at_least(a: Rate, b: Rate) -> Bool { a.tablets * b.days >= b.tablets * a.days }
 
 // Take any period, and make it longer by days with an empty shelf, or mark more of its days as
 // empty. The rate doesn't fall.
