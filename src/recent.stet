@@ -112,9 +112,7 @@ pub proof fn the_latest_periods_are_pooled(periods: [Period], count: PeriodCount
         and days_in_stock(periods[start..]) == days_in_stock(latest)
     }
   } by {
-    prove periods[start..] == periods[start..first] + latest
     prove count_stocked(latest) == count
-    prove count_stocked(periods[start..]) == count_stocked(periods[start..first]) + count
     empty_periods_add_nothing(periods[start..first])
   }
 }
@@ -137,21 +135,13 @@ pub proof fn empty_days_never_lower_the_rate(
     is_at_least(now, was)
   }
 
-  prove every start in 0..before.size { is_no_slower(after[start..], before[start..]) } by {
-    empty_days_slow_no_run(before[start..], after[start..])
-  }
+  prove every start in 0..before.size { is_no_slower(after[start..], before[start..]) }
 
   if estimate(before, count) is some(was) and estimate(after, count) is some(now) {
     prove every start in 0..before.size {
       if is_run(start, before, count) and is_pooled(was, before[start..]) { is_at_least(now, was) }
     } by {
-      prove is_no_slower(after[start..], before[start..])
       prove if is_run(start, after, count) { reaches(now, after[start..]) }
-      scaling_keeps_order(
-        days_in_stock(before[start..]),
-        days_in_stock(after[start..]),
-        now.tablets,
-      )
     }
   }
 }
