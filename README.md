@@ -21,6 +21,7 @@ That prints a table like this for each clinic. Order is in cartons, and the othe
 |-|-|
 | `--on DATE` | Plan as of the end of this day, and not today |
 | `--buffer-days DAYS` | Days of extra stock to order (30 by default) |
+| `--recent-periods N` | Take daily use from each item's N latest periods, and not all |
 | `--csv` | Print CSV, with a row for each clinic and item |
 
 It exits with 1 for bad rows, which it lists by file and line, with 2 for a bad option or a file
@@ -55,6 +56,25 @@ its expiry date.
   asks you to check `days_empty`.
 
 In any period that isn't refused, `days_empty` is believed.
+
+## Recent periods
+Say that a clinic used 50 tablets a day until September, and 100 a day in its three monthly reports
+since. Its whole year gives 62.61 a day, and `--recent-periods 3` gives 100.00. Months, waste, the order
+and their notes all follow from that. N is any whole number, 1 or more.
+
+Each item at each clinic goes by its own N latest periods, by date, or by all if it has no more. A period
+counts once, however long it is and however many batches it lists. Every row is still checked, and the
+date of the count, on hand, sent and the notes on weak reports don't change.
+
+**An empty shelf still never lowers daily use.** A period that was empty on every day is one of the N,
+unless leaving out one or more such periods would give a higher daily use, or one where there was none.
+Then the highest is used. So with N = 2, and periods of one length:
+
+| Tablets a day, earliest period first | Daily use |
+|-|-|
+| 50, 100, empty | 100.00 |
+| 100, 50, empty | 75.00, as it was before the empty period |
+| 50, 100, empty, empty | 100.00, as it was before the second |
 
 ## Shipments
 Add this shipments.csv to a copy of example/:
@@ -121,7 +141,8 @@ the plan, whatever deliveries.csv holds. At 90 days it gets none.
 ## How it's worked out
 From the latest count on, each day's demand takes the stock that has arrived and is in date, first by
 expiry and then by name. A day that isn't fully supplied is *short*, and its unmet demand is lost.
-- **Daily use** is all that was used, divided by all the days that the item was on the shelf.
+- **Daily use** is all that was used, divided by all the days that the item was on the shelf, in
+  every period or in those that `--recent-periods` chooses.
 - **Waste** is what's on hand or sent, and won't be used by its expiry date. So a shipment that arrives
   expired is all waste. The batches' exact use is added up by expiry and name, and each running total
   is rounded down to whole tablets. A batch gets one note, for what was counted and sent together.
@@ -158,9 +179,15 @@ From rows to periods:
 From periods to the plan:
 - An item's periods are refused if and only if two overlap, their total use is too large to hold, or
   one is doubtful and lists no batch in date.
-- The rate is the tablets used over the days in stock. A period that lists no batch in date and used
-  nothing adds no days, and all the others count in full. Adding empty days to a period, or marking
-  more of its days as empty, never lowers it, and a wholly empty period leaves it unchanged.
+- Without `--recent-periods`, the rate is all the tablets used over all the days in stock. A period that
+  lists no batch in date and used nothing adds no days, and all the others count in full. A wholly empty
+  period leaves the rate unchanged.
+- With it, the rate is pooled from just the item's N latest periods by date, if none of those is wholly
+  empty or it has no others. Otherwise it's the highest pooled rate of any run of latest periods that
+  includes those N, and has at most N with days in stock. Adding a wholly empty period never lowers it.
+- Either way, there's no rate if and only if every reported day was empty. Adding empty days to a period,
+  or marking more of its days as empty, never lowers the rate. All else here holds either way too, so the
+  option never changes the date of the count, on hand, sent, or whether an item's reports are refused.
 - Each item that's recorded for a clinic is in that clinic's plan exactly once. It's assessed from
   its latest period's batches and date, at its own rate, and that date is never after the plan's.
 - Its own shipments count if and only if they arrive after that date. None changes its rate or on hand.
@@ -208,7 +235,7 @@ Weak reports:
   written quantities. The claims use the same readers for quantities and expiry dates as the code.
 - That an item gets the carton in items.csv, and which rows of items.csv, batches.csv and
   deliveries.csv are refused. So too that a shipment's batch can't be blank.
-- Passing on the options, putting each cell in its column, writing the daily use, and naming the
+- Reading and passing on the options, putting each cell in its column, writing the daily use, and naming the
   clinics that sent no report and the items that have shipments and no reports.
 - The words and order of all notes, printing each just once, and choosing those that aren't about
   weak reports. That includes which delivery is named, and adding up a batch's waste for its note.
@@ -216,9 +243,11 @@ Weak reports:
 
 src/model.tests compares every printed figure and note, in tables and CSV, with a model that hands out
 tablets day by day. It draws three clinics and three items, batches that come and go, shipments, and rows
-in any order. Another test checks through the command which periods are refused or get a note on
-`days_empty`. A script runs 600,000 report rows, which take about a second and 370 MB, or 420 MB if each
-gets a note. Another adds as many shipments, dated up to 9999, which takes about a second and 460 MB.
+in any order, with and without `--recent-periods`. Another test checks through the command which periods
+are refused or get a note on `days_empty`. A script runs 600,000 report rows, which take about a second
+and 370 MB, or 420 MB if each gets a note. It also runs `--recent-periods` on them, and on as many
+periods of one item. Another adds as many shipments, dated up to 9999, which takes about a second and
+460 MB.
 
 ### Checked at run time
 Arithmetic overflow, and the ranges of numbers.
