@@ -159,7 +159,8 @@ sent could be used on some day after the count, its months and waste are unknown
 
 ## What's proved, and what's tested
 ### Proved
-These hold for every call that returns. They begin at a row that has been read from its file.
+These hold whenever the program finishes without crashing. They begin at a row that has been read from
+its file, and end before the plan is printed. An empty day is one that `days_empty` reports.
 
 From rows to periods:
 - A name finds only that clinic, or that medicine and strength. A batch has the pack sizes and expiry
@@ -170,8 +171,8 @@ From rows to periods:
   batches and on hand. It changes nothing for another clinic, medicine, strength or period.
 - Recording a row fails if and only if it has an unknown name or an impossible period, can't be
   converted or counted, or contradicts itself or its period's earlier rows. Then there's no plan.
-  So too if a period ends after the day of the plan. That no other row is refused before it's
-  recorded is only tested.
+- No plan uses a period that ends after the day of the plan. That such a row is refused, and not just
+  skipped, is only tested. So is that no other row is refused before it's recorded.
 - Recording a shipment's row adds just its tablets, by its own batch's sizes, to its own clinic and
   item. It fails if and only if it has an unknown name, can't be converted, or repeats an earlier row's
   clinic, item, batch and day. Then there's no plan.
@@ -182,23 +183,24 @@ From periods to the plan:
 - Without `--recent-periods`, the rate is all the tablets used over all the days in stock. A period that
   lists no batch in date and used nothing adds no days, and all the others count in full. A wholly empty
   period leaves the rate unchanged.
-- With it, the rate is pooled from just the item's N latest periods by date, if none of those is wholly
-  empty or it has no others. Otherwise it's the highest pooled rate of any run of latest periods that
-  includes those N, and has at most N with days in stock. Adding a wholly empty period never lowers it.
+- With it, the rate is pooled from the item's N latest periods by date, or all if it has no more. For each
+  of those that's wholly empty, it may reach back to one more that had stock, and the highest of those
+  pooled rates is used. Adding a wholly empty period never lowers the rate.
 - Either way, there's no rate if and only if every reported day was empty. Adding empty days to a period,
-  or marking more of its days as empty, never lowers the rate. All else here holds either way too, so the
-  option never changes the date of the count, on hand, sent, or whether an item's reports are refused.
+  or marking more of its days as empty, never lowers the rate.
+- The option never changes the date of the count, on hand, sent, or whether an item's reports are refused.
+  The rules below hold with or without it.
 - Each item that's recorded for a clinic is in that clinic's plan exactly once. It's assessed from
   its latest period's batches and date, at its own rate, and that date is never after the plan's.
 - Its own shipments count if and only if they arrive after that date. None changes its rate or on hand.
 - A clinic's plan is for its own next two deliveries. Once the files are accepted, a plan is refused
   if and only if a clinic that reported has fewer than two.
 
-The figures. These claims take the stock in order of expiry, and let each counted batch or shipment meet
+The figures. These rules take the stock in order of expiry, and let each counted batch or shipment meet
 the earliest demand that's still unmet from its arrival to its expiry. That this is the same as handing
 out tablets day by day is only tested, as is going by name when batches expire together.
 - If there's a rate, the usable tablets and the waste add up to what's on hand plus what's sent. The
-  usable tablets are the whole ones in each running total of the exact use.
+  usable tablets are rounded down as "How it's worked out" says.
 - No tablet supplies a day before it arrives or after it expires, or is used twice: the demand that's met
   in any run of days is at most the tablets that had arrived and were in date on one of them.
 - The supply lasts up to the first short day after the plan. The days that an item runs short are just
@@ -211,7 +213,7 @@ out tablets day by day is only tested, as is going by name when batches expire t
   What's usable is used by its expiry date, and there's waste only if not one more tablet could be. A day
   counts as supplied if and only if stock that's in date meets all demand until then. Cartons are
   ordered if and only if that stock doesn't last for the time that the order covers.
-- The months, waste and order that go to be printed are those that were worked out. With no rate,
+- The months, waste and order that are passed on for printing are those that were worked out. With no rate,
   the order has no figure.
 - Months round down to a tenth, and daily use rounds up to a hundredth.
 - With no rate, months and waste have figures if and only if no tablet on hand or sent could be used on
@@ -219,26 +221,28 @@ out tablets day by day is only tested, as is going by name when batches expire t
   would give.
 
 Weak reports:
-- If an item's periods aren't refused, one is kept for a note if and only if it's doubtful, or claims
-  more days in stock than it had a batch in date. A doubtful one is kept only as doubtful, and any
-  other with its exact days after the latest expiry.
-- A batch is kept as missing if and only if the period before the latest left tablets of it, the
+- If an item's periods aren't refused, one is flagged if and only if it's doubtful, or claims more days
+  in stock than it had a batch in date. A doubtful one is flagged only as doubtful. For any other, the
+  number of days after the latest expiry is exact.
+- A batch is flagged as missing if and only if the period before the latest left tablets of it, the
   latest doesn't list it, and it expires after the latest count. Its tablets and date are the earlier
   period's.
-- A shipment is kept as missing if and only if it has tablets, arrives within the latest period, and
+- A shipment is flagged as missing if and only if it has tablets, arrives within the latest period, and
   that period doesn't list its batch.
-- A count is marked as old, with its age, if and only if it's more than 90 days before the plan.
-- A note for each of these is among the item's notes that go to be printed, with or without a rate.
+- A count is flagged as old, with its age, if and only if it's more than 90 days before the plan.
+- Whatever is flagged gets a note, which is passed on for printing, with or without a rate.
 
 ### Only tested
 - Reading the files: splitting them into rows, recording each row once, and reading dates, numbers and
   written quantities. The claims use the same readers for quantities and expiry dates as the code.
 - That an item gets the carton in items.csv, and which rows of items.csv, batches.csv and
   deliveries.csv are refused. So too that a shipment's batch can't be blank.
-- Reading and passing on the options, putting each cell in its column, writing the daily use, and naming the
-  clinics that sent no report and the items that have shipments and no reports.
-- The words and order of all notes, printing each just once, and choosing those that aren't about
-  weak reports. That includes which delivery is named, and adding up a batch's waste for its note.
+- Reading and passing on the options.
+- Printing the plan: that every clinic, item and note appears just once, that each cell is in its column,
+  and writing out the daily use. So too naming the clinics that sent no report, and the items that have
+  shipments and no reports.
+- The words, numbers and order of all notes, and choosing those that aren't about weak reports. That
+  includes which delivery is named, and adding up a batch's waste for its note.
 - The order of clinics, items and problems, each problem's words and line, and the exit codes.
 
 src/model.tests compares every printed figure and note, in tables and CSV, with a model that hands out
