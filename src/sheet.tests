@@ -141,3 +141,58 @@ test "blank rows change nothing but line numbers, with any separator" (gaps: [Bl
     expect problems_in(text + "b{separator}13") == ["{text.count("\n") + 1}: unlucky"]
   }
 }
+
+// A line may begin with a name and a count, and has any cells after them.
+type Cell = remark(Remark) | blank(BlankCell)
+type Cells = List<Cell> where it.size <= 3
+data Line { is_named: Bool, others: Cells }
+type Lines = List<Line> where it.size <= 5
+
+fn Line.text(self, separator: Str) -> Text {
+  var cells: List<Text> = if @is_named { ["a", "1"] } else { [] }
+  for other in @others {
+    cells.push(match other {
+      :remark(remark) => remark.cell.replace("\n", " ")
+      :blank(blank) => blank.cell
+    })
+  }
+
+  cells.join(separator)
+}
+
+fn Line.is_blank(self) -> Bool { not @is_named and @others.all(other => other is :blank(_)) }
+
+// A quote opens a cell only at its start. Inside one, a quote closes it unless it's doubled.
+fn ends_inside_quotes(line: Str, separator: u8) -> Bool {
+  var is_inside = false, may_open = true
+  for byte in line.bytes {
+    was_inside = is_inside
+    if byte == '"' { is_inside = not is_inside and may_open }
+    may_open = byte == separator or was_inside
+  }
+
+  is_inside
+}
+
+// Returns the line of each row that's read or refused, and why it was refused.
+fn outcomes(text: Str) -> List<Problem> {
+  each_row<Row>("rows.csv", text, (_, _) => fail BadRow { message: "read" }) catch e {
+    return e.problems
+  }
+
+  []
+}
+
+test "each nonblank line is read or refused, just as it would be alone" (lines: Lines) {
+  for separator in [",", ";", "\t", "|"] {
+    header = "name,count,a,b,c\n".replace(",", separator)
+    found = outcomes(header + lines.map(line => line.text(separator)).join("\n"))
+    for at, line in lines {
+      text = line.text(separator)
+      own = found.filter(it => it.line == at + 2).map(it => it.message)
+      expect own.size == if line.is_blank() { 0 } else { 1 }
+      expect own == outcomes(header + text).map(it => it.message)
+      expect own.has("a quote isn't closed on this line") == ends_inside_quotes(text, separator[0])
+    }
+  }
+}
