@@ -27,6 +27,7 @@
 14. One more shipment never makes an order larger, or the months fewer.
 15. Without `--recent-periods`, every period that's given counts towards the rate, however old.
 16. `--recent-periods` never changes the date of the count, on hand or sent, or which reports are refused.
+17. Every nonblank line after a header is read as its own row, or there's no plan.
 
 ## Other rules
 - A shipment counts only if it arrives after its item's latest count, and then from the start of its
@@ -86,10 +87,9 @@
 - A clinic with a delivery to come and no reports is named on standard error, and the exit code is
   still 0. An item that a clinic never reported isn't listed for it. If it has shipments, of any date,
   it's named there once, after those clinics, in the order of clinics and then of items.
-- A control character in a name is printed as U+FFFD, except that CSV keeps tabs and line breaks. In
-  CSV, a name that a spreadsheet would run as a formula gets a ' before it.
+- A control character in a name is printed as U+FFFD, except that CSV keeps tabs. In CSV, a name that a
+  spreadsheet would run as a formula gets a ' before it.
 - Clinics and items are sorted by name, and strengths as text.
 - Columns may come in any order, and other columns and blank rows are ignored. The header may be
   separated by commas, semicolons, tabs or bars. A column that's used may not be repeated.
-- A quoted cell may have several lines. But if two of its row's lines each read as a row, it's refused,
-  since stray quotes such as ditto marks would hide all but one of them.
+- A row is blank if each of its cells is, with or without quotes. A ditto mark isn't blank.

@@ -39,6 +39,15 @@ written as 2027-01-31. A link that leads out of the folder isn't followed.
 | reports.csv | clinic, medicine, strength, batch, from, to, days_empty, used, left | batch that a clinic held in a period |
 | shipments.csv | clinic, medicine, strength, batch, arrives, quantity | batch that reaches a clinic on a day |
 
+In every file, a row or header is one line, so no cell may hold a line break. A line that ends inside
+quotes, as one with a ditto mark may, is refused with `a quote isn't closed on this line`. The next line
+is checked as a row of its own, though a bad header ends the checking. Quotes that pair up within a line
+are read as CSV's own, even if they were meant as ditto marks. Lines end in LF or CR LF.
+
+deliveries.csv is the only list of clinics, so a misspelt clinic there counts as another clinic, and the
+real one loses that delivery. If the delivery is still to come, standard error says that the misspelt
+clinic has no reports. If it's past, there's no message.
+
 In a report:
 - The period includes both `from` and `to`, and can be of any length.
 - `days_empty` is the days on which the clinic had none of the item to give out, in any batch. A day

@@ -245,8 +245,8 @@ pub fn as_csv(plan: Plan) -> Text {
   safe_csv(writer.take_text())
 }
 
-// CSV may go to a terminal too. But programs match its names, so unlike a table it keeps the tabs,
-// line breaks and direction marks that someone could have meant.
+// CSV may go to a terminal too. But programs match its names, so unlike a table it keeps the tabs
+// and direction marks that someone could have meant.
 fn safe_csv(text: Str) -> Text {
   var safe = ""
   for char in text.chars {

@@ -1,5 +1,6 @@
 import ./plan { Inputs }
 import ./samples
+import ./sheet { BadSheet }
 
 fn shown_rate(tablets: Size, days: Int) -> Text { daily_use(Rate { tablets, days }) }
 
@@ -24,14 +25,19 @@ fn plan_naming(name: Str) -> Plan {
   plan.make(inputs, samples.date("2027-01-07"), 30)
 }
 
-test "no name puts a control character in the output, but for CSV's tabs and line breaks" {
+test "no name puts a control character in the output, but for CSV's tabs" {
   name = "a{Char(u8(each(0..256)))}b"
+  if name == "a\nb" {
+    expect plan_naming(name) fails BadSheet { .. }
+    return
+  }
+
   made = plan_naming(name)
   expect not as_tables(made).replace("\n", "").has_controls()
   expect not as_csv(made).replace("\n", "").replace("\t", "").has_controls()
 }
 
 test "CSV keeps a name that someone could mean" {
-  name = each("Saint-Andr\u{e9}", "a, \"b\"", "a\tb", "a\nb", "\u{5d0}\u{200f}1")
+  name = each("Saint-Andr\u{e9}", "a, \"b\"", "a\tb", "\u{5d0}\u{200f}1")
   expect csv.rows(as_csv(plan_naming(name)), ',')[1][0] == name
 }

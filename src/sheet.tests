@@ -64,35 +64,52 @@ test "a column may be repeated only if it isn't used" {
   expect problems_in("name,count,Count\na,1,2\nb,1,2\n") == ["1: two columns have the same name"]
 }
 
+const unclosed = "a quote isn't closed on this line"
+const bare_quote = "{csv.ErrorKind.bare_quote.message()}"
+
 test "a quote that isn't closed never swallows rows in silence" {
-  expect problems_in("name,count,remarks\na,1,\"late\nb,2,\n") == ["2: a quote isn't closed"]
-  expect problems_in("name,count,\"remarks\na,1,\n") == ["1: a quote isn't closed"]
+  expect problems_in("name,count,remarks\na,1,\"late\nb,2,\n") == ["2: {unclosed}"]
 }
 
-const joins_rows = "a stray quote joins this row to a later one"
+test "a header that ends inside quotes ends the checking, with any separator" {
+  header = each(`name,count,"remarks`, `"name","count","remarks`, `name,"remarks,count`, `"`)
+  text = "\n{header}\na,13,\"\nb,13,\n".replace(",", each(",", ";", "\t", "|"))
+  expect problems_in(text) == ["2: {unclosed}"]
+}
+
+test "another separator inside a header's quotes doesn't leave them open" {
+  expect problems_in("name,\"remarks;\"\na,late\n") == ["1: the header lacks count"]
+}
 
 test "two ditto marks never swallow rows in silence" {
   expect problems_in("name,count,remarks\na,1,late\nb,2,\"\nc,3,\"\nd,13,\n")
-    == ["3: {joins_rows}", "5: unlucky"]
+    == ["3: {unclosed}", "4: {unclosed}", "5: unlucky"]
 }
 
-test "a remark of two lines is read quickly in a sheet with all of Excel's columns" {
+test "a line of nothing but ditto marks isn't blank" {
+  expect problems_in("name,count\na,1\n\"\n\",\"\n")
+    == ["3: {unclosed}", "4: a row has a different number of cells than the header"]
+}
+
+test "a remark of two lines is refused quickly in a sheet with all of Excel's columns" {
   unused = ",".repeat(16_384 - 3)
-  rows = "a,1,\"very\nlate\"{unused}\n".repeat(20)
-  expect read_names("name,count,remarks{unused}\n{rows}").size == 20
+  text = "name,count,remarks{unused}\n" + "a,1,\"very\nlate\"{unused}\n".repeat(20)
+  expect problems_in(text).size == 40
+  expect read_names(text.replace("very\n", "very ")).size == 20
 }
 
-test "line breaks in quoted cells count towards a row's line" {
-  expect problems_in("name,count,\"any\nremarks\"\na,13,\"very\n\nlate\"\nb,13,\n")
-    == ["3: unlucky", "6: unlucky"]
+test "each line of a quoted cell is checked as a row of its own" {
+  expect problems_in("name,count,remarks\na,13,\"very\n\nlate\"\nb,13,\n")
+    == ["2: {unclosed}", "4: {bare_quote}", "5: unlucky"]
+  expect problems_in("name,count,\"any\nremarks\"\nb,13,\n") == ["1: {unclosed}"]
 }
 
 // What someone might put in a column that isn't used.
-table Remark       | cell: Str                                 | is_stray: Bool {
+table Remark       | cell: Str                                 | is_refused: Bool {
   plain            | "late"                                    | false
   quoted           | "\"late, again\""                         | false
-  two_lines        | "\"late, again, sorry\nvan, road, rain\"" | false
-  ends_in_a_word   | "\"late\nagain\""                         | false
+  two_lines        | "\"late, again, sorry\nvan, road, rain\"" | true
+  ends_in_a_word   | "\"late\nagain\""                         | true
   ditto            | "\""                                      | true
   opens            | "\"late"                                  | true
   opens_with_comma | "\"late, again"                           | true
@@ -114,7 +131,7 @@ test "every row is read or the file is refused, whatever the remarks" (
     text += cells.join(",") + "\n"
   }
 
-  if remarks.any(remark => remark.is_stray) {
+  if remarks.any(remark => remark.is_refused) {
     expect read_names(text) fails BadSheet { .. }
   } else {
     expect read_names(text) == names
@@ -192,7 +209,7 @@ test "each nonblank line is read or refused, just as it would be alone" (lines: 
       own = found.filter(it => it.line == at + 2).map(it => it.message)
       expect own.size == if line.is_blank() { 0 } else { 1 }
       expect own == outcomes(header + text).map(it => it.message)
-      expect own.has("a quote isn't closed on this line") == ends_inside_quotes(text, separator[0])
+      expect own.has(unclosed) == ends_inside_quotes(text, separator[0])
     }
   }
 }
