@@ -933,6 +933,57 @@ test "a cell of two lines is refused" with scenarios {
   })
 }
 
+fn small_cartons_table(clinic: Str, figures: Str, notes: [Str]) -> Text {
+  hillside_table(figures, notes).stdout.replace("Hillside", clinic).replace(" 1000\n", "  100\n")
+}
+
+test "one day in stock doesn't set the order" with scenarios {
+  with_example(() => {
+    write_small_cartons(
+      [
+        `Hillside,A,2026-10-01,2026-10-31,0,31 cartons,30 cartons,"late, again"`,
+        `Hillside,A,2026-11-01,2026-11-30,0,30 cartons,0,""""`,
+        `Hillside,A,2026-12-01,2026-12-31,30,0,"10 cartons",`,
+      ],
+      ",remarks",
+    )
+    expect run_command("in --on 2027-01-07 --recent-periods 1") == CommandResult {
+      stdout: small_cartons_table("Hillside", "   1000      98.39     0.1      0     61", [
+        "runs short for 4 days before the delivery",
+      ]),
+    }
+  })
+}
+
+test "under 7 days in stock, daily use is at least that of all periods" with scenarios {
+  with_example(() => {
+    write_small_cartons([
+      "Empty,A,2026-10-01,2026-10-31,0,31 cartons,15 cartons",
+      "Empty,A,2026-11-01,2026-11-30,0,15 cartons,0",
+      "Empty,A,2026-12-01,2026-12-31,31,0,0",
+      "Faster,A,2026-11-01,2026-11-30,0,30 cartons,4 cartons",
+      "Faster,A,2026-12-01,2026-12-31,29,4 cartons,0",
+      "Seven,A,2026-11-01,2026-11-30,0,30 cartons,7 strips",
+      "Seven,A,2026-12-01,2026-12-31,24,7 strips,0",
+      "Six,A,2026-11-01,2026-11-30,0,30 cartons,6 strips",
+      "Six,A,2026-12-01,2026-12-31,25,6 strips,0",
+    ])
+    var wanted = "{expected_csv.lines()[0]}\n"
+    for (clinic, daily_use, cartons) in [
+      ("Empty", "75.41", 46),
+      ("Faster", "200.00", 122),
+      ("Seven", "10.00", 7),
+      ("Six", "85.00", 52),
+    ] {
+      wanted += "{clinic},Amoxicillin,250 mg,2026-12-31,0,{daily_use},0.0,0,2027-01-15,"
+        + "{cartons},100,{runs_short}\n"
+    }
+
+    expect run_command("in --on 2027-01-07 --recent-periods 1 --csv")
+      == CommandResult { stdout: wanted }
+  })
+}
+
 // The rest of this file draws up to four weeks of reports, in any order, and works out from the
 // README's rules what the command should say of them.
 type Few = Int where 0 <= it <= 2
