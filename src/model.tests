@@ -126,7 +126,7 @@ fn World.histories(self) -> List<History> {
         clinic,
         item,
         periods,
-        pooled: if @recent is some(count) { item.latest(periods, count) } else { periods },
+        pooled: if @recent is some(count) { item.recent(periods, count) } else { periods },
         shipments,
         shipment_days,
       })
@@ -144,6 +144,13 @@ fn span_of(periods: [Period], at: Int) -> (Int, Int) {
 
 fn Item.used_in(self, period: Period) -> Int {
   period.rows().sum(((number, held)) => held.strips_used * @batches[number].strip)
+}
+
+// With under 7 days in stock in the `count` latest periods, all are used if that gives more a day.
+fn Item.recent(self, periods: [Period], count: Recent) -> List<Period> {
+  latest = @latest(periods, count)
+  if periods.first_items(count).sum(period => Int(period.days_in_stock)) >= 7 { return latest }
+  if (@daily_use(periods) else -1.0) > (@daily_use(latest) else -1.0) { periods } else { latest }
 }
 
 // Returns the `count` latest periods, unless daily use would be higher had an empty one not been

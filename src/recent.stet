@@ -117,6 +117,20 @@ pub proof fn the_latest_periods_are_pooled(periods: [Period], count: PeriodCount
   }
 }
 
+// Whether the last `count` periods, wholly empty or not, had fewer than 7 days in stock.
+spec fn has_few_days(periods: [Period], count: PeriodCount) -> Bool {
+  days_in_stock(periods[max(periods.size - count, 0)..]) < 7
+}
+
+// A few days in stock never give a lower rate than all the periods would.
+pub proof fn few_days_never_lower_the_rate(periods: [Period], count: PeriodCount) {
+  require total_used(periods) <= Int.max_value(), has_few_days(periods, count)
+
+  claim if usage.estimate(periods) is some(overall) {
+    estimate(periods, count) is some(rate) and is_at_least(rate, overall)
+  }
+}
+
 // Take any period, and make it longer by days with an empty shelf, or mark more of its days as
 // empty. The rate doesn't fall.
 pub proof fn empty_days_never_lower_the_rate(
