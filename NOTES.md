@@ -1,14 +1,7 @@
 # Notes
 
-## Open questions
-- Should a wholly empty period take one of the N places of `--recent-periods`? The ticket counts every
-  period. But an empty one can then push out a busier one, or the only one with stock, against rules 1
-  and 8. For now it takes a place unless that would lower daily use or leave none (see README.md).
-  Never giving it one would be simpler, but then marking a period's last day in stock as empty could
-  bring in an older, slower period, against rule 1.
-
 ## Rules that must always hold
-1. Days with an empty shelf never lower the estimated rate of use.
+1. Days with an empty shelf never lower the estimated rate of use, with or without `--recent-periods`.
 2. Stock that's expected to expire before it's used doesn't count as cover.
 3. Different strengths are never combined.
 4. Converting packs never gains or loses a tablet.
@@ -28,6 +21,8 @@
 15. Without `--recent-periods`, every period that's given counts towards the rate, however old.
 16. `--recent-periods` never changes the date of the count, on hand or sent, or which reports are refused.
 17. Every nonblank line after a header is read as its own row, or there's no plan.
+18. With fewer than 7 days in stock in an item's N latest periods, `--recent-periods` never lowers its
+    daily use.
 
 ## Other rules
 - A shipment counts only if it arrives after its item's latest count, and then from the start of its
@@ -53,8 +48,7 @@
 - A latest count that's more than 90 days before the day of the plan gets a note, whatever the delivery
   calendar holds.
 - Days between periods don't count towards the rate.
-- With `--recent-periods N`, the rate is pooled from the item's N latest periods at that clinic, by date.
-  The notes on weak reports ignore N, and so does the limit on an item's total use.
+- The notes on weak reports ignore `--recent-periods N`, and so does the limit on an item's total use.
 - N has no upper limit, and may have a + or zeros before it.
 - An item's periods may not overlap at one clinic, or end after the day of the plan.
 - The stock is what the item's latest period lists. A batch that it leaves out is taken to be gone. That

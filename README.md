@@ -77,13 +77,19 @@ date of the count, on hand, sent and the notes on weak reports don't change.
 
 **An empty shelf still never lowers daily use.** A period that was empty on every day is one of the N,
 unless leaving out one or more such periods would give a higher daily use, or one where there was none.
-Then the highest is used. So with N = 2, and periods of one length:
+Then the highest is used. So with N = 2, and periods of 30 days:
 
 | Tablets a day, earliest period first | Daily use |
 |-|-|
 | 50, 100, empty | 100.00 |
 | 100, 50, empty | 75.00, as it was before the empty period |
 | 50, 100, empty, empty | 100.00, as it was before the second |
+
+**A few days in stock never lower it either.** Add up the days in stock of the item's N latest periods,
+with wholly empty ones among the N. If that's fewer than 7, daily use is the higher of two exact rates:
+the one above, and that of all periods. No note says so. Say that a clinic used 100 a day in October and
+November, and was then empty until a delivery on 31 December. With N = 1 it gets 98.39 a day, and not
+0.00. At 7 days or more the latest periods are believed, however little was used.
 
 ## Shipments
 Add this shipments.csv to a copy of example/:

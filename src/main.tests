@@ -828,6 +828,8 @@ test "a clinic whose latest periods were empty still gets its order" with scenar
       "{hillside},{each("", "OLD", "NEW")},2026-12-01,2026-12-31,31,0,0",
     ]
     expect run_recent(rows, "1")
+      == hillside_table("      0     157.38     0.0      0     10", [runs_short])
+    expect run_recent([rows[0].replace("9 cartons", "9 strips"), rows[1], rows[2]], "1")
       == hillside_table("      0      20.00     0.0      0      2", [runs_short])
   })
 }

@@ -6,29 +6,43 @@ import ./usage { Period, Rate, days_in_stock, is_at_least, total_used }
 
 pub type PeriodCount = Int where it >= 1
 
+// Fewer days in stock than this are too few to show that use has fallen.
+const min_days_in_stock = 7
+
 // Returns the pooled rate of the last `count` periods. They come earliest first.
 //
 // An empty shelf must never lower the rate, as it would by pushing a busier period out. So for each
-// wholly empty period among them, the run may reach back to one more that had stock. The highest of
-// those runs' rates is used.
+// wholly empty period among them, the run may reach back to one more that had stock. If they had
+// too few days in stock, all the periods are a run too. The highest of those runs' rates is used.
 pub fn estimate(periods: [Period], count: PeriodCount) -> Rate? {
   proved require total_used(periods) <= Int.max_value()
   claim is_estimate(result, periods, count)
 
+  latest_days = periods.last_items(count).sum(period => period.days - period.days_empty)
+  prove (latest_days < min_days_in_stock) == has_few_days(periods, count)
+
   var highest: Rate? = none, tablets: Tablets = 0, days = 0, stocked = 0
   for start, period in reverse periods {
     invariant tablets == total_used(periods[start..]) and days == days_in_stock(periods[start..])
-    invariant stocked == count_stocked(periods[start..]) and stocked <= count
+    invariant stocked == count_stocked(periods[start..])
+    invariant stocked <= count or has_few_days(periods, count)
     invariant (stocked == 0) == (days == 0)
     invariant is_highest_from(start, highest, periods, count)
 
     if period.days_empty < period.days { stocked += 1 }
-    if stocked > count { break }
+    if stocked > count and latest_days >= min_days_in_stock {
+      prove every earlier in 0..=start { not is_run(earlier, periods, count) } by {
+        prove count_stocked(periods[earlier..]) >= count_stocked(periods[start..])
+      }
+
+      break
+    }
 
     tablets += period.used
     days += period.days - period.days_empty
-    if start <= max(periods.size - count, 0) and days > 0 {
+    if start <= max(periods.size - count, 0) and (stocked <= count or start == 0) and days > 0 {
       rate = Rate { tablets, days }
+      prove is_run(start, periods, count) and is_pooled(rate, periods[start..])
       prove if highest is some(rival) and is_at_least(rate, rival) {
         every later in 0..periods.size {
           not reaches(rival, periods[later..]) or reaches(rate, periods[later..])
@@ -57,11 +71,17 @@ spec fn count_stocked(periods: [Period]) -> Int {
   periods.count(period => period.days_empty < period.days)
 }
 
+// Whether the last `count` periods, wholly empty or not, had fewer than 7 days in stock.
+spec fn has_few_days(periods: [Period], count: PeriodCount) -> Bool {
+  days_in_stock(periods[max(periods.size - count, 0)..]) < 7
+}
+
 // Whether the periods from `start` on include the last `count`, and from 1 to `count` had stock.
-spec fn is_run(start: Int, periods: [Period], count: Int) -> Bool {
+// With few days in stock, all the periods may have more.
+spec fn is_run(start: Int, periods: [Period], count: PeriodCount) -> Bool {
   0 <= start <= periods.size
     and (start == 0 or periods.size - start >= count)
-    and count_stocked(periods[start..]) <= count
+    and (count_stocked(periods[start..]) <= count or (start == 0 and has_few_days(periods, count)))
     and days_in_stock(periods[start..]) > 0
 }
 
@@ -75,7 +95,7 @@ spec fn reaches(rate: Rate, periods: [Period]) -> Bool {
 }
 
 // Whether this is the highest rate of the runs that start at `first` or later.
-spec fn is_highest_from(first: Int, found: Rate?, periods: [Period], count: Int) -> Bool {
+spec fn is_highest_from(first: Int, found: Rate?, periods: [Period], count: PeriodCount) -> Bool {
   some(rate) = found
     else return every start in first..periods.size { not is_run(start, periods, count) }
   (any start in first..periods.size {
@@ -86,7 +106,7 @@ spec fn is_highest_from(first: Int, found: Rate?, periods: [Period], count: Int)
     }
 }
 
-pub spec fn is_estimate(rate: Rate?, periods: [Period], count: Int) -> Bool {
+pub spec fn is_estimate(rate: Rate?, periods: [Period], count: PeriodCount) -> Bool {
   (rate is none) == (days_in_stock(periods) == 0) and is_highest_from(0, rate, periods, count)
 }
 
@@ -95,12 +115,14 @@ spec fn are_possible(periods: [Period]) -> Bool {
   every period in periods { period.used == 0 or period.days_empty < period.days }
 }
 
-// If none of the latest periods is wholly empty, or there are no others, just those are pooled.
+// Just the latest periods are pooled if there are no others, or if they have enough days in stock
+// and none is wholly empty.
 pub proof fn the_latest_periods_are_pooled(periods: [Period], count: PeriodCount) {
   spec latest = periods[max(periods.size - count, 0)..]
 
   require total_used(periods) <= Int.max_value(), are_possible(periods)
-  require periods.size <= count or every period in latest { period.days_empty < period.days }
+  require periods.size <= count
+    or (days_in_stock(latest) >= 7 and every period in latest { period.days_empty < period.days })
 
   claim if estimate(periods, count) is some(rate) { is_pooled(rate, latest) }
 
@@ -115,11 +137,6 @@ pub proof fn the_latest_periods_are_pooled(periods: [Period], count: PeriodCount
     prove count_stocked(latest) == count
     empty_periods_add_nothing(periods[start..first])
   }
-}
-
-// Whether the last `count` periods, wholly empty or not, had fewer than 7 days in stock.
-spec fn has_few_days(periods: [Period], count: PeriodCount) -> Bool {
-  days_in_stock(periods[max(periods.size - count, 0)..]) < 7
 }
 
 // A few days in stock never give a lower rate than all the periods would.

@@ -17,7 +17,20 @@ test "the latest periods are pooled, and each counts once however long it is" {
 test "an empty period doesn't push out a busier one, or the only one with stock" {
   expect daily_use([using(900), using(100), using(50), empty], 2) == 75.0
   expect daily_use([using(900), using(100), empty, using(50)], 2) == 75.0
-  expect daily_use([using(900), using(50), empty, empty], 1) == 50.0
+  expect daily_use([using(10), using(50), empty, empty], 1) == 50.0
+}
+
+test "with under 7 days in stock, all the periods are pooled if that gives more" {
+  expect daily_use([using(900), using(50), empty, empty], 1) == 475.0
+
+  // The days are added up over the latest periods, and an empty one is among them.
+  (three, four) = (Period { ..empty, days_empty: 7 }, Period { ..empty, days_empty: 6 })
+  expect daily_use([using(80), three, three], 2) == 50.0
+  expect daily_use([using(85), three, four], 2) == 0.0
+  expect daily_use([using(85), three, empty, four], 2) == 50.0
+
+  // No run between the latest periods and all of them is tried.
+  expect daily_use([using(0), using(120), four], 1) == 50.0
 }
 
 test "an empty period takes its place if that doesn't lower the rate" {

@@ -52,5 +52,12 @@ awk 'BEGIN {
       n < 299000 ? "0,9 strips" : n < 300000 ? "0,1 strip" : "1,0"
   }
 }' > in/reports.csv
+
+# Its 1,000 latest periods have no day in stock, so it goes by all of them.
+"$PROGRAM" in --on 2027-01-07 --recent-periods 1000 > out 2> err
+grep -qE ' 0 +89.74 +0.0 +0 +55 +100$' out
+
+# After a week in stock, it reaches back only for the empty ones.
+echo 'Clinic 1,Medicine,1 mg,B,2026-12-01,2026-12-07,0,7 strips,0' >> in/reports.csv
 "$PROGRAM" in --on 2027-01-07 --recent-periods 1000 > out 2> err
 grep -qE ' 0 +10.00 +0.0 +0 +7 +100$' out
