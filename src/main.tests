@@ -986,6 +986,31 @@ test "under 7 days in stock, daily use is at least that of all periods" with sce
   })
 }
 
+test "a row of zeros doesn't silence the note that no batch was in date" with scenarios {
+  with_example(() => {
+    write_small_cartons([
+      "Hillside,OLD,2026-12-01,2026-12-31,0,5 cartons,2 cartons",
+      "Hillside,A,2026-12-01,2026-12-31,0,0,0",
+      "Lakeview,OLD,2026-12-01,2026-12-31,0,5 cartons,2 cartons",
+      "Lakeview,A,2026-12-01,2026-12-31,0,12 strips,0",
+    ])
+    waste = "likely waste of 200 tablets in batch OLD, expiry 2026-12-05"
+    note = "from 2026-12-01 to 2026-12-31 no batch was in date for 26 days, so check days_empty"
+    tables = [
+      small_cartons_table("Hillside", "    200      16.13     0.0    200     10", [
+        runs_short,
+        waste,
+        note,
+      ]),
+      small_cartons_table("Lakeview", "    200      20.00     0.0    200     13", [
+        runs_short,
+        waste,
+      ]),
+    ]
+    expect run_command("in --on 2027-01-07") == CommandResult { stdout: tables.join("\n") }
+  })
+}
+
 // The rest of this file draws up to four weeks of reports, in any order, and works out from the
 // README's rules what the command should say of them.
 type Few = Int where 0 <= it <= 2
