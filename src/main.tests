@@ -1047,7 +1047,8 @@ fn Week.is_doubtful(self) -> Bool {
 }
 
 fn Week.days_in_date(self) -> Int {
-  [0, 1, 2, 3, 4, 5, 6].count(day => @shelf.any(held => held.life.days >= day))
+  had = @shelf.filter(held => @used(held) > 0 or held.is_left)
+  [0, 1, 2, 3, 4, 5, 6].count(day => had.any(held => held.life.days >= day))
 }
 
 // Writes the weeks' batches and their shuffled rows, and returns the week of each row.

@@ -27,6 +27,8 @@ data Item { carton: Some, batches: [Batch; 4] }
 // One batch's row: the strips that were used, and then what's left.
 data Held { strips_used: Few, cartons: Few, bottles: Few, strips: Few, loose: Few }
 
+fn Held.is_left(self) -> Bool { @cartons + @bottles + @strips + @loose > 0 }
+
 // `shelf` is none for a batch that it doesn't list.
 data Period { days_in_stock: Few, days_empty: Few, gap: Gap, shelf: [Held?; 4] }
 
@@ -476,16 +478,13 @@ fn History.period_notes(self) -> List<Text> {
   var notes = List<Text>()
   for at, period in reverse @periods {
     (first, last) = span_of(@periods, at)
-    has_usable = period.rows().any(((number, held)) => {
-      @item.batches[number].expires >= first
-        and held.cartons + held.bottles + held.strips + held.loose > 0
-    })
+    has_usable = period.rows()
+      .any(((number, held)) => @item.batches[number].expires >= first and held.is_left())
+    had = period.rows().filter(((_, held)) => held.strips_used > 0 or held.is_left())
 
     var out_of_date = 0
     for now in first..=last {
-      if period.rows().all(((number, _)) => @item.batches[number].expires < now) {
-        out_of_date += 1
-      }
+      if had.all(((number, _)) => @item.batches[number].expires < now) { out_of_date += 1 }
     }
 
     span = "from {day(first)} to {day(last)}"
