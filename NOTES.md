@@ -44,7 +44,8 @@
 - Ordered cartons are used last. They're taken to outlast the clinic's stock, its shipments and the time
   that the order covers.
 - `days_empty` is believed in every period that isn't refused. One that isn't doubtful gets a note,
-  however old, if more of its days than that come after the latest expiry of the batches that it lists.
+  however old, if more of its days than that come after the latest expiry of the batches that it used or
+  left some of.
 - A latest count that's more than 90 days before the day of the plan gets a note, whatever the delivery
   calendar holds.
 - Days between periods don't count towards the rate.

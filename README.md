@@ -133,12 +133,12 @@ standard error, and the exit code is still 0:
 These say that a report needs checking. They change no figure, and refuse nothing.
 
 **The last batch expired.** A period that lists a batch and isn't doubtful gets this note, however old
-it is, if its days after the latest expiry of all its batches are more than `days_empty`:
+it is, if its days after the latest expiry of its batches are more than `days_empty`:
 
     from 2026-12-01 to 2026-12-31 no batch was in date for 26 days, so check days_empty
 
-It goes by expiry dates alone. A listed batch counts until it expires, even if it came late, ran out
-early or has a row of zeros.
+A batch counts only if the period used or left some of it, so a row of zeros doesn't. But one tablet is
+enough, and then the batch counts until it expires, even if it came late or ran out early.
 
 **A forgotten row.** A batch that an item's latest period doesn't list is taken to be gone. It gets
 this note if the period before left tablets of it, and it expires after the latest count:

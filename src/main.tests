@@ -263,13 +263,18 @@ test "a period whose last batch expired gets a note, unless days_empty allows fo
   })
 }
 
-test "a row of zeros counts towards a period's latest expiry, and a blank batch doesn't"
+test "a batch counts towards a period's latest expiry only if some was used or left"
     with scenarios {
   with_example(() => {
     expired = "MID,2026-12-01,2026-12-06,0,100 tablets,0"
-    expect hillside_notes([expired, "NEW,2026-12-01,2026-12-06,0,0,0"], "days_empty") == []
-    expect hillside_notes([expired, ",2026-12-01,2026-12-06,0,0,0"], "days_empty")
-      == ["from 2026-12-01 to 2026-12-06 no batch was in date for 1 day, so check days_empty"]
+    for amounts in ["1 tablet,0", "0,1 tablet"] {
+      expect hillside_notes([expired, "NEW,2026-12-01,2026-12-06,0,{amounts}"], "days_empty") == []
+    }
+
+    for batch in ["NEW", ""] {
+      expect hillside_notes([expired, "{batch},2026-12-01,2026-12-06,0,0,0"], "days_empty")
+        == ["from 2026-12-01 to 2026-12-06 no batch was in date for 1 day, so check days_empty"]
+    }
   })
 }
 

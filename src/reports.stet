@@ -58,12 +58,19 @@ type Report {
   period: Period,
   on_hand: Tablets = 0,
   lots: Map<Text, Lot> = Map(),
+  expiries: ProofOnly<List<Date>> = proof_only([]),  // Those of the batches that were used or left.
+  last_expiry: Date? = none,                         // The latest of them.
 }
   claim @first_day <= @last_day
   claim @period.days == @last_day.day_number() - @first_day.day_number() + 1
   claim @period.used == 0 or @period.days_empty < @period.days
   claim every name, lot in @lots { lot.batch == name }
   claim @on_hand == @lots.values().sum(lot => lot.tablets)
+  claim if @last_expiry is some(last) {
+    @expiries.has(last) and every day in @expiries { day <= last }
+  } else {
+    @expiries.is_empty()
+  }
 
 type History = Map<(Date, Date), Report>
 
@@ -225,6 +232,7 @@ fn Row.blank_report(self, line: Int) -> Report {
       and result.period.days_empty == @days_empty
       and result.period.used == 0
       and result.lots.is_empty()
+      and result.expiries.is_empty()
   }
 
   if @first_day > @last_day { fail BadRow { message: "the period ends before it begins" } }
@@ -263,6 +271,7 @@ spec fn Report.is_sum_of(self, before: Report, row: Row, batch: Batch?) -> Bool 
     and @on_hand == before.on_hand + left
     and @lots.get(named.name)
       == Lot { batch: named.name, expiry: named.expiry, tablets: left, arrives: @last_day }
+    and @expiries == before.expiries + if used + left > 0 { [named.expiry] } else { [] }
     and (@line, @first_day, @last_day) == (before.line, before.first_day, before.last_day)
     and @period.days_empty == before.period.days_empty
     and every other: Text {
@@ -300,6 +309,11 @@ fn Report.add(edit self, row: Row, batch: Batch?) {
     expiry: named.expiry,
     tablets: left,
     arrives: @last_day,
+  }
+
+  if used > 0 or left > 0 {
+    @expiries = proof_only(@expiries + [named.expiry])
+    @last_expiry = max(named.expiry, @last_expiry else named.expiry)
   }
 }
 
@@ -362,27 +376,27 @@ fn Report.problem(self) -> Problem? {
   Problem { line: @line, message }
 }
 
-// Whether the period's last `days` days, and no others, come after the expiry of all that it lists.
+// Whether the period's last `days` days, and no others, come after the expiry of all that it used
+// or left.
 spec fn Report.is_out_of_date_for(self, days: Int) -> Bool {
   last_good_day = @last_day.day_number() - days
   0 <= days <= @period.days
-    and (days == 0 or every _, lot in @lots { lot.expiry.day_number() <= last_good_day })
-    and (days == @period.days or any _, lot in @lots { lot.expiry.day_number() >= last_good_day })
+    and (days == 0 or every day in @expiries { day.day_number() <= last_good_day })
+    and (days == @period.days or any day in @expiries { day.day_number() >= last_good_day })
 }
 
 fn Report.days_out_of_date(self) -> Int {
   claim @is_out_of_date_for(result)
 
-  last_expiry = @lots.map((_, lot) => lot.expiry.day_number()).max() else return @period.days
-  (@last_day.day_number() - last_expiry).clamp(0, @period.days)
+  last_expiry = @last_expiry else return @period.days
+  time.days_between(last_expiry, @last_day).clamp(0, @period.days)
 }
 
-// Whether it claims more days in stock than it had a batch in date.
+// Whether it claims more days in stock than it had a batch in date. A row of zeros shows no batch.
 spec fn Report.outlasts_its_batches(self) -> Bool {
   in_stock = @period.days - @period.days_empty
-  in_stock > 0 and every _, lot in @lots {
-    lot.expiry.day_number() - @first_day.day_number() + 1 < in_stock
-  }
+  in_stock > 0
+    and every day in @expiries { day.day_number() - @first_day.day_number() + 1 < in_stock }
 }
 
 spec fn Report.is_weak(self) -> Bool { @shows_no_stock() or @outlasts_its_batches() }
