@@ -1016,6 +1016,50 @@ test "a row of zeros doesn't silence the note that no batch was in date" with sc
   })
 }
 
+fn over_a_year(first_day: Str, last_day: Str) -> Text {
+  "the period from {first_day} to {last_day} is over a year long, so check its dates"
+}
+
+test "a period of more than 366 days keeps its figures, and gets a note" with scenarios {
+  with_example(() => {
+    write_small_cartons([
+      "Hillside,A,2025-12-01,2026-12-31,0,31 strips,2 cartons",
+      "Lakeview,A,2025-12-31,2026-12-31,0,366 strips,2 cartons",
+      "Moorside,A,2025-12-30,2026-12-31,0,367 strips,0",
+    ])
+    tables = [
+      small_cartons_table("Hillside", "    200       0.79     8.2      0      0", [
+        over_a_year("2025-12-01", "2026-12-31"),
+      ]),
+      small_cartons_table("Lakeview", "    200      10.00     0.4      0      6", []),
+      small_cartons_table("Moorside", "      0      10.00     0.0      0      7", [
+        runs_short,
+        over_a_year("2025-12-30", "2026-12-31"),
+      ]),
+    ]
+    expect run_command("in --on 2027-01-07") == CommandResult { stdout: tables.join("\n") }
+  })
+}
+
+test "the notes on long periods come last, earliest first, however old or empty" with scenarios {
+  with_example(() => {
+    rows = [
+      "NEW,2026-12-01,2026-12-31,0,0,0",
+      "NEW,2024-01-01,2025-06-30,0,0,0",
+      ",2020-01-01,2021-01-01,367,0,0",
+    ]
+    notes = [
+      "no usable stock shows from 2024-01-01 to 2025-06-30, so check days_empty",
+      "no usable stock shows from 2026-12-01 to 2026-12-31, so check days_empty",
+      over_a_year("2020-01-01", "2021-01-01"),
+      over_a_year("2024-01-01", "2025-06-30"),
+    ]
+    for options in ["--csv", "--csv --recent-periods 1"] {
+      expect csv.rows(run_hillside(rows, options).stdout, ',')[1][11].ends_with(notes.join("; "))
+    }
+  })
+}
+
 // The rest of this file draws up to four weeks of reports, in any order, and works out from the
 // README's rules what the command should say of them.
 type Few = Int where 0 <= it <= 2
