@@ -30,7 +30,7 @@ data Held { strips_used: Few, cartons: Few, bottles: Few, strips: Few, loose: Fe
 fn Held.is_left(self) -> Bool { @cartons + @bottles + @strips + @loose > 0 }
 
 // `shelf` is none for a batch that it doesn't list.
-data Period { days_in_stock: Few, days_empty: Few, gap: Gap, shelf: [Held?; 4] }
+data Period { days_in_stock: Few, days_empty: Gap, gap: Gap, shelf: [Held?; 4] }
 
 type Periods = List<Period> where it.size <= 4  // The latest comes first.
 type OtherDeliveries = List<Day> where it.size <= 3
@@ -61,8 +61,15 @@ fn day(number: Int) -> Date {
   samples.date("2027-01-07").plus_days(number) else panic("it's a date")
 }
 
-// A period lasts at least a day.
-fn Period.length(self) -> Int { max(@days_in_stock + @days_empty, 1) }
+// A period lasts at least a day. Most are short, and two lengths lie either side of the limit for a
+// long one.
+fn Period.length(self) -> Int {
+  match @days_empty {
+    13 => 366
+    14 => 367
+    else => max(@days_in_stock + @days_empty, 1)
+  }
+}
 
 // The days after a period that aren't reported. Most gaps are short, so that batches expire within
 // the periods, and two lie either side of the limit for an old count.
@@ -441,7 +448,7 @@ fn History.notes(self) -> List<Text> {
     notes.push("the count is {(-@counted()).with_commas()} days old")
   }
 
-  notes + @missing_notes() + @due_notes() + @period_notes()
+  notes + @missing_notes() + @due_notes() + @period_notes() + @long_notes()
 }
 
 fn History.missing_notes(self) -> List<Text> {
@@ -495,6 +502,18 @@ fn History.period_notes(self) -> List<Text> {
       days = out_of_date.with_noun("day", "days")
       notes.push("{span} no batch was in date for {days}, so check days_empty")
     }
+  }
+
+  notes
+}
+
+fn History.long_notes(self) -> List<Text> {
+  var notes = List<Text>()
+  for at, period in reverse @periods {
+    if period.length() <= 366 { continue }
+    (first, last) = span_of(@periods, at)
+    span = "from {day(first)} to {day(last)}"
+    notes.push("the period {span} is over a year long, so check its dates")
   }
 
   notes
