@@ -76,9 +76,9 @@
 - Every period that's refused for having no batch in date is listed, at its first line, item by item
   and earliest first. An item whose periods overlap gets only its earliest overlap's problem.
 - An item's notes come in this order: no rate, no use or running short; waste; a delivery after the
-  count; an old count; missing batches; missing shipments; and both kinds of "check days_empty"
-  together, earliest period first. Notes on waste and on missing batches go by expiry, and those on
-  missing shipments by date, and then all by name.
+  count; an old count; missing batches; missing shipments; both kinds of "check days_empty" together,
+  earliest period first; and periods over a year long, earliest first. Notes on waste and on missing
+  batches go by expiry, and those on missing shipments by date, and then all by name.
 - A clinic with a delivery to come and no reports is named on standard error, and the exit code is
   still 0. An item that a clinic never reported isn't listed for it. If it has shipments, of any date,
   it's named there once, after those clinics, in the order of clinics and then of items.

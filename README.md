@@ -153,6 +153,13 @@ the plan, whatever deliveries.csv holds. At 90 days it gets none.
 
     the count is 91 days old
 
+**A wrong year.** Each period of more than 366 days gets this note, however old or empty it is, with or
+without `--recent-periods`. These come after all of the item's other notes, earliest first.
+
+    the period from 2025-12-01 to 2026-12-31 is over a year long, so check its dates
+
+The period still counts as it's written. A wrong date that leaves it at 366 days or fewer gets no such note.
+
 ## How it's worked out
 From the latest count on, each day's demand takes the stock that has arrived and is in date, first by
 expiry and then by name. A day that isn't fully supplied is *short*, and its unmet demand is lost.

@@ -1,6 +1,7 @@
 // Writes a plan as tables for people to read, or as CSV.
 import csv
 import printf
+import time { Date }
 import unicode { Align }
 import ./expiry { Lot, Outcome }
 import ./plan { ClinicPlan, ItemPlan, Plan }
@@ -87,6 +88,7 @@ fn notes(item: ItemPlan) -> List<Text> {
   claim every dropped in item.stock.missing_lots { result.has(missing_lot_note(dropped)) }
   claim every due in item.missing_shipments { result.has(missing_shipment_note(due)) }
   claim every weak in item.stock.weak_periods { result.has(weak_period_note(weak)) }
+  claim every long in item.stock.long_periods { result.has(long_period_note(long)) }
 
   var found = List<Text>()
   if item.supply is some(projected) {
@@ -115,6 +117,7 @@ fn notes(item: ItemPlan) -> List<Text> {
     + item.stock.missing_lots.map(missing => missing_lot_note(missing))
     + item.missing_shipments.map(lot => missing_shipment_note(lot))
     + item.stock.weak_periods.map(period => weak_period_note(period))
+    + item.stock.long_periods.map(span => long_period_note(span))
 }
 
 // Each batch gets one note, for what was counted and what was sent together.
@@ -146,6 +149,10 @@ fn weak_period_note(period: WeakPeriod) -> Text {
     :doubtful => "no usable stock shows {span}, so check days_empty"
     :out_of_date(count) => "{span} no batch was in date for {days(count)}, so check days_empty"
   }
+}
+
+fn long_period_note(span: (Date, Date)) -> Text {
+  "the period from {span.0} to {span.1} is over a year long, so check its dates"
 }
 
 fn days(count: Int) -> Text { count.with_noun("day", "days") }

@@ -12,6 +12,9 @@ import ./usage { Days, Period, Rate }
 
 pub const file = "reports.csv"
 
+// A period that's longer than this gets a note.
+const max_period_days = 366
+
 // What a clinic's reports say about one item. The lots are those of its latest period.
 pub data Stock {
   clinic: Text,
@@ -21,8 +24,9 @@ pub data Stock {
   lots: List<Lot>,
   on_hand: Tablets,
   rate: Rate?,
-  missing_lots: List<MissingLot>,  // These go by expiry, and then by name.
-  weak_periods: List<WeakPeriod>,  // The earliest comes first.
+  missing_lots: List<MissingLot>,    // These go by expiry, and then by name.
+  weak_periods: List<WeakPeriod>,    // The earliest comes first.
+  long_periods: List<(Date, Date)>,  // Each one's first and last days, earliest first.
 }
 
 // Tablets that were on the shelf on the day `counted`, of a batch that the latest count leaves out.
@@ -145,6 +149,7 @@ fn Ledger.stocks(self, recent_periods: PeriodCount?) -> List<Stock> {
         and (stock.clinic, stock.item) == entry.key
         and stock.has_rate_of(entry.value, recent_periods)
         and stock.has_weak_periods_of(entry.value)
+        and stock.has_long_periods_of(entry.value)
         and stock.has_latest_count_of(entry.value)
         and stock.has_missing_lots_of(entry.value)
     }
@@ -498,6 +503,18 @@ spec fn Stock.has_weak_periods_of(self, history: History) -> Bool {
     }
 }
 
+// A period of more than 366 days never passes in silence, and no other is called long.
+spec fn Stock.has_long_periods_of(self, history: History) -> Bool {
+  (every report in history.values() {
+    report.period.days <= 366 or @long_periods.has((report.first_day, report.last_day))
+  })
+    and every span in @long_periods {
+      any report in history.values() {
+        report.period.days > 366 and span == (report.first_day, report.last_day)
+      }
+    }
+}
+
 spec fn Stock.has_latest_count_of(self, history: History) -> Bool {
   @adds_up()
     and (every report in history.values() { report.last_day <= @counted })
@@ -558,6 +575,7 @@ fn summarize(clinic: Str, item: Item, history: History, recent_periods: PeriodCo
   claim if succeeds { result.clinic == clinic and result.item == item }
   claim if succeeds { result.has_rate_of(history, recent_periods) }
   claim if succeeds { result.has_weak_periods_of(history) }
+  claim if succeeds { result.has_long_periods_of(history) }
   claim if succeeds { result.has_latest_count_of(history) }
   claim if succeeds { result.has_missing_lots_of(history) }
 
@@ -609,5 +627,8 @@ fn summarize(clinic: Str, item: Item, history: History, recent_periods: PeriodCo
     rate: if recent_periods is some(count) { recent.estimate(periods, count) } else { overall },
     missing_lots: if reports is [.., previous, _] { missing_lots(previous, latest) } else { [] },
     weak_periods: reports.filter_map(report => report.weak_period()),
+    long_periods: reports
+      .filter(report => report.period.days > max_period_days)
+      .map(report => (report.first_day, report.last_day)),
   }
 }
