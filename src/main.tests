@@ -1,7 +1,8 @@
 // These tests run the real main on a simulated machine.
 import csv
+import file_details
 import random
-import server/scenarios { CommandResult, run_command, start_command, write_file }
+import server/scenarios { CommandResult, main_host, run_command, start_command, write_file }
 import ./samples
 
 const items: Str = embed "../example/items.csv"
@@ -1056,6 +1057,33 @@ test "the notes on long periods come last, earliest first, however old or empty"
     ]
     for options in ["--csv", "--csv --recent-periods 1"] {
       expect csv.rows(run_hillside(rows, options).stdout, ',')[1][11].ends_with(notes.join("; "))
+    }
+  })
+}
+
+const three_cartons = samples.shipments_header + "{hillside},A,2027-01-04,3 cartons\n"
+
+fn write_broken_link(name: Str) {
+  main_host().run_function(() => file_details.make_symlink("gone.csv", "in/{name}"))
+}
+
+fn overlooked(names: Str) -> CommandResult {
+  CommandResult {
+    exit_code: 2,
+    stderr: "stock-months: the folder has {names}, but shipments can only be read from "
+      + "shipments.csv, in lower case and not a broken link\n",
+  }
+}
+
+test "shipments in another letter case, or behind a broken link, stop the plan" with scenarios {
+  with_example(() => {
+    write_small_cartons([ten_a_day])
+    if each(true, false) {
+      write_file("in/Shipments.csv", three_cartons)
+      expect run_command("in --on 2027-01-07") == overlooked("Shipments.csv")
+    } else {
+      write_broken_link("shipments.csv")
+      expect run_command("in --on 2027-01-07") == overlooked("shipments.csv")
     }
   })
 }
