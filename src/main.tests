@@ -1088,6 +1088,47 @@ test "shipments in another letter case, or behind a broken link, stop the plan" 
   })
 }
 
+type EntryKind = file | folder | broken_link
+type Letter = Int where 0 <= it < 13
+
+// An entry that's named shipments.csv or shipments.csv.bak, with some letters in capitals.
+data Entry { capitals: List<Letter>, is_backup: Bool, kind: EntryKind }
+type Entries = List<Entry> where it.size <= 3
+
+fn Entry.name(self) -> Text {
+  var name = copy "shipments.csv".bytes
+  for at in @capitals { name[at] = "SHIPMENTS.CSV"[at] }
+  "{name.utf8_lossy()}{if @is_backup { ".bak" } else { "" }}"
+}
+
+test "whatever is named like the shipments, they're counted or there's no plan" (entries: Entries)
+    with scenarios {
+  set_time_limit(120s)
+  with_example(() => {
+    write_small_cartons([ten_a_day])
+    without = run_command("in --on 2027-01-07")
+    kinds = Map.of(entries, entry => (entry.name(), entry.kind))
+    for name, kind in kinds {
+      match kind {
+        :file => write_file("in/{name}", three_cartons)
+        :folder => write_file("in/{name}/inside", three_cartons)
+        :broken_link => write_broken_link(name)
+      }
+    }
+
+    ran = run_command("in --on 2027-01-07")
+    names = kinds.keys().filter(name => not name.ends_with(".bak")).sorted()
+    match kinds.get("shipments.csv") {
+      some(:file) => expect ran == sent_table([
+        "250 mg  2026-12-31      200   300      10.00     1.4      0      3        100",
+      ])
+      some(:folder) =>
+        expect ran.exit_code == 2 and ran.stdout == "" and ran.stderr.contains("in/shipments.csv")
+      else => expect ran == if names.is_empty() { without } else { overlooked(names.join(" and ")) }
+    }
+  })
+}
+
 // The rest of this file draws up to four weeks of reports, in any order, and works out from the
 // README's rules what the command should say of them.
 type Few = Int where 0 <= it <= 2
