@@ -1,5 +1,9 @@
 # Notes
 
+## Open questions
+- What if shipments.csv isn't found, and the folder's files can be read but its names can't be listed?
+  A Shipments.csv can't then be ruled out, so for now there's no plan, and the exit code is 2.
+
 ## Rules that must always hold
 1. Days with an empty shelf never lower the estimated rate of use, with or without `--recent-periods`.
 2. Stock that's expected to expire before it's used doesn't count as cover.
@@ -35,7 +39,9 @@
   its batch, even if the batch has expired. A row of zeros lists it.
 - shipments.csv is checked after all of reports.csv, and before a clinic is refused for having too few
   deliveries. Every row is checked, even one that adds nothing. If the file is there and can't be read,
-  or has no header, there's no plan. A link that leads nowhere counts as no file.
+  or has no header, there's no plan.
+- If shipments.csv isn't found, every entry of that name in any letter case is named, in one message.
+  That comes before any row is checked.
 - Each shipment has to fit the limit on a quantity, but their total has no limit.
 - An item whose shelf was empty on every reported day has no rate of use, and borrows none from other
   clinics. Its order is left open, with a note, and is never shown as 0.

@@ -113,6 +113,12 @@ The file is checked after reports.csv, by the same rules for names, quantities a
 uses its batch's own pack sizes, and `arrives` is any date, past or future. A blank batch is refused,
 and so is a second row for one clinic, item, batch and day.
 
+**A file that would be overlooked.** If shipments.csv isn't found, but the folder has an entry of that
+name in any letter case, such as Shipments.csv or a broken link, there's no plan. The exit code is 2, and
+the message names the entry as it's spelled. Looking for one needs permission to list the folder. A file
+by any other name, such as shipment.csv or shipments.csv.txt, is ignored with no message. So is a
+Shipments.csv beside a readable shipments.csv.
+
 **A delivery with no row.** An item gets this note for the first delivery after its count, up to the day
 of the plan, for which shipments.csv has no row with that clinic and date, for any item:
 

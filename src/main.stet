@@ -58,9 +58,26 @@ fn read_inputs(folder: Path) -> Inputs {
     batches: io.read_text("{folder}/{catalog.batches_file}"),
     deliveries: io.read_text("{folder}/{deliveries.file}"),
     reports: io.read_text("{folder}/{reports.file}"),
-    shipments: io.read_text("{folder}/{shipments.file}") catch io.Error { reason: :missing, .. } {
-      none
-    },
+    shipments: read_shipments(folder),
+  }
+}
+
+// The entries that look like the file of shipments, when that isn't found.
+data UnreadShipments { names: List<Text> }
+
+UnreadShipments is Shown {
+  fn text(self) -> Text {
+    "the folder has {@names.join(" and ")}, but shipments can only be read from "
+      + "{shipments.file}, in lower case and not a broken link"
+  }
+}
+
+// Returns none only if nothing in the folder has the file's name, in any letter case.
+fn read_shipments(folder: Path) -> Text? {
+  io.read_text("{folder}/{shipments.file}") catch io.Error { reason: :missing, .. } {
+    names = io.list_names(folder).filter(name => name.equals_no_case_ascii(shipments.file))
+    if not names.is_empty() { fail UnreadShipments { names } }
+    none
   }
 }
 

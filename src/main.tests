@@ -1129,6 +1129,18 @@ test "whatever is named like the shipments, they're counted or there's no plan" 
   })
 }
 
+test "a folder that can't be listed isn't taken to have no shipments" with scenarios {
+  with_example(() => {
+    write_small_cartons([ten_a_day])
+    main_host()
+      .run_function(() => file_details.set_metadata(io.Folder.open_to_edit("in"), mode: 0o300))
+    ran = run_command("in --on 2027-01-07")
+    expect ran.exit_code == 2 and ran.stdout == "" and ran.stderr.contains(`"in": `)
+    write_shipments("")
+    expect run_command("in --on 2027-01-07").exit_code == 0
+  })
+}
+
 // The rest of this file draws up to four weeks of reports, in any order, and works out from the
 // README's rules what the command should say of them.
 type Few = Int where 0 <= it <= 2
