@@ -36,6 +36,20 @@ code=0
 test "$code" = 3
 grep -q 'the output is incomplete' err
 
+# With ditto marks at the end of every row, each of the 600,000 is refused.
+cp in/reports.csv plain.csv
+sed '1s/$/,a,b,c/; 2,$s/$/,",","/' plain.csv > in/reports.csv
+code=0
+"$PROGRAM" in --on 2027-01-07 > out 2> err || code=$?
+test "$code" = 1
+test "$(grep -c "a quote isn't closed on this line$" err)" = 600000
+
+# If every period were over a year long, each would get its note.
+sed 's/2026-\(..\)-01,2026-..-28/1\10-01-01,1\11-12-31/' plain.csv > in/reports.csv
+"$PROGRAM" in --on 2027-01-07 > out
+test "$(grep -c 'is over a year long, so check its dates$' out)" = 600000
+mv plain.csv in/reports.csv
+
 # If the batches had expired before the first period, each of the 600,000 gets its note.
 sed 's/,2027-01,/,2025-12,/' in/batches.csv > expired.csv
 mv expired.csv in/batches.csv
