@@ -88,7 +88,7 @@ Then the highest is used. So with N = 2, and periods of 30 days:
 **A few days in stock never lower it either.** Add up the days in stock of the item's N latest periods,
 with wholly empty ones among the N. If that's fewer than 7, daily use is the higher of two exact rates:
 the one above, and that of all periods. No note says so. Say that a clinic used 100 a day in October and
-November, and was then empty until a delivery on 31 December. With N = 1 it gets 98.39 a day, and not
+November, and then nothing, as it was empty until 31 December. With N = 1 it gets 98.39 a day, and not
 0.00. At 7 days or more the latest periods are believed, however little was used.
 
 ## Shipments
@@ -212,8 +212,9 @@ From periods to the plan:
   lists no batch in date and used nothing adds no days, and all the others count in full. A wholly empty
   period leaves the rate unchanged.
 - With it, the rate is pooled from the item's N latest periods by date, or all if it has no more. For each
-  of those that's wholly empty, it may reach back to one more that had stock, and the highest of those
-  pooled rates is used. Adding a wholly empty period never lowers the rate.
+  of those that's wholly empty, it may reach back to one more that had stock. If the N had fewer than 7
+  days in stock, it may pool all the periods. The highest of those pooled rates is used, so with fewer than
+  7 days the option never lowers the rate. Nor does adding a wholly empty period, at any number of days.
 - Either way, there's no rate if and only if every reported day was empty. Adding empty days to a period,
   or marking more of its days as empty, never lowers the rate.
 - The option never changes the date of the count, on hand, sent, or whether an item's reports are refused.
@@ -250,8 +251,9 @@ out tablets day by day is only tested, as is going by name when batches expire t
 
 Weak reports:
 - If an item's periods aren't refused, one is flagged if and only if it's doubtful, or claims more days
-  in stock than it had a batch in date. A doubtful one is flagged only as doubtful. For any other, the
-  number of days after the latest expiry is exact.
+  in stock than it had a batch in date, counting only batches that it used or left some of. A doubtful
+  one is flagged only as doubtful. For any other, the number of days after their latest expiry is exact.
+- Apart from that, a period is flagged as over a year long if and only if it has more than 366 days.
 - A batch is flagged as missing if and only if the period before the latest left tablets of it, the
   latest doesn't list it, and it expires after the latest count. Its tablets and date are the earlier
   period's.
@@ -261,8 +263,9 @@ Weak reports:
 - Whatever is flagged gets a note, which is passed on for printing, with or without a rate.
 
 ### Only tested
-- Reading the files: splitting them into rows, recording each row once, and reading dates, numbers and
-  written quantities. The claims use the same readers for quantities and expiry dates as the code.
+- Reading the files: that each nonblank line is recorded once as its own row or refused, and reading dates,
+  numbers and written quantities. The claims use the same readers for quantities and expiry dates as the code.
+- That shipments in another letter case, or behind a broken link, stop the plan.
 - That an item gets the carton in items.csv, and which rows of items.csv, batches.csv and
   deliveries.csv are refused. So too that a shipment's batch can't be blank.
 - Reading and passing on the options.
@@ -276,10 +279,8 @@ Weak reports:
 src/model.tests compares every printed figure and note, in tables and CSV, with a model that hands out
 tablets day by day. It draws three clinics and three items, batches that come and go, shipments, and rows
 in any order, with and without `--recent-periods`. Another test checks through the command which periods
-are refused or get a note on `days_empty`. A script runs 600,000 report rows, which take about a second
-and 370 MB, or 420 MB if each gets a note. It also runs `--recent-periods` on them, and on as many
-periods of one item. Another adds as many shipments, dated up to 9999, which takes about a second and
-460 MB.
-
-### Checked at run time
-Arithmetic overflow, and the ranges of numbers.
+are refused or get a note on `days_empty`. Others draw lines with stray quotes, and folders with entries
+named like shipments.csv. A script runs 600,000 report rows, which take about a second and 370 MB, or
+420 MB if each gets a note. It also runs them with ditto marks, and runs `--recent-periods` on them and on
+as many periods of one item. Another adds as many shipments, dated up to 9999, which takes about a second
+and 490 MB.
