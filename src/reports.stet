@@ -160,6 +160,7 @@ fn Ledger.stocks(self, recent_periods: PeriodCount?) -> List<Stock> {
     invariant not problems.is_empty() or every at, done in stocks {
       @histories.entry_list().get(at) is some(entry)
         and done.has_rate_of(entry.value, recent_periods)
+        and done.has_long_periods_of(entry.value)
     }
 
     stock = summarize(clinic, item, history, recent_periods) catch bad {
@@ -505,6 +506,7 @@ spec fn Stock.has_weak_periods_of(self, history: History) -> Bool {
 
 // A period of more than 366 days never passes in silence, and no other is called long.
 spec fn Stock.has_long_periods_of(self, history: History) -> Bool {
+  opaque
   (every report in history.values() {
     report.period.days <= 366 or @long_periods.has((report.first_day, report.last_day))
   })
