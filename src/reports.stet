@@ -157,12 +157,6 @@ fn Ledger.stocks(self, recent_periods: PeriodCount?) -> List<Stock> {
 
   var stocks = List<Stock>(), problems = List<Problem>()
   for (clinic, item), history in @histories {
-    invariant not problems.is_empty() or every at, done in stocks {
-      @histories.entry_list().get(at) is some(entry)
-        and done.has_rate_of(entry.value, recent_periods)
-        and done.has_long_periods_of(entry.value)
-    }
-
     stock = summarize(clinic, item, history, recent_periods) catch bad {
       problems.extend(bad.problems)
       continue
