@@ -7,19 +7,20 @@ import ./samples
 
 const items: Str = embed "../example/items.csv"
 const batches: Str = embed "../example/batches.csv"
-const calendar: Str = embed "../example/deliveries.csv"
+pub const example_deliveries: Str = embed "../example/deliveries.csv"
 const clinic_reports: Str = embed "../example/reports.csv"
 const expected_tables: Str = embed "../example/plan.txt"
 const expected_csv: Str = embed "../example/plan.csv"
 
-fn with_example(scene: fn()) {
+// Runs the scene on a machine whose folder `in` holds the README's example.
+pub fn with_example(scene: fn()) {
   scenarios.run(
     main,
     autostart: false,
     files: [
       ("in/items.csv", items),
       ("in/batches.csv", batches),
-      ("in/deliveries.csv", calendar),
+      ("in/deliveries.csv", example_deliveries),
       ("in/reports.csv", clinic_reports),
     ],
     scene,
@@ -45,7 +46,10 @@ test "the buffer changes the order" with scenarios {
 
 test "with no date, the plan is for today, and warns of what it doesn't know" with scenarios {
   with_example(() => {
-    write_file("in/deliveries.csv", calendar + "Hillside,2027-03-15\nHillside,2027-04-15\n")
+    write_file(
+      "in/deliveries.csv",
+      example_deliveries + "Hillside,2027-03-15\nHillside,2027-04-15\n",
+    )
     write_reports("Hillside,Zinc sulfate,20 mg,Z9,2027-02-01,2027-02-10,0,0,1 tablet\n")
     expect run_command("in") == CommandResult {
       stdout: """
@@ -109,7 +113,7 @@ test "a missing file or a bad option exits with 2" with scenarios {
 
 test "a name can't run as a formula" with scenarios {
   with_example(() => {
-    write_file("in/deliveries.csv", calendar.replace("Lakeview", "=A1"))
+    write_file("in/deliveries.csv", example_deliveries.replace("Lakeview", "=A1"))
     write_file("in/reports.csv", clinic_reports.replace("Lakeview", "=A1"))
     expect run_command("in --on 2027-01-07 --csv").stdout.contains("'=A1")
   })
@@ -120,7 +124,7 @@ test "a name can't control the terminal" with scenarios {
     for (name, text) in [
       ("items", items),
       ("batches", batches),
-      ("deliveries", calendar),
+      ("deliveries", example_deliveries),
       ("reports", clinic_reports),
     ] {
       write_file("in/{name}.csv", text.replace("Zinc", "\u{1b}[2J").replace("Lake", "\u{1b}[2J"))
@@ -178,12 +182,6 @@ fn hillside_csv(row: Str) -> CommandResult {
   CommandResult { stdout: "{expected_csv.lines()[0]}\nHillside,Amoxicillin,250 mg,{row}\n" }
 }
 
-// The writer quotes every cell of a row that has several notes.
-fn quoted_hillside_csv(figures: Str, notes: [Str]) -> CommandResult {
-  cells = "Hillside,Amoxicillin,250 mg,{figures},".replace(",", "\",\"")
-  CommandResult { stdout: "{expected_csv.lines()[0]}\n\"{cells}{notes.join("; ")}\"\n" }
-}
-
 // The notes that have these words in them.
 fn hillside_notes(rows: [Str], words: Str) -> List<Text> {
   notes = csv.rows(run_hillside(rows, "--csv").stdout, ',')[1][11]
@@ -196,88 +194,8 @@ fn no_batch_in_date(line: Int, days: Int) -> Text {
 }
 
 const ran_out = "NEW,2026-11-01,2026-11-30,0,600 tablets,0"
-const left_to_expire = "OLD,2026-11-01,2026-11-30,0,600 tablets,500 tablets"
 const no_rate = "empty on every reported day, so decide this order by hand"
 const runs_short = "runs short for 7 days before the delivery"
-
-test "a period with no batch in date is refused, unless every day is empty" with scenarios {
-  with_example(() => {
-    expect run_hillside([ran_out, ",2026-12-01,2026-12-31,0,0,0"], "--csv")
-      == CommandResult { exit_code: 1, stderr: no_batch_in_date(3, 31) }
-    expect run_hillside([left_to_expire, "OLD,2026-12-01,2026-12-31,0,0,500 tablets"], "--csv")
-      == CommandResult { exit_code: 1, stderr: no_batch_in_date(3, 31) }
-    expect run_hillside([",2026-11-01,2026-11-30,29,0,0"], "--csv")
-      == CommandResult { exit_code: 1, stderr: no_batch_in_date(2, 30) }
-    expect run_hillside([left_to_expire, "OLD,2026-12-01,2026-12-31,31,0,500 tablets"])
-      == hillside_table("    500      20.00     0.0    500      2", [
-        runs_short,
-        "likely waste of 500 tablets in batch OLD, expiry 2026-11-30",
-      ])
-  })
-}
-
-test "a doubtful period with a batch in date keeps its figures, and gets a note" with scenarios {
-  with_example(() => {
-    rows = [ran_out, "NEW,2026-12-01,2026-12-31,0,0,0"]
-    note = "no usable stock shows from 2026-12-01 to 2026-12-31, so check days_empty"
-    expect run_hillside(rows)
-      == hillside_table("      0       9.84     0.0      0      1", [runs_short, note])
-
-    // The writer may quote more cells than it needs to, so this compares what's read back.
-    ran = run_hillside(rows, "--csv")
-    wanted = hillside_csv("2026-12-31,0,9.84,0.0,0,2027-01-15,1,1000,\"{runs_short}; {note}\"")
-    expect ran.exit_code == 0 and ran.stderr == ""
-    expect csv.rows(ran.stdout, ',') == csv.rows(wanted.stdout, ',')
-  })
-}
-
-test "days_empty is believed if stock in date is left, or any was used" with scenarios {
-  with_example(() => {
-    expect run_hillside([
-      ran_out,
-      ",2026-12-01,2026-12-31,30,0,0",
-      "EDGE,2026-12-01,2026-12-31,30,0,5 tablets",
-    ])
-      == hillside_table("      5      19.36     0.0      5      2", [
-        runs_short,
-        "likely waste of 5 tablets in batch EDGE, expiry 2026-12-01",
-      ])
-    expect run_hillside([ran_out, "OLD,2026-12-01,2026-12-31,0,620 tablets,0"], "--csv")
-      == quoted_hillside_csv("2026-12-31,0,20.00,0.0,0,2027-01-15,2,1000", [
-        runs_short,
-        "from 2026-12-01 to 2026-12-31 no batch was in date for 31 days, so check days_empty",
-      ])
-  })
-}
-
-test "a period whose last batch expired gets a note, unless days_empty allows for it"
-    with scenarios {
-  with_example(() => {
-    waste = "likely waste of 400 tablets in batch MID, expiry 2026-12-05"
-    note = "from 2026-12-01 to 2026-12-31 no batch was in date for 26 days, so check days_empty"
-    expect run_hillside(["MID,2026-12-01,2026-12-31,0,100 tablets,400 tablets"])
-      == hillside_table("    400       3.23     0.0    400      1", [runs_short, waste, note])
-    expect run_hillside(["MID,2026-12-01,2026-12-31,25,100 tablets,400 tablets"])
-      == hillside_table("    400      16.67     0.0    400      2", [runs_short, waste, note])
-    expect run_hillside(["MID,2026-12-01,2026-12-31,26,100 tablets,400 tablets"])
-      == hillside_table("    400      20.00     0.0    400      2", [runs_short, waste])
-  })
-}
-
-test "a batch counts towards a period's latest expiry only if some was used or left"
-    with scenarios {
-  with_example(() => {
-    expired = "MID,2026-12-01,2026-12-06,0,100 tablets,0"
-    for amounts in ["1 tablet,0", "0,1 tablet"] {
-      expect hillside_notes([expired, "NEW,2026-12-01,2026-12-06,0,{amounts}"], "days_empty") == []
-    }
-
-    for batch in ["NEW", ""] {
-      expect hillside_notes([expired, "{batch},2026-12-01,2026-12-06,0,0,0"], "days_empty")
-        == ["from 2026-12-01 to 2026-12-06 no batch was in date for 1 day, so check days_empty"]
-    }
-  })
-}
 
 test "a batch that the latest count leaves out is gone, and gets a note" with scenarios {
   with_example(() => {
@@ -630,7 +548,7 @@ test "the note on a delivery skips those that its clinic has a row for" with sce
     expect ran.stdout.count("the delivery of") == 1
     expect ran.stdout.contains("the delivery of 2026-12-20 came after the count")
 
-    write_file("in/deliveries.csv", calendar + "Hillside,2026-12-15\n")
+    write_file("in/deliveries.csv", example_deliveries + "Hillside,2026-12-15\n")
     write_shipments("Lakeview,{six_cartons}\n")
     expect run_command("in --on 2027-01-07").stdout.contains("the delivery of 2026-12-15 came")
   })
@@ -992,31 +910,6 @@ test "under 7 days in stock, daily use is at least that of all periods" with sce
   })
 }
 
-test "a row of zeros doesn't silence the note that no batch was in date" with scenarios {
-  with_example(() => {
-    write_small_cartons([
-      "Hillside,OLD,2026-12-01,2026-12-31,0,5 cartons,2 cartons",
-      "Hillside,A,2026-12-01,2026-12-31,0,0,0",
-      "Lakeview,OLD,2026-12-01,2026-12-31,0,5 cartons,2 cartons",
-      "Lakeview,A,2026-12-01,2026-12-31,0,12 strips,0",
-    ])
-    waste = "likely waste of 200 tablets in batch OLD, expiry 2026-12-05"
-    note = "from 2026-12-01 to 2026-12-31 no batch was in date for 26 days, so check days_empty"
-    tables = [
-      small_cartons_table("Hillside", "    200      16.13     0.0    200     10", [
-        runs_short,
-        waste,
-        note,
-      ]),
-      small_cartons_table("Lakeview", "    200      20.00     0.0    200     13", [
-        runs_short,
-        waste,
-      ]),
-    ]
-    expect run_command("in --on 2027-01-07") == CommandResult { stdout: tables.join("\n") }
-  })
-}
-
 fn over_a_year(first_day: Str, last_day: Str) -> Text {
   "the period from {first_day} to {last_day} is over a year long, so check its dates"
 }
@@ -1241,7 +1134,7 @@ test "each weak period is refused or noted, and no other is" (weeks: Weeks, seed
   set_time_limit(120s)
   with_example(() => {
     // This delivery comes after every count, so its note has to go before those on the weeks.
-    write_file("in/deliveries.csv", calendar + "Hillside,2027-01-01\n")
+    write_file("in/deliveries.csv", example_deliveries + "Hillside,2027-01-01\n")
     expect_doubts_raised(weeks, seed)
 
     // Doing as the problems say always gives a plan, which shows the notes that they held back.
