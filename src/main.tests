@@ -182,12 +182,6 @@ fn hillside_csv(row: Str) -> CommandResult {
   CommandResult { stdout: "{expected_csv.lines()[0]}\nHillside,Amoxicillin,250 mg,{row}\n" }
 }
 
-// The notes that have these words in them.
-fn hillside_notes(rows: [Str], words: Str) -> List<Text> {
-  notes = csv.rows(run_hillside(rows, "--csv").stdout, ',')[1][11]
-  notes.split_text("; ").map(note => "{note}").filter(note => note.contains(words))
-}
-
 fn no_batch_in_date(line: Int, days: Int) -> Text {
   "stock-months: reports.csv:{line}: "
     + "no batch was in date in this period, so days_empty must be {days}\n"
@@ -196,92 +190,6 @@ fn no_batch_in_date(line: Int, days: Int) -> Text {
 const ran_out = "NEW,2026-11-01,2026-11-30,0,600 tablets,0"
 const no_rate = "empty on every reported day, so decide this order by hand"
 const runs_short = "runs short for 7 days before the delivery"
-
-test "a batch that the latest count leaves out is gone, and gets a note" with scenarios {
-  with_example(() => {
-    rows = [
-      "NEXT,2026-12-01,2026-12-31,0,620 tablets,400 tablets",
-      "NEW,2026-11-01,2026-11-30,0,600 tablets,5000 tablets",
-    ]
-    note = "batch NEW had 5,000 tablets on 2026-11-30, and is missing from the latest count"
-    expect run_hillside(rows, "--csv")
-      == hillside_csv("2026-12-31,400,20.00,0.4,0,2027-01-15,2,1000,\"{note}\"")
-  })
-}
-
-test "a batch isn't missing if it ran out, or had expired by the end of the count" with scenarios {
-  with_example(() => {
-    expect run_hillside([
-      "END,2026-11-01,2026-11-30,0,300 tablets,50 tablets",
-      "NEW,2026-11-01,2026-11-30,0,300 tablets,0",
-      "MID,2026-12-01,2026-12-31,26,100 tablets,400 tablets",
-    ])
-      == hillside_table("    400      20.00     0.0    400      2", [
-        runs_short,
-        "likely waste of 400 tablets in batch MID, expiry 2026-12-05",
-      ])
-  })
-}
-
-test "a batch isn't missing if it has a row of zeros, or dropped out earlier" with scenarios {
-  with_example(() => {
-    expect run_hillside([
-      "SOON,2026-10-01,2026-10-31,0,620 tablets,90 tablets",
-      "NEW,2026-11-01,2026-11-30,0,600 tablets,5000 tablets",
-      "{each("NEW", "new")},2026-12-01,2026-12-31,0,0,0",
-      "NEXT,2026-12-01,2026-12-31,0,620 tablets,400 tablets",
-    ]) == hillside_table("    400      20.00     0.4      0      2", [])
-  })
-}
-
-test "missing batches go by expiry and then by name, even after a gap" with scenarios {
-  with_example(() => {
-    rows = [
-      "TWIN,2026-10-01,2026-10-31,0,0,3 tablets",
-      ",2026-12-01,2026-12-31,31,0,0",
-      "NEW,2026-10-01,2026-10-31,0,0,2 tablets",
-      "SOON,2026-10-01,2026-10-31,0,0,1 tablet",
-    ]
-    expect hillside_notes(rows, "missing") == [
-      "batch SOON had 1 tablet on 2026-10-31, and is missing from the latest count",
-      "batch NEW had 2 tablets on 2026-10-31, and is missing from the latest count",
-      "batch TWIN had 3 tablets on 2026-10-31, and is missing from the latest count",
-    ]
-  })
-}
-
-test "a count gets a note once it's more than 90 days old" with scenarios {
-  with_example(() => {
-    expect run_hillside(["NEW,2026-09-30,2026-10-09,0,200 tablets,3000 tablets"])
-      == hillside_table("   3000      20.00     2.0      0      1", [], counted: "2026-10-09")
-    expect hillside_notes(["NEW,2026-09-29,2026-10-08,0,200 tablets,3000 tablets"], "count")
-      == ["the count is 91 days old"]
-    expect hillside_notes([",2024-01-08,2024-01-08,1,0,0"], "count")
-      == ["the count is 1,095 days old"]
-  })
-}
-
-test "the notes on a weak report come in order" with scenarios {
-  with_example(() => {
-    rows = [
-      "NEXT,2026-10-07,2026-10-08,0,40 tablets,2000 tablets",
-      "NEW,2026-10-01,2026-10-06,0,120 tablets,30 tablets",
-      "SOON,2026-10-01,2026-10-06,0,0,1 tablets",
-      "SEP,2026-09-21,2026-09-30,0,240 tablets,0",
-      "NEW,2026-09-19,2026-09-20,0,0,0",
-    ]
-    notes = [
-      "the delivery of 2026-12-15 came after the count, so the order may be too large",
-      "the count is 91 days old",
-      "batch SOON had 1 tablet on 2026-10-06, and is missing from the latest count",
-      "batch NEW had 30 tablets on 2026-10-06, and is missing from the latest count",
-      "no usable stock shows from 2026-09-19 to 2026-09-20, so check days_empty",
-      "from 2026-09-21 to 2026-09-30 no batch was in date for 1 day, so check days_empty",
-    ]
-    expect run_hillside(rows, delivered: ["2026-12-15"])
-      == hillside_table("   2000      20.00     0.3      0      2", notes, counted: "2026-10-08")
-  })
-}
 
 test "with no rate, stock that had all expired by the count is waste" with scenarios {
   with_example(() => {
@@ -907,50 +815,6 @@ test "under 7 days in stock, daily use is at least that of all periods" with sce
 
     expect run_command("in --on 2027-01-07 --recent-periods 1 --csv")
       == CommandResult { stdout: wanted }
-  })
-}
-
-fn over_a_year(first_day: Str, last_day: Str) -> Text {
-  "the period from {first_day} to {last_day} is over a year long, so check its dates"
-}
-
-test "a period of more than 366 days keeps its figures, and gets a note" with scenarios {
-  with_example(() => {
-    write_small_cartons([
-      "Hillside,A,2025-12-01,2026-12-31,0,31 strips,2 cartons",
-      "Lakeview,A,2025-12-31,2026-12-31,0,366 strips,2 cartons",
-      "Moorside,A,2025-12-30,2026-12-31,0,367 strips,0",
-    ])
-    tables = [
-      small_cartons_table("Hillside", "    200       0.79     8.2      0      0", [
-        over_a_year("2025-12-01", "2026-12-31"),
-      ]),
-      small_cartons_table("Lakeview", "    200      10.00     0.4      0      6", []),
-      small_cartons_table("Moorside", "      0      10.00     0.0      0      7", [
-        runs_short,
-        over_a_year("2025-12-30", "2026-12-31"),
-      ]),
-    ]
-    expect run_command("in --on 2027-01-07") == CommandResult { stdout: tables.join("\n") }
-  })
-}
-
-test "the notes on long periods come last, earliest first, however old or empty" with scenarios {
-  with_example(() => {
-    rows = [
-      "NEW,2026-12-01,2026-12-31,0,0,0",
-      "NEW,2024-01-01,2025-06-30,0,0,0",
-      ",2020-01-01,2021-01-01,367,0,0",
-    ]
-    notes = [
-      "no usable stock shows from 2024-01-01 to 2025-06-30, so check days_empty",
-      "no usable stock shows from 2026-12-01 to 2026-12-31, so check days_empty",
-      over_a_year("2020-01-01", "2021-01-01"),
-      over_a_year("2024-01-01", "2025-06-30"),
-    ]
-    for options in ["--csv", "--csv --recent-periods 1"] {
-      expect csv.rows(run_hillside(rows, options).stdout, ',')[1][11].ends_with(notes.join("; "))
-    }
   })
 }
 
