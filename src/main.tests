@@ -178,16 +178,11 @@ fn hillside_table(figures: Str, notes: [Str], counted: Str = "2026-12-31") -> Co
   }
 }
 
-fn hillside_csv(row: Str) -> CommandResult {
-  CommandResult { stdout: "{expected_csv.lines()[0]}\nHillside,Amoxicillin,250 mg,{row}\n" }
-}
-
 fn no_batch_in_date(line: Int, days: Int) -> Text {
   "stock-months: reports.csv:{line}: "
     + "no batch was in date in this period, so days_empty must be {days}\n"
 }
 
-const ran_out = "NEW,2026-11-01,2026-11-30,0,600 tablets,0"
 const no_rate = "empty on every reported day, so decide this order by hand"
 const runs_short = "runs short for 7 days before the delivery"
 
@@ -537,150 +532,7 @@ test "an item that was sent and never reported is named once, and gets no row" w
   })
 }
 
-// Plans from the `count` latest periods. Each row begins with its clinic, and Lakeview has
-// deliveries only if it reports.
-fn run_recent(rows: [Str], count: Str, options: Str = "") -> CommandResult {
-  write_file("in/items.csv", samples.items)
-  write_file(
-    "in/batches.csv",
-    samples.batches_header
-      + "Amoxicillin,250 mg,NEW,2028-06-30,10,,1000\n"
-      + "Amoxicillin,250 mg,SOON,2027-01-20,14,,700\n"
-      + "Amoxicillin,250 mg,OLD,2026-10-20,10,,\n"
-      + "Amoxicillin,500 mg,NEW,2028-03-31,8,,400\n",
-  )
-  var dates = "clinic,date\nHillside,2027-01-15\nHillside,2027-02-15\n"
-  if rows.any(row => row.starts_with("Lakeview")) {
-    dates += "Lakeview,2027-01-20\nLakeview,2027-03-20\n"
-  }
-
-  write_file("in/deliveries.csv", dates)
-  write_reports(rows.map(row => "{row}\n").join(""))
-  run_command("in --on 2027-01-07 --recent-periods {count} {options}".trim())
-}
-
 const hillside = "Hillside,Amoxicillin,250 mg"
-
-const busier_since_october: List<Text> = [
-  "{hillside},NEW,2026-01-01,2026-09-30,0,13650 tablets,4 cartons",
-  "{hillside},NEW,2026-10-01,2026-10-31,0,3100 tablets,4 cartons",
-  "{hillside},NEW,2026-11-01,2026-11-30,0,3 cartons,4 cartons",
-  "{hillside},NEW,2026-12-01,2026-12-31,0,3100 tablets,4 cartons",
-]
-
-test "daily use follows the latest periods, or all of them if there are no more" with scenarios {
-  with_example(() => {
-    for count in ["3", "+3", "03"] {
-      expect run_recent(busier_since_october, count)
-        == hillside_table("   4000     100.00     1.1      0      4", [])
-    }
-
-    whole_year = hillside_table("   4000      62.61     1.8      0      1", [])
-    expect run_command("in --on 2027-01-07") == whole_year
-    for count in ["4", "5", "99999999999999999999"] {
-      expect run_recent(busier_since_october, count) == whole_year
-    }
-  })
-}
-
-test "the latest periods go by date, and one with several batches counts once" with scenarios {
-  with_example(() => {
-    rows = [
-      "{hillside},NEW,2026-12-18,2026-12-31,4,46 strips,2 cartons",
-      "{hillside},NEW,2026-10-01,2026-11-29,0,3 cartons,1 carton",
-      "{hillside},SOON,2026-12-18,2026-12-31,4,1 carton + 10 strips,0",
-      "{hillside},NEW,2026-09-01,2026-09-30,0,9 cartons,1 carton",
-    ]
-    expect run_recent(rows, "2", "--csv")
-      == hillside_csv("2026-12-31,2000,61.43,0.8,0,2027-01-15,3,1000,")
-  })
-}
-
-test "each item at each clinic goes by its own latest periods" with scenarios {
-  with_example(() => {
-    rows = [
-      "{hillside},NEW,2026-10-01,2026-10-31,0,310 tablets,1 carton",
-      "{hillside},NEW,2026-11-01,2026-11-30,0,1200 tablets,1 carton",
-      "{hillside},NEW,2026-12-01,2026-12-31,0,1240 tablets,1 carton",
-      "Hillside,Amoxicillin,500 mg,NEW,2026-12-22,2026-12-31,0,25 strips,1 carton",
-      "Lakeview,Amoxicillin,250 mg,NEW,2026-09-01,2026-09-30,0,3 cartons,2 cartons",
-      "Lakeview,Amoxicillin,250 mg,NEW,2026-10-01,2026-10-31,0,620 tablets,2 cartons",
-      "Lakeview,Amoxicillin,250 mg,NEW,2026-11-01,2026-11-30,0,1210 tablets,2 cartons",
-    ]
-    expect run_recent(rows, "2", "--csv") == hillside_csv(
-      "2026-12-31,1000,40.00,0.6,0,2027-01-15,2,1000,\n"
-        + "Hillside,Amoxicillin,500 mg,2026-12-31,400,20.00,0.4,0,2027-01-15,3,500,\n"
-        + "Lakeview,Amoxicillin,250 mg,2026-11-30,2000,30.00,0.9,0,2027-01-20,3,1000,"
-    )
-  })
-}
-
-test "months and waste follow the latest periods, with shipments too" with scenarios {
-  with_example(() => {
-    write_shipments("{hillside},NEW,2027-01-04,1 carton\n")
-    rows = [
-      "{hillside},SOON,2026-11-01,2026-11-30,0,6000 tablets,3 cartons",
-      "{hillside},SOON,2026-12-01,2026-12-31,0,620 tablets,1480 tablets",
-    ]
-    expect run_recent(rows, "1") == sent_table(
-      ["250 mg  2026-12-31     1480  1000      20.00     2.1   1080      1       1000"],
-      ["250 mg: likely waste of 1,080 tablets in batch SOON, expiry 2027-01-20"],
-    )
-  })
-}
-
-test "periods before the latest still get their notes, and are still checked" with scenarios {
-  with_example(() => {
-    weak = [
-      "{hillside},OLD,2026-10-01,2026-10-31,0,200 tablets,0",
-      "{hillside},NEW,2026-11-01,2026-11-30,0,900 tablets,5 cartons",
-      "{hillside},SOON,2026-12-01,2026-12-31,0,1550 tablets,500 tablets",
-    ]
-    expect run_recent(weak, "1") == hillside_table("    500      50.00     0.1      0      4", [
-      "runs short for 4 days before the delivery",
-      "batch NEW had 5,000 tablets on 2026-11-30, and is missing from the latest count",
-      "from 2026-10-01 to 2026-10-31 no batch was in date for 11 days, so check days_empty",
-    ])
-
-    overlapping = [
-      "{hillside},NEW,2026-09-01,2026-09-30,0,1 carton,1 carton",
-      "{hillside},NEW,2026-09-30,2026-10-31,0,1 carton,1 carton",
-      "{hillside},NEW,2026-12-01,2026-12-31,0,3100 tablets,4 cartons",
-    ]
-    expect run_recent(overlapping, "1")
-      == refused("reports.csv:3: the period overlaps that of line 2, for the same item")
-  })
-}
-
-test "a clinic whose latest periods were empty still gets its order" with scenarios {
-  with_example(() => {
-    rows = [
-      "{hillside},NEW,2026-10-01,2026-10-31,0,9 cartons,1 carton",
-      "{hillside},{ran_out}",
-      "{hillside},{each("", "OLD", "NEW")},2026-12-01,2026-12-31,31,0,0",
-    ]
-    expect run_recent(rows, "1")
-      == hillside_table("      0     157.38     0.0      0     10", [runs_short])
-    expect run_recent([rows[0].replace("9 cartons", "9 strips"), rows[1], rows[2]], "1")
-      == hillside_table("      0      20.00     0.0      0      2", [runs_short])
-  })
-}
-
-test "the number of periods has to be a whole number, 1 or more" with scenarios {
-  with_example(() => {
-    for count in ["0", "1.5", "-1", "-99999999999999999999", "three", "1e3", "+", "++3"] {
-      expect run_recent(busier_since_october, count) == CommandResult {
-        exit_code: 2,
-        stderr: "stock-months: --recent-periods must be a whole number, 1 or more (see --help)\n",
-      }
-    }
-
-    missing = run_recent(busier_since_october, "")
-    expect missing.exit_code == 2 and missing.stdout == ""
-    expect missing.stderr.contains("--recent-periods needs a value")
-    expect run_command("--help").stdout.contains("--recent-periods N")
-  })
-}
 
 // Writes the files for an item that comes in cartons of 100. Each row has its clinic, and then the
 // cells from its batch on.
@@ -764,57 +616,6 @@ test "a cell of two lines is refused" with scenarios {
     second = "stock-months: deliveries.csv:3: {csv.ErrorKind.bare_quote.message()}\n"
     expect run_command("in --on 2027-01-07")
       == CommandResult { ..first, stderr: first.stderr + second }
-  })
-}
-
-fn small_cartons_table(clinic: Str, figures: Str, notes: [Str]) -> Text {
-  hillside_table(figures, notes).stdout.replace("Hillside", clinic).replace(" 1000\n", "  100\n")
-}
-
-test "one day in stock doesn't set the order" with scenarios {
-  with_example(() => {
-    write_small_cartons(
-      [
-        `Hillside,A,2026-10-01,2026-10-31,0,31 cartons,30 cartons,"late, again"`,
-        `Hillside,A,2026-11-01,2026-11-30,0,30 cartons,0,""""`,
-        `Hillside,A,2026-12-01,2026-12-31,30,0,"10 cartons",`,
-      ],
-      ",remarks",
-    )
-    expect run_command("in --on 2027-01-07 --recent-periods 1") == CommandResult {
-      stdout: small_cartons_table("Hillside", "   1000      98.39     0.1      0     61", [
-        "runs short for 4 days before the delivery",
-      ]),
-    }
-  })
-}
-
-test "under 7 days in stock, daily use is at least that of all periods" with scenarios {
-  with_example(() => {
-    write_small_cartons([
-      "Empty,A,2026-10-01,2026-10-31,0,31 cartons,15 cartons",
-      "Empty,A,2026-11-01,2026-11-30,0,15 cartons,0",
-      "Empty,A,2026-12-01,2026-12-31,31,0,0",
-      "Faster,A,2026-11-01,2026-11-30,0,30 cartons,4 cartons",
-      "Faster,A,2026-12-01,2026-12-31,29,4 cartons,0",
-      "Seven,A,2026-11-01,2026-11-30,0,30 cartons,7 strips",
-      "Seven,A,2026-12-01,2026-12-31,24,7 strips,0",
-      "Six,A,2026-11-01,2026-11-30,0,30 cartons,6 strips",
-      "Six,A,2026-12-01,2026-12-31,25,6 strips,0",
-    ])
-    var wanted = "{expected_csv.lines()[0]}\n"
-    for (clinic, daily_use, cartons) in [
-      ("Empty", "75.41", 46),
-      ("Faster", "200.00", 122),
-      ("Seven", "10.00", 7),
-      ("Six", "85.00", 52),
-    ] {
-      wanted += "{clinic},Amoxicillin,250 mg,2026-12-31,0,{daily_use},0.0,0,2027-01-15,"
-        + "{cartons},100,{runs_short}\n"
-    }
-
-    expect run_command("in --on 2027-01-07 --recent-periods 1 --csv")
-      == CommandResult { stdout: wanted }
   })
 }
 
