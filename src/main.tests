@@ -66,24 +66,6 @@ test "with no date, the plan is for today, and warns of what it doesn't know" wi
   })
 }
 
-test "stock in date with no rate of use gets no figures, and not zeros" with scenarios {
-  with_example(() => {
-    write_reports("Hillside,Zinc sulfate,20 mg,Z9,2026-12-01,2026-12-31,31,0,1 strip\n")
-    expect run_command("in --on 2027-01-07").stdout
-      .contains("2026-12-31       10          ?       ?      ?      ?        100\n")
-    expect run_command("in --on 2027-01-07 --csv").stdout
-      .contains(",2026-12-31,10,,,,2027-01-15,,100,")
-  })
-}
-
-test "a listed batch with nothing left has no supply or waste, even with no rate" with scenarios {
-  with_example(() => {
-    write_reports("Hillside,Zinc sulfate,20 mg,Z9,2026-12-01,2026-12-31,31,0,0\n")
-    expect run_command("in --on 2027-01-07 --csv").stdout
-      .contains(",2026-12-31,0,,0.0,0,2027-01-15,,100,")
-  })
-}
-
 test "bad rows are all listed, and no plan is printed" with scenarios {
   with_example(() => {
     write_reports(
@@ -168,52 +150,12 @@ fn run_hillside(rows: [Str], options: Str = "", delivered: [Str] = []) -> Comman
   run_command("in --on 2027-01-07 {options}".trim())
 }
 
-fn hillside_table(figures: Str, notes: [Str], counted: Str = "2026-12-31") -> CommandResult {
-  CommandResult {
-    stdout: "Hillside on 2027-01-07: cartons to deliver on 2027-01-15, "
-      + "to last until 2027-02-15 + 30 days\n"
-      + "Item                Counted     On hand  Daily use  Months  Waste  Order  Carton of\n"
-      + "Amoxicillin 250 mg  {counted}  {figures}       1000\n"
-      + notes.map(note => "* Amoxicillin 250 mg: {note}\n").join(""),
-  }
-}
-
 fn no_batch_in_date(line: Int, days: Int) -> Text {
   "stock-months: reports.csv:{line}: "
     + "no batch was in date in this period, so days_empty must be {days}\n"
 }
 
-const no_rate = "empty on every reported day, so decide this order by hand"
 const runs_short = "runs short for 7 days before the delivery"
-
-test "with no rate, stock that had all expired by the count is waste" with scenarios {
-  with_example(() => {
-    expect run_hillside([
-      "END,2026-12-01,2026-12-31,31,0,20 tablets",
-      "SEP,2026-12-01,2026-12-31,31,0,1500 tablets",
-      "NEW,2026-12-01,2026-12-31,31,0,0",
-    ])
-      == hillside_table("   1520          ?     0.0   1520      ?", [
-        no_rate,
-        "likely waste of 1,500 tablets in batch SEP, expiry 2026-09-29",
-        "likely waste of 20 tablets in batch END, expiry 2026-12-31",
-      ])
-  })
-}
-
-test "with no rate, waste is unknown if any tablet outlasted the count" with scenarios {
-  with_example(() => {
-    expect run_hillside([
-      "NEW,2026-11-01,2026-11-30,30,0,200 tablets",
-      "SOON,2026-12-01,2026-12-31,31,0,20 tablets",
-      "SEP,2026-12-01,2026-12-31,31,0,1500 tablets",
-    ])
-      == hillside_table("   1520          ?       ?      ?      ?", [
-        no_rate,
-        "batch NEW had 200 tablets on 2026-11-30, and is missing from the latest count",
-      ])
-  })
-}
 
 // Plans for Hillside with shipments. Each row of either file begins with its medicine, and
 // `delivered` has the dates of past deliveries.
@@ -395,41 +337,6 @@ test "a batch's waste is for what was counted and sent together" with scenarios 
         "250 mg: likely waste of 400 tablets in batch SOON, expiry 2027-01-20",
       ],
     )
-  })
-}
-
-test "with no rate, shipments are waste only if none could be used on any day" with scenarios {
-  with_example(() => {
-    reported = [
-      "Amoxicillin,250 mg,,2026-12-01,2026-12-31,31,0,0",
-      "Amoxicillin,500 mg,,2026-12-01,2026-12-31,31,0,0",
-    ]
-    sent = [
-      "Amoxicillin,250 mg,SOON,2027-01-20,1 strip",
-      "Amoxicillin,500 mg,OLD,2027-01-03,3 strips",
-      "Zinc,20 mg,Z9,2027-01-03,2 cartons",
-    ]
-    wanted = sent_table(
-      [
-        "250 mg  2026-12-31        0    14          ?       ?      ?      ?       1000",
-        "500 mg  2026-12-31        0    30          ?     0.0     30      ?        500",
-      ],
-      [
-        "250 mg: {no_rate}",
-        "500 mg: {no_rate}",
-        "500 mg: likely waste of 30 tablets in batch OLD, expiry 2026-12-20",
-      ],
-    )
-    expect run_with_shipments(reported, sent)
-      == CommandResult { ..wanted, stderr: not_counted("Hillside", "Zinc 20 mg") }
-    expect run_with_shipments(reported[..1], ["Amoxicillin,250 mg,SOON,2027-01-21,1 strip"])
-      == sent_table(
-        ["250 mg  2026-12-31        0    14          ?     0.0     14      ?       1000"],
-        [
-          "250 mg: {no_rate}",
-          "250 mg: likely waste of 14 tablets in batch SOON, expiry 2027-01-20",
-        ],
-      )
   })
 }
 

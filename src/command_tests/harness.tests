@@ -113,3 +113,7 @@ pub const runs_short = "runs short for 7 days before the delivery"
 pub fn no_batch_in_date(line: Int, days: Int) -> Text {
   "reports.csv:{line}: no batch was in date in this period, so days_empty must be {days}"
 }
+
+pub fn not_counted(clinic: Str, item: Str) -> Text {
+  "stock-months: {clinic} has no reports of {item}, so its shipments aren't counted\n"
+}
