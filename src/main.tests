@@ -127,60 +127,9 @@ test "a reader that goes away ends the tool with 141" with scenarios {
   })
 }
 
-// Plans for Hillside's amoxicillin. Each row begins with its batch, and `delivered` has the dates
-// of past deliveries.
-fn run_hillside(rows: [Str], options: Str = "", delivered: [Str] = []) -> CommandResult {
-  write_file("in/items.csv", samples.items)
-  write_file(
-    "in/batches.csv",
-    samples.batches_header
-      + "Amoxicillin,250 mg,NEW,2028-06,10,,\n"
-      + "Amoxicillin,250 mg,OLD,2026-11,10,,\n"
-      + "Amoxicillin,250 mg,EDGE,2026-12-01,10,,\n"
-      + "Amoxicillin,250 mg,SEP,2026-09-29,10,,\n"
-      + "Amoxicillin,250 mg,MID,2026-12-05,10,,\n"
-      + "Amoxicillin,250 mg,END,2026-12-31,10,,\n"
-      + "Amoxicillin,250 mg,SOON,2027-01-01,10,,\n"
-      + "Amoxicillin,250 mg,TWIN,2028-06-30,10,,\n"
-      + "Amoxicillin,250 mg,NEXT,2028-09-30,10,,\n",
-  )
-  past = delivered.map(date => "Hillside,{date}\n").join("")
-  write_file("in/deliveries.csv", "clinic,date\n{past}Hillside,2027-01-15\nHillside,2027-02-15\n")
-  write_reports(rows.map(row => "Hillside,Amoxicillin,250 mg,{row}\n").join(""))
-  run_command("in --on 2027-01-07 {options}".trim())
-}
-
 fn no_batch_in_date(line: Int, days: Int) -> Text {
   "stock-months: reports.csv:{line}: "
     + "no batch was in date in this period, so days_empty must be {days}\n"
-}
-
-const runs_short = "runs short for 7 days before the delivery"
-
-// Plans for Hillside with shipments. Each row of either file begins with its medicine, and
-// `delivered` has the dates of past deliveries.
-fn run_with_shipments(
-  reported: [Str],
-  sent: [Str],
-  options: Str = "",
-  delivered: [Str] = ["2026-12-15"],
-) -> CommandResult {
-  write_file("in/items.csv", samples.items + "Zinc,20 mg,100\n")
-  write_file(
-    "in/batches.csv",
-    samples.batches_header
-      + "Amoxicillin,250 mg,NEW,2028-06-30,10,,1000\n"
-      + "Amoxicillin,250 mg,SOON,2027-01-20,14,,700\n"
-      + "Amoxicillin,250 mg,OLD,2026-12-20,10,,\n"
-      + "Amoxicillin,500 mg,NEW,2028-03-31,8,,400\n"
-      + "Amoxicillin,500 mg,OLD,2026-12-20,10,,\n"
-      + "Zinc,20 mg,Z9,2027-11-30,10,,100\n",
-  )
-  past = delivered.map(date => "Hillside,{date}\n").join("")
-  write_file("in/deliveries.csv", "clinic,date\n{past}Hillside,2027-01-15\nHillside,2027-02-15\n")
-  write_reports(reported.map(row => "Hillside,{row}\n").join(""))
-  write_shipments(sent.map(row => "Hillside,{row}\n").join(""))
-  run_command("in --on 2027-01-07 {options}".trim())
 }
 
 fn write_shipments(rows: Str) {
@@ -189,41 +138,6 @@ fn write_shipments(rows: Str) {
 
 fn refused(problem: Str) -> CommandResult {
   CommandResult { exit_code: 1, stderr: "stock-months: {problem}\n" }
-}
-
-fn not_counted(clinic: Str, item: Str) -> Text {
-  "stock-months: {clinic} has no reports of {item}, so its shipments aren't counted\n"
-}
-
-const november = "Amoxicillin,250 mg,NEW,2026-11-01,2026-11-30,0,3 cartons,1500 tablets"
-const six_cartons = "Amoxicillin,250 mg,NEW,2026-12-15,6 cartons"
-
-test "a bad shipment stops the plan, even if it would add nothing" with scenarios {
-  with_example(() => {
-    expect run_with_shipments(
-      [november],
-      [
-        six_cartons,
-        "Amoxicillin,500 mg,NEW,2026-12-15,1 carton",
-        "Amoxicillin,250 mg,new,2026-12-15,6 cartons",
-      ],
-    ) == refused("shipments.csv:4: batch NEW is sent twice to this clinic on 2026-12-15")
-    expect run_with_shipments(
-      [november],
-      [six_cartons, "Amoxicillin,250 mg,NEW,2026-10-15,2 bottles"],
-    ) == refused("shipments.csv:3: quantity: batches.csv has no tablets_per_bottle for this batch")
-  })
-}
-
-test "shipments are checked after the reports, and before the deliveries to come" with scenarios {
-  with_example(() => {
-    write_shipments("Nowhere,Amoxicillin,250 mg,AX41,2027-01-02,0\n")
-    expect run_command("in --on 2027-02-01")
-      == refused("shipments.csv:2: the clinic Nowhere isn't in deliveries.csv")
-    write_reports("Hillside,Amoxicillin,250 mg,,2026-12-01,2026-12-31,0,0,0\n")
-    expect run_command("in --on 2027-02-01")
-      == CommandResult { exit_code: 1, stderr: no_batch_in_date(2, 31) }
-  })
 }
 
 test "a file of shipments that's empty or can't be read isn't taken for none" with scenarios {
@@ -248,195 +162,6 @@ fn sent_table(rows: [Str], notes: [Str] = []) -> CommandResult {
       + rows.map(row => "Amoxicillin {row}\n").join("")
       + notes.map(note => "* Amoxicillin {note}\n").join(""),
   }
-}
-
-const sent_columns = "clinic,medicine,strength,counted,tablets_on_hand,tablets_sent,daily_use,"
-  + "months_of_supply,likely_waste,delivery,order_cartons,tablets_per_carton,notes\n"
-
-test "the example with the README's shipment gives the README's table" with scenarios {
-  with_example(() => {
-    write_shipments("Hillside,Amoxicillin,500 mg,AY08,2027-01-04,3 cartons\n")
-    ran = run_command("in --on 2027-01-07")
-    expect ran.stdout.lines()[1..5] == [
-      "Item                Counted     On hand  Sent  Daily use  Months  Waste  Order  Carton of",
-      "Amoxicillin 250 mg  2026-12-31     2760     0      20.00     1.7   1580      1       1000",
-      "Amoxicillin 500 mg  2026-12-31       95  1500      30.00     1.5      0      2        500",
-      "Paracetamol 500 mg  2026-12-31     6000     0      50.00     3.7      0      0       2000",
-    ]
-    expect not ran.stdout.contains("runs short")
-  })
-}
-
-test "a file of shipments with no rows still adds its column" with scenarios {
-  with_example(() => {
-    expect run_with_shipments([november], [], delivered: []) == sent_table(
-      ["250 mg  2026-11-30     1500     0     100.00     0.0      0      7       1000"],
-      ["250 mg: {runs_short}"],
-    )
-    expect run_with_shipments([], [], "--csv").stdout == sent_columns
-  })
-}
-
-test "stock that was sent since the count adds to the months, and cuts the order" with scenarios {
-  with_example(() => {
-    expect run_with_shipments([november], [six_cartons]) == sent_table([
-      "250 mg  2026-11-30     1500  6000     100.00     1.2      0      4       1000",
-    ])
-  })
-}
-
-test "a shipment counts only if it arrives after the count, and from its own day" with scenarios {
-  with_example(() => {
-    reported = [
-      "Amoxicillin,250 mg,NEW,2026-12-01,2026-12-31,0,3100 tablets,1 carton",
-      "Amoxicillin,500 mg,NEW,2026-12-01,2026-12-31,0,310 tablets,100 tablets",
-    ]
-    sent = [
-      "Amoxicillin,250 mg,NEW,2026-12-31,2 cartons",
-      "Amoxicillin,250 mg,new,2027-01-01,5 strips",
-      "Amoxicillin,500 mg,NEW,2027-01-15,1 carton + 5 strips",
-    ]
-    short = "runs short for 4 days before the delivery"
-    expect run_with_shipments(reported, sent, "--csv") == CommandResult {
-      stdout: sent_columns
-        + "Hillside,Amoxicillin,250 mg,2026-12-31,1000,50,100.00,0.1,0,2027-01-15,7,1000,{short}\n"
-        + "Hillside,Amoxicillin,500 mg,2026-12-31,100,440,10.00,0.1,0,2027-01-15,1,500,{short}\n",
-    }
-  })
-}
-
-test "stock that comes after a gap adds no months, and doesn't fill the gap" with scenarios {
-  with_example(() => {
-    reported = ["Amoxicillin,250 mg,NEW,2026-11-01,2026-11-30,0,3 cartons,500 tablets"]
-    sent = [
-      "Amoxicillin,250 mg,NEW,2027-03-12,7 cartons",
-      "Amoxicillin,250 mg,NEW,2027-01-12,15 strips",
-      "Amoxicillin,250 mg,NEW,2026-12-15,2 cartons + 70 strips",
-    ]
-    expect run_with_shipments(reported, sent) == sent_table(
-      ["250 mg  2026-11-30      500  9850     100.00     0.1      0      6       1000"],
-      ["250 mg: runs short for 3 days before the delivery"],
-    )
-  })
-}
-
-test "a batch's waste is for what was counted and sent together" with scenarios {
-  with_example(() => {
-    reported = [
-      "Amoxicillin,250 mg,NEW,2026-12-01,2026-12-31,0,0,2 cartons",
-      "Amoxicillin,250 mg,SOON,2026-12-01,2026-12-31,0,3100 tablets,300 tablets",
-    ]
-    sent = [
-      "Amoxicillin,250 mg,SOON,2027-01-11,2 cartons",
-      "Amoxicillin,250 mg,OLD,2027-01-02,5 strips",
-    ]
-    expect run_with_shipments(reported, sent) == sent_table(
-      ["250 mg  2026-12-31     2300  1450     100.00     0.8    450      5       1000"],
-      [
-        "250 mg: likely waste of 50 tablets in batch OLD, expiry 2026-12-20",
-        "250 mg: likely waste of 400 tablets in batch SOON, expiry 2027-01-20",
-      ],
-    )
-  })
-}
-
-test "the largest shipments add up exactly, with or without a rate" with scenarios {
-  with_example(() => {
-    most = "{Int.max_value()} tablets"
-    reported = ["Amoxicillin,250 mg,OLD,2026-12-01,2026-12-31,{each("31,0", "0,{most}")},{most}"]
-    sent = ["Amoxicillin,250 mg,OLD,2027-01-01,{most}", "Amoxicillin,250 mg,OLD,9999-12-31,{most}"]
-    cells = csv.rows(run_with_shipments(reported, sent, "--csv").stdout, ',')[1]
-    expect cells[5] == "18446744073709551614" and cells[8] == "27670116110564327421"
-    expect cells[12].contains("likely waste of 27,670,116,110,564,327,421 tablets in batch OLD")
-  })
-}
-
-test "the note on a delivery skips those that its clinic has a row for" with scenarios {
-  with_example(() => {
-    delivered: [Str] = ["2027-01-05", "2026-12-15", "2026-12-20"]
-    ran = run_with_shipments([november], ["Zinc,20 mg,Z9,2026-12-15,0"], delivered: delivered)
-    expect ran.stdout.count("the delivery of") == 1
-    expect ran.stdout.contains("the delivery of 2026-12-20 came after the count")
-
-    write_file("in/deliveries.csv", example_deliveries + "Hillside,2026-12-15\n")
-    write_shipments("Lakeview,{six_cartons}\n")
-    expect run_command("in --on 2027-01-07").stdout.contains("the delivery of 2026-12-15 came")
-  })
-}
-
-test "a shipment that the latest period should list gets a note, and adds nothing" with scenarios {
-  with_example(() => {
-    reported = [
-      "Amoxicillin,250 mg,OLD,2026-11-01,2026-11-30,0,100 tablets,100 tablets",
-      "Amoxicillin,500 mg,NEW,2026-11-01,2026-11-30,0,300 tablets,3 cartons",
-    ]
-    sent = [
-      "Amoxicillin,250 mg,NEW,2026-11-29,1 carton",
-      "Amoxicillin,250 mg,SOON,2026-12-15,10 strips",
-    ]
-    uncounted = "the delivery of 2027-01-05 came after the count, so the order may be too large"
-    expect run_with_shipments(reported, sent, delivered: ["2026-12-15", "2027-01-05"])
-      == sent_table(
-        [
-          "250 mg  2026-11-30      100   140       3.34     0.4     70      1       1000",
-          "500 mg  2026-11-30     1200     0      10.00     2.7      0      0        500",
-        ],
-        [
-          "250 mg: likely waste of 34 tablets in batch OLD, expiry 2026-12-20",
-          "250 mg: likely waste of 36 tablets in batch SOON, expiry 2027-01-20",
-          "250 mg: {uncounted}",
-          "250 mg: batch NEW was due on 2026-11-29, and is missing from the latest count",
-          "500 mg: {uncounted}",
-        ],
-      )
-  })
-}
-
-test "missing shipments go by date and then by name, after the missing batches" with scenarios {
-  with_example(() => {
-    write_shipments(
-      [
-        "NEW,2026-12-31,1 strip",
-        "OLD,2026-12-01,1 strip",
-        "NEXT,2026-12-01,1 strip",
-        "NEW,2026-12-01,1 strip",
-        "NEW,2026-11-30,1 strip",  // It's before the period.
-        "NEW,2026-12-10,0",
-        "end,2026-12-10,1 strip",  // A row of zeros lists it.
-      ]
-        .map(row => "Hillside,Amoxicillin,250 mg,{row}\n")
-        .join("")
-    )
-    rows = ["TWIN,2026-11-01,2026-11-30,0,0,1 tablet", "END,2026-12-01,2026-12-31,0,0,0"]
-    missing = "and is missing from the latest count"
-    expect csv.rows(run_hillside(rows, "--csv").stdout, ',')[1][12].ends_with(
-      [
-        "batch TWIN had 1 tablet on 2026-11-30, {missing}",
-        "batch NEW was due on 2026-12-01, {missing}",
-        "batch NEXT was due on 2026-12-01, {missing}",
-        "batch OLD was due on 2026-12-01, {missing}",
-        "batch NEW was due on 2026-12-31, {missing}",
-        "no usable stock shows from 2026-12-01 to 2026-12-31, so check days_empty",
-      ].join("; ")
-    )
-  })
-}
-
-test "an item that was sent and never reported is named once, and gets no row" with scenarios {
-  with_example(() => {
-    write_reports("Hillside,Amoxicillin,250 mg,AX41,2026-12-01,2026-12-31,0,1 strip,0\n")
-    write_shipments(
-      "Lakeview,Amoxicillin,250 mg,AX41,2020-01-01,0\n"
-        + "HILLSIDE,zinc sulfate,20 mg,Z9,2027-01-02,1 strip\n"
-        + "Hillside,Zinc sulfate,20 mg,Z9,2027-01-03,1 strip\n"
-    )
-    ran = run_command("in --on 2027-01-07")
-    expect ran.exit_code == 0 and not ran.stdout.contains("Zinc")
-    expect ran.stderr
-      == "stock-months: Lakeview has no reports, and so no order\n"
-        + not_counted("Hillside", "Zinc sulfate 20 mg")
-        + not_counted("Lakeview", "Amoxicillin 250 mg")
-  })
 }
 
 const hillside = "Hillside,Amoxicillin,250 mg"

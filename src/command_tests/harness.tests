@@ -31,16 +31,16 @@ const batches = samples.batches_header
   + "{zinc},B,2029-09-30,10,,100\n"
   + "{zinc},TO-DEC05,2026-12-05,10,,100\n"
 
-pub fn write_rows(file: Str, header: Str, rows: [Str]) {
+pub fn write_rows(file: Str, header: Str, rows: [Text]) {
   write_file("in/{file}", header + rows.map(row => "{row}\n").join(""))
 }
 
-pub fn write_reports(rows: [Str]) { write_rows("reports.csv", samples.reports_header, rows) }
-pub fn write_shipments(rows: [Str]) { write_rows("shipments.csv", samples.shipments_header, rows) }
+pub fn write_reports(rows: [Text]) { write_rows("reports.csv", samples.reports_header, rows) }
+pub fn write_shipments(rows: [Text]) { write_rows("shipments.csv", samples.shipments_header, rows) }
 
 // Each clinic that reports gets deliveries on 15 January and 15 February, and `delivered` has any
 // other rows of deliveries.csv. shipments.csv is written only if `sent` is given.
-pub fn write_folder(reported: [Str], sent: [Str]? = none, delivered: [Str] = []) {
+pub fn write_folder(reported: [Text], sent: [Text]? = none, delivered: [Text] = []) {
   write_file("in/items.csv", items)
   write_file("in/batches.csv", batches)
   var calendar = "clinic,date\n" + delivered.map(row => "{row}\n").join("")
@@ -83,14 +83,14 @@ pub fn printed_tables(tables: [CommandResult]) -> CommandResult {
   CommandResult { stdout: tables.map(printed => printed.stdout).join("\n") }
 }
 
-pub fn printed_csv(rows: [Str], has_sent: Bool = false) -> CommandResult {
+pub fn printed_csv(rows: [Text], has_sent: Bool = false) -> CommandResult {
   sent = if has_sent { ",tablets_sent" } else { "" }
   header = "clinic,medicine,strength,counted,tablets_on_hand{sent},daily_use,months_of_supply,"
     + "likely_waste,delivery,order_cartons,tablets_per_carton,notes\n"
   CommandResult { stdout: header + rows.map(line => "{line}\n").join("") }
 }
 
-pub fn refused(problems: [Str]) -> CommandResult {
+pub fn refused(problems: [Text]) -> CommandResult {
   lines = problems.map(problem => "stock-months: {problem}\n")
   CommandResult { exit_code: 1, stderr: lines.join("") }
 }

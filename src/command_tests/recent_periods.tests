@@ -7,7 +7,7 @@ import ./harness {
   write_rows, zinc,
 }
 
-const busier_since_october: [Str] = [
+const busier_since_october: List<Text> = [
   "Hillside,{amox_250},NEW,2026-01-01,2026-09-30,0,13650 tablets,4 cartons",
   "Hillside,{amox_250},NEW,2026-10-01,2026-10-31,0,3100 tablets,4 cartons",
   "Hillside,{amox_250},NEW,2026-11-01,2026-11-30,0,3 cartons,4 cartons",
@@ -140,7 +140,7 @@ test "a clinic whose latest periods were empty still gets its order" with scenar
 
 test "one day in stock doesn't set the order" with scenarios {
   with_example(() => {
-    rows = [
+    rows: List<Text> = [
       `Hillside,Zinc sulfate,20 mg,A,2026-10-01,2026-10-31,0,31 cartons,30 cartons,"late, again"`,
       `Hillside,Zinc sulfate,20 mg,A,2026-11-01,2026-11-30,0,30 cartons,0,""""`,
       `Hillside,Zinc sulfate,20 mg,A,2026-12-01,2026-12-31,30,0,"10 cartons",`,
@@ -180,7 +180,7 @@ test "under 7 days in stock, daily use is at least that of all periods" with sce
       )
     }
 
-    expect run_plan("--recent-periods 1 --csv") == printed_csv(wanted.map(line => line[..]))
+    expect run_plan("--recent-periods 1 --csv") == printed_csv(wanted)
   })
 }
 
