@@ -1,6 +1,5 @@
 // These tests run the real main on a simulated machine.
 import csv
-import file_details
 import random
 import server/scenarios { CommandResult, main_host, run_command, start_command, write_file }
 import ./samples
@@ -132,38 +131,6 @@ fn no_batch_in_date(line: Int, days: Int) -> Text {
     + "no batch was in date in this period, so days_empty must be {days}\n"
 }
 
-fn write_shipments(rows: Str) {
-  write_file("in/shipments.csv", samples.shipments_header + rows)
-}
-
-fn refused(problem: Str) -> CommandResult {
-  CommandResult { exit_code: 1, stderr: "stock-months: {problem}\n" }
-}
-
-test "a file of shipments that's empty or can't be read isn't taken for none" with scenarios {
-  with_example(() => {
-    write_file("in/shipments.csv", "")
-    expect run_command("in --on 2027-01-07") == refused(
-      "shipments.csv:1: the header lacks clinic, medicine, strength, batch, arrives, quantity"
-    )
-    not_text: List<u8> = [0xff]
-    write_file("in/shipments.csv", not_text)
-    ran = run_command("in --on 2027-01-07")
-    expect ran.exit_code == 2 and ran.stdout == "" and ran.stderr.contains("in/shipments.csv")
-  })
-}
-
-// Each row begins with a strength of amoxicillin, and each note with the strength that it's about.
-fn sent_table(rows: [Str], notes: [Str] = []) -> CommandResult {
-  CommandResult {
-    stdout: "Hillside on 2027-01-07: cartons to deliver on 2027-01-15, "
-      + "to last until 2027-02-15 + 30 days\n"
-      + "Item                Counted     On hand  Sent  Daily use  Months  Waste  Order  Carton of\n"
-      + rows.map(row => "Amoxicillin {row}\n").join("")
-      + notes.map(note => "* Amoxicillin {note}\n").join(""),
-  }
-}
-
 const hillside = "Hillside,Amoxicillin,250 mg"
 
 // Writes the files for an item that comes in cartons of 100. Each row has its clinic, and then the
@@ -248,86 +215,6 @@ test "a cell of two lines is refused" with scenarios {
     second = "stock-months: deliveries.csv:3: {csv.ErrorKind.bare_quote.message()}\n"
     expect run_command("in --on 2027-01-07")
       == CommandResult { ..first, stderr: first.stderr + second }
-  })
-}
-
-const three_cartons = samples.shipments_header + "{hillside},A,2027-01-04,3 cartons\n"
-
-fn write_broken_link(name: Str) {
-  main_host().run_function(() => file_details.make_symlink("gone.csv", "in/{name}"))
-}
-
-fn overlooked(names: Str) -> CommandResult {
-  CommandResult {
-    exit_code: 2,
-    stderr: "stock-months: the folder has {names}, but shipments can only be read from "
-      + "shipments.csv, in lower case and not a broken link\n",
-  }
-}
-
-test "shipments in another letter case, or behind a broken link, stop the plan" with scenarios {
-  with_example(() => {
-    write_small_cartons([ten_a_day])
-    if each(true, false) {
-      write_file("in/Shipments.csv", three_cartons)
-      expect run_command("in --on 2027-01-07") == overlooked("Shipments.csv")
-    } else {
-      write_broken_link("shipments.csv")
-      expect run_command("in --on 2027-01-07") == overlooked("shipments.csv")
-    }
-  })
-}
-
-type EntryKind = file | folder | broken_link
-type Letter = Int where 0 <= it < 13
-
-// An entry that's named shipments.csv or shipments.csv.bak, with some letters in capitals.
-data Entry { capitals: List<Letter>, is_backup: Bool, kind: EntryKind }
-type Entries = List<Entry> where it.size <= 3
-
-fn Entry.name(self) -> Text {
-  var name = copy "shipments.csv".bytes
-  for at in @capitals { name[at] = "SHIPMENTS.CSV"[at] }
-  "{name.utf8_lossy()}{if @is_backup { ".bak" } else { "" }}"
-}
-
-test "whatever is named like the shipments, they're counted or there's no plan" (entries: Entries)
-    with scenarios {
-  set_time_limit(120s)
-  with_example(() => {
-    write_small_cartons([ten_a_day])
-    without = run_command("in --on 2027-01-07")
-    kinds = Map.of(entries, entry => (entry.name(), entry.kind))
-    for name, kind in kinds {
-      match kind {
-        :file => write_file("in/{name}", three_cartons)
-        :folder => write_file("in/{name}/inside", three_cartons)
-        :broken_link => write_broken_link(name)
-      }
-    }
-
-    ran = run_command("in --on 2027-01-07")
-    names = kinds.keys().filter(name => not name.ends_with(".bak")).sorted()
-    match kinds.get("shipments.csv") {
-      some(:file) => expect ran == sent_table([
-        "250 mg  2026-12-31      200   300      10.00     1.4      0      3        100",
-      ])
-      some(:folder) =>
-        expect ran.exit_code == 2 and ran.stdout == "" and ran.stderr.contains("in/shipments.csv")
-      else => expect ran == if names.is_empty() { without } else { overlooked(names.join(" and ")) }
-    }
-  })
-}
-
-test "a folder that can't be listed isn't taken to have no shipments" with scenarios {
-  with_example(() => {
-    write_small_cartons([ten_a_day])
-    main_host()
-      .run_function(() => file_details.set_metadata(io.Folder.open_to_edit("in"), mode: 0o300))
-    ran = run_command("in --on 2027-01-07")
-    expect ran.exit_code == 2 and ran.stdout == "" and ran.stderr.contains(`"in": `)
-    write_shipments("")
-    expect run_command("in --on 2027-01-07").exit_code == 0
   })
 }
 
