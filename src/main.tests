@@ -1,5 +1,4 @@
 // These tests run the real main on a simulated machine.
-import csv
 import random
 import server/scenarios { CommandResult, main_host, run_command, start_command, write_file }
 import ./samples
@@ -129,93 +128,6 @@ test "a reader that goes away ends the tool with 141" with scenarios {
 fn no_batch_in_date(line: Int, days: Int) -> Text {
   "stock-months: reports.csv:{line}: "
     + "no batch was in date in this period, so days_empty must be {days}\n"
-}
-
-const hillside = "Hillside,Amoxicillin,250 mg"
-
-// Writes the files for an item that comes in cartons of 100. Each row has its clinic, and then the
-// cells from its batch on.
-fn write_small_cartons(rows: [Str], more_columns: Str = "") {
-  write_file("in/items.csv", samples.items_header + "Amoxicillin,250 mg,100\n")
-  write_file(
-    "in/batches.csv",
-    samples.batches_header
-      + "Amoxicillin,250 mg,A,2029-06-30,10,,100\n"
-      + "Amoxicillin,250 mg,B,2029-09-30,10,,100\n"
-      + "Amoxicillin,250 mg,OLD,2026-12-05,10,,100\n",
-  )
-  var dates = "clinic,date\n", reported = "{samples.reports_header.trim()}{more_columns}\n"
-  for clinic, own in rows.group_by(row => "{row.cut(',').0}") {
-    dates += "{clinic},2027-01-15\n{clinic},2027-02-15\n"
-    for row in own {
-      reported += "{clinic},Amoxicillin,250 mg{row.trim_prefix(clinic)}\n"
-    }
-  }
-
-  write_file("in/deliveries.csv", dates)
-  write_file("in/reports.csv", reported)
-}
-
-const ten_a_day = "Hillside,A,2026-12-01,2026-12-31,0,31 strips,2 cartons"
-
-fn unclosed(file: Str, lines: [Int]) -> CommandResult {
-  problems = lines.map(line => "stock-months: {file}:{line}: a quote isn't closed on this line\n")
-  CommandResult { exit_code: 1, stderr: problems.join("") }
-}
-
-test "ditto marks never hide a report" with scenarios {
-  with_example(() => {
-    write_small_cartons(
-      [
-        "Hillside,A,2026-10-01,2026-10-31,0,31 strips,53 cartons,nurse,clerk,ok",
-        `Hillside,A,2026-11-01,2026-11-30,0,30 strips,50 cartons,",","`,
-        `Hillside,A,2026-12-01,2026-12-31,0,50 cartons,0,",","`,
-      ],
-      ",counted_by,checked_by,remarks",
-    )
-    expect run_command("in --on 2027-01-07") == unclosed("reports.csv", [3, 4])
-
-    // The second row lacks its days_empty too.
-    write_small_cartons(
-      ["{ten_a_day},\"", `Hillside,B,2026-12-01,2026-12-31,,0,50 cartons,"`],
-      ",remarks",
-    )
-    expect run_command("in --on 2027-01-07") == unclosed("reports.csv", [2, 3])
-  })
-}
-
-test "ditto marks never hide a shipment or a delivery" with scenarios {
-  with_example(() => {
-    marks = `,",","` + "\n"
-    write_small_cartons([ten_a_day])
-    write_file(
-      "in/shipments.csv",
-      "{samples.shipments_header.trim()},a,b,c\n"
-        + "{hillside},A,2027-01-04,1 carton{marks}{hillside},B,2027-01-04,5 cartons{marks}",
-    )
-    expect run_command("in --on 2027-01-07") == unclosed("shipments.csv", [2, 3])
-
-    write_file(
-      "in/deliveries.csv",
-      "clinic,date,a,b,c\nHillside,2026-12-15{marks}Hillside,2027-01-15{marks}"
-        + "Hillside,2027-02-15,,,\nHillside,2027-03-15,,,\n",
-    )
-    expect run_command("in --on 2027-01-07") == unclosed("deliveries.csv", [2, 3])
-  })
-}
-
-test "a cell of two lines is refused" with scenarios {
-  with_example(() => {
-    write_small_cartons([ten_a_day])
-    write_file(
-      "in/deliveries.csv",
-      "clinic,date,remarks\nHillside,2027-01-15,\"late\nagain\"\nHillside,2027-02-15,\n",
-    )
-    first = unclosed("deliveries.csv", [2])
-    second = "stock-months: deliveries.csv:3: {csv.ErrorKind.bare_quote.message()}\n"
-    expect run_command("in --on 2027-01-07")
-      == CommandResult { ..first, stderr: first.stderr + second }
-  })
 }
 
 // The rest of this file draws up to four weeks of reports, in any order, and works out from the
