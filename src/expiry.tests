@@ -1,11 +1,7 @@
-const counted = Date { year: 2027, month: 1, day: 1 }
+import ./samples { day, lot }
+
+const counted = day(0)
 const ten_a_day = Rate { tablets: 10, days: 1 }
-
-fn day(number: Int) -> Date { counted.plus_days(number) else panic("it's a date") }
-
-fn lot(tablets: Tablets, expires_in: Int, arrives_in: Int = 0) -> Lot {
-  Lot { batch: "A", expiry: day(expires_in), tablets, arrives: day(arrives_in) }
-}
 
 fn usable_and_waste(lots: [Lot], rate: Rate) -> List<(Int, Int)> {
   project(lots, counted, rate).outcomes.map(outcome => (Int(outcome.usable), Int(outcome.waste)))
@@ -43,13 +39,13 @@ test "the largest numbers don't overflow" {
 }
 
 test "a lot can be used from the day that it arrives, and not before" {
-  expect usable_and_waste([lot(100, 10, arrives_in: 1)], ten_a_day) == [(100, 0)]
-  expect usable_and_waste([lot(100, 10, arrives_in: 2)], ten_a_day) == [(90, 10)]
-  expect usable_and_waste([lot(100, 10, arrives_in: 10)], ten_a_day) == [(10, 90)]
-  expect usable_and_waste([lot(100, 10, arrives_in: 11)], ten_a_day) == [(0, 100)]
+  expect usable_and_waste([lot(100, 10, arrives: 1)], ten_a_day) == [(100, 0)]
+  expect usable_and_waste([lot(100, 10, arrives: 2)], ten_a_day) == [(90, 10)]
+  expect usable_and_waste([lot(100, 10, arrives: 10)], ten_a_day) == [(10, 90)]
+  expect usable_and_waste([lot(100, 10, arrives: 11)], ten_a_day) == [(0, 100)]
 }
 
 test "a lot that arrives later goes first if it expires first" {
-  expect usable_and_waste([lot(200, 20), lot(40, 10, arrives_in: 6)], ten_a_day)
+  expect usable_and_waste([lot(200, 20), lot(40, 10, arrives: 6)], ten_a_day)
     == [(40, 0), (160, 40)]
 }

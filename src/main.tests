@@ -1,6 +1,6 @@
 // These tests run the real main on a simulated machine. They try the example, the exit codes and
 // unsafe names. command_tests/ has a file for each other subject.
-import server/scenarios { CommandResult, main_host, run_command, start_command, write_file }
+import server/scenarios { CommandResult, run_command, start_command, write_file }
 import ./command_tests/harness { run_plan, write_reports }
 
 const example_items: Str = embed "../example/items.csv"

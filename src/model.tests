@@ -2,10 +2,9 @@
 // one is enough. Its days are numbered from the day of the plan, which is day 0.
 import csv
 import random
-import time { Date }
 import ./output
 import ./plan { Inputs }
-import ./samples
+import ./samples { day }
 import ./sheet { Problem }
 import ./supply { Supply }
 
@@ -55,10 +54,6 @@ data World {
   buffer: Few,
   has_shipments: Bool,
   recent: Recent?,
-}
-
-fn day(number: Int) -> Date {
-  samples.date("2027-01-07").plus_days(number) else panic("it's a date")
 }
 
 // A period lasts at least a day. Most are short, and two lengths lie either side of the limit for a

@@ -1,18 +1,12 @@
-import ./samples { date }
+import ./samples { date, verdict }
 
 // Each row is Hill's, and begins with a strength of amoxicillin.
-fn read_rows(rows: [Str], recent_periods: PeriodCount? = none) -> List<Stock> {
+fn read_rows(rows: [Str]) -> List<Stock> { read_recent(rows, none) }
+
+fn read_recent(rows: [Str], recent_periods: PeriodCount?) -> List<Stock> {
   text = samples.reports_header + rows.map(row => "Hill,Amoxicillin,{row}\n").join("")
   known = Catalog.read(samples.items, samples.batches)
   read(text, known, Calendar.read(samples.calendar), date("2027-01-07"), recent_periods)
-}
-
-fn problem_in(rows: [Str]) -> Text {
-  _ = read_rows(rows) catch e {
-    return e.problems.map(problem => "{problem.line}: {problem.message}").join("; ")
-  }
-
-  "accepted"
 }
 
 test "each batch is converted by its own pack sizes, and the latest period gives the stock" {
@@ -48,7 +42,7 @@ test "an empty shelf needs no batch, and keeps the rate from before" {
   expect stocks[0].lots == []
 }
 
-fn problem_with(row: Str) -> Text { problem_in(["250 mg,{row}"]) }
+fn problem_with(row: Str) -> Text { verdict(read_rows, ["250 mg,{row}"]) }
 
 test problem_with {
   "A1,2027-01-07,2027-01-07,0,0,0"        => "accepted"
@@ -65,13 +59,13 @@ test problem_with {
 
 test "rows that contradict each other are refused" {
   first = "250 mg,A1,2026-12-01,2026-12-10,0,0,0"
-  expect problem_in([first, first]) == "3: batch A1 is reported twice for this period"
-  expect problem_in([first, "250 mg,A2,2026-12-01,2026-12-10,1,0,0"])
+  expect verdict(read_rows, [first, first]) == "3: batch A1 is reported twice for this period"
+  expect verdict(read_rows, [first, "250 mg,A2,2026-12-01,2026-12-10,1,0,0"])
     == "3: days_empty differs from line 2, for the same item and period"
   span = each("2026-12-10,2026-12-20", "2026-12-01,2026-12-11", "2026-12-03,2026-12-04")
-  expect problem_in([first, "250 mg,A2,{span},0,0,0"])
+  expect verdict(read_rows, [first, "250 mg,A2,{span},0,0,0"])
     == "3: the period overlaps that of line 2, for the same item"
-  expect problem_in([first, "250 mg,A1,2026-12-11,2026-12-20,0,0,0"]) == "accepted"
+  expect verdict(read_rows, [first, "250 mg,A1,2026-12-11,2026-12-20,0,0,0"]) == "accepted"
 }
 
 fn no_batch_in_date(line: Int, days: Int) -> Text {
@@ -84,26 +78,28 @@ test "periods with no batch in date are all listed, unless their item's periods 
     "250 mg,,2026-12-01,2026-12-31,30,0,0",
     "500 mg,,2026-12-01,2026-12-01,0,0,0",
   ]
-  expect problem_in(rows)
+  expect verdict(read_rows, rows)
     == [no_batch_in_date(2, 30), no_batch_in_date(3, 31), no_batch_in_date(4, 1)].join("; ")
-  expect problem_in([rows[0], rows[1], rows[2], "250 mg,,2026-12-31,2027-01-01,0,0,0"])
+  expect verdict(read_rows, [rows[0], rows[1], rows[2], "250 mg,,2026-12-31,2027-01-01,0,0,0"])
     == "5: the period overlaps that of line 3, for the same item; {no_batch_in_date(4, 1)}"
 }
 
 test "a bad row is listed before any period is judged" {
-  expect problem_in(["250 mg,,2026-11-01,2026-11-30,0,0,0", "500 mg,,2026-11-02,2026-11-01,0,0,0"])
-    == "3: the period ends before it begins"
+  expect verdict(read_rows, [
+    "250 mg,,2026-11-01,2026-11-30,0,0,0",
+    "500 mg,,2026-11-02,2026-11-01,0,0,0",
+  ]) == "3: the period ends before it begins"
 }
 
 test "another strength's stock doesn't excuse a period" {
-  expect problem_in([
+  expect verdict(read_rows, [
     "500 mg,A1,2026-12-01,2026-12-31,0,1 strip,1 strip",
     "250 mg,,2026-12-01,2026-12-31,0,0,0",
   ]) == no_batch_in_date(3, 31)
 }
 
 test "a total that's too large doesn't hide a period with no batch in date" {
-  expect problem_in([
+  expect verdict(read_rows, [
     "250 mg,,2026-10-01,2026-10-31,0,0,0",
     "250 mg,A1,2026-11-01,2026-11-30,0,{Int.max_value()} tablets,0",
     "250 mg,A1,2026-12-01,2026-12-31,0,1 tablet,0",
@@ -118,7 +114,7 @@ test "totals that are too large are refused" {
     "A2,2026-12-01,2026-12-10,0,0,1 tablet",
     "A1,2026-12-11,2026-12-20,0,1 tablet,0",
   )
-  expect problem_in([first, "250 mg,{second}"]) == "3: there are too many tablets to count"
+  expect verdict(read_rows, [first, "250 mg,{second}"]) == "3: there are too many tablets to count"
   expect problem_with("A1,2026-12-01,2026-12-10,0,0,{Int.max_value()} strips")
     == "2: left: there are too many tablets to count"
 }
@@ -128,7 +124,7 @@ test "a total that's too large is refused, even if the latest periods' isn't" {
     "250 mg,A1,2026-11-01,2026-11-30,0,{Int.max_value()} tablets,0",
     "250 mg,A1,2026-12-01,2026-12-31,0,1 tablet,0",
   ]
-  expect read_rows(rows, 1) fails BadSheet {
+  expect read_recent(rows, 1) fails BadSheet {
     file,
     problems: [Problem { line: 3, message: too_many }],
   }

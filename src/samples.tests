@@ -1,5 +1,8 @@
-// Inputs that several modules' tests share.
+// Inputs and helpers that several modules' tests share.
 import time { Date }
+import ./expiry { Lot }
+import ./packs { Tablets }
+import ./sheet { BadSheet }
 
 pub const items_header = "medicine,strength,tablets_per_carton\n"
 
@@ -21,3 +24,21 @@ pub const reports_header = "clinic,medicine,strength,batch,from,to,days_empty,us
 pub const shipments_header = "clinic,medicine,strength,batch,arrives,quantity\n"
 
 pub fn date(text: Str) -> Date { Date.parse(text) else panic("it's a date") }
+
+// Tests that count days number them from this date.
+pub fn day(number: Int) -> Date {
+  date("2027-01-07").plus_days(number) else panic("it's a date")
+}
+
+pub fn lot(tablets: Tablets, expires: Int, arrives: Int = 0) -> Lot {
+  Lot { batch: "A", expiry: day(expires), tablets, arrives: day(arrives) }
+}
+
+// Returns the line and message of each problem that reading the rows finds, or "accepted".
+pub fn verdict<T>(read: fn([Str]) -> T fails BadSheet, rows: [Str]) -> Text {
+  _ = read(rows) catch e {
+    return e.problems.map(problem => "{problem.line}: {problem.message}").join("; ")
+  }
+
+  "accepted"
+}

@@ -1,17 +1,9 @@
-import ./samples
+import ./samples { verdict }
 
 fn read_rows(rows: [Str]) -> Shipments {
   text = samples.shipments_header + rows.join("\n")
   known = Catalog.read(samples.items, samples.batches)
   Shipments.read(text, known, Calendar.read(samples.calendar))
-}
-
-fn problem_in(rows: [Str]) -> Text {
-  _ = read_rows(rows) catch e {
-    return e.problems.map(problem => "{problem.line}: {problem.message}").join("; ")
-  }
-
-  "accepted"
 }
 
 test "each shipment goes to its own clinic and strength, by its own batch's pack sizes" {
@@ -27,7 +19,7 @@ test "each shipment goes to its own clinic and strength, by its own batch's pack
     == ["A1 2027-01-02 210", "A2 2027-01-02 14", "A1 2027-01-03 0"]
 }
 
-fn problem_with(row: Str) -> Text { problem_in(["Hill,Amoxicillin,250 mg,{row}"]) }
+fn problem_with(row: Str) -> Text { verdict(read_rows, ["Hill,Amoxicillin,250 mg,{row}"]) }
 
 test problem_with {
   "A1,0000-01-01,1 strip"                    => "accepted"
@@ -44,7 +36,7 @@ test "a bad date or quantity is refused" {
 }
 
 test "unknown names and repeated rows are all listed" {
-  expect problem_in([
+  expect verdict(read_rows, [
     "Hil,Amoxicillin,250 mg,A1,2027-01-02,0",
     "Hill,Amoxicillin,250mg,A1,2027-01-02,0",
     "Hill,Amoxicillin,250 mg,A1,2027-01-02,0",

@@ -1,14 +1,7 @@
 import ./packs { Tablets }
+import ./samples { day, lot }
 
 const ten_a_day = Rate { tablets: 300, days: 30 }
-
-fn day(number: Int) -> Date {
-  Date { year: 2027, month: 1, day: 1 }.plus_days(number) else panic("it's a date")
-}
-
-fn lot(tablets: Tablets, expires: Int, arrives: Int = 0) -> Lot {
-  Lot { batch: "A", expiry: day(expires), tablets, arrives: day(arrives) }
-}
 
 // The count is on day 0. The order arrives on day 11, and has to cover days 11 to 50.
 fn supply(lots: [Lot], rate: Rate = ten_a_day, today: Int = 0, carton: PackSize = 100) -> Supply {

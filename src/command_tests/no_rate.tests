@@ -71,11 +71,11 @@ test "with no rate, shipments are waste only if none could be used on any day" w
       [
         row(
           "Amoxicillin 250 mg  2026-12-31        0    14          ?       ?      ?      ?       1000",
-          ["{no_rate}"],
+          [no_rate],
         ),
         row(
           "Amoxicillin 500 mg  2026-12-31        0    30          ?     0.0     30      ?        500",
-          ["{no_rate}", "likely waste of 30 tablets in batch TO-DEC20, expiry 2026-12-20"],
+          [no_rate, "likely waste of 30 tablets in batch TO-DEC20, expiry 2026-12-20"],
         ),
       ],
       has_sent: true,
@@ -94,7 +94,7 @@ test "with no rate, shipments are waste only if none could be used on any day" w
       [
         row(
           "Amoxicillin 250 mg  2026-12-31        0    14          ?     0.0     14      ?       1000",
-          ["{no_rate}", "likely waste of 14 tablets in batch TO-JAN20, expiry 2027-01-20"],
+          [no_rate, "likely waste of 14 tablets in batch TO-JAN20, expiry 2027-01-20"],
         ),
       ],
       has_sent: true,

@@ -32,7 +32,7 @@ test "a file of shipments with no rows still adds its column" with scenarios {
       [
         row(
           "Amoxicillin 250 mg  2026-11-30     1500     0     100.00     0.0      0      7       1000",
-          ["{runs_short}"],
+          [runs_short],
         ),
       ],
       has_sent: true,
@@ -183,13 +183,13 @@ test "a shipment that the latest period should list gets a note, and adds nothin
           [
             "likely waste of 34 tablets in batch TO-DEC20, expiry 2026-12-20",
             "likely waste of 36 tablets in batch TO-JAN20, expiry 2027-01-20",
-            "{uncounted}",
+            uncounted,
             "batch NEW was due on 2026-11-29, and is missing from the latest count",
           ],
         ),
         row(
           "Amoxicillin 500 mg  2026-11-30     1200     0      10.00     2.7      0      0        500",
-          ["{uncounted}"],
+          [uncounted],
         ),
       ],
       has_sent: true,
