@@ -27,9 +27,13 @@ const batches = samples.batches_header
   + "{amox_250},TO-JAN20,2027-01-20,14,,700\n"
   + "{amox_500},NEW,2028-06,8,,400\n"
   + "{amox_500},TO-DEC20,2026-12-20,10,,\n"
-  + "{zinc},A,2029-06-30,10,,100\n"
+  + "{zinc},A,2029-06-30,10,50,100\n"
   + "{zinc},B,2029-09-30,10,,100\n"
   + "{zinc},TO-DEC05,2026-12-05,10,,100\n"
+  + "{zinc},TO-JAN31,2027-01,14,30,280\n"
+
+// A report with nothing wrong, for tests that are about something else.
+pub const ten_a_day = "Hillside,{zinc},A,2026-12-01,2026-12-31,0,31 strips,2 cartons"
 
 pub fn write_rows(file: Str, header: Str, rows: [Text]) {
   write_file("in/{file}", header + rows.map(row => "{row}\n").join(""))

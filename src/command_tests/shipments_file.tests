@@ -4,9 +4,10 @@ import io
 import server/scenarios { CommandResult, main_host, write_file }
 import ../main { with_example }
 import ../samples
-import ./harness { printed_table, refused, row, run_plan, write_folder, write_shipments, zinc }
+import ./harness {
+  printed_table, refused, row, run_plan, ten_a_day, write_folder, write_shipments, zinc,
+}
 
-const ten_a_day = "Hillside,{zinc},A,2026-12-01,2026-12-31,0,31 strips,2 cartons"
 const three_cartons = samples.shipments_header + "Hillside,{zinc},A,2027-01-04,3 cartons\n"
 
 test "a file of shipments that's empty or can't be read isn't taken for none" with scenarios {

@@ -3,9 +3,7 @@ import csv
 import server/scenarios { write_file }
 import ../main { with_example }
 import ../samples
-import ./harness { refused, run_plan, write_folder, write_rows, zinc }
-
-const ten_a_day = "Hillside,{zinc},A,2026-12-01,2026-12-31,0,31 strips,2 cartons"
+import ./harness { refused, run_plan, ten_a_day, write_folder, write_rows, zinc }
 
 fn unclosed(file: Str, line: Int) -> Text { "{file}:{line}: a quote isn't closed on this line" }
 
