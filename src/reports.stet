@@ -5,7 +5,8 @@ import unicode
 import ./catalog { Batch, Catalog, Item }
 import ./deliveries { Calendar }
 import ./expiry { Lot }
-import ./packs { PackSizes, Tablets }
+import ./packs { Tablets }
+import ./quantity { too_many }
 import ./recent { PeriodCount }
 import ./sheet { BadRow, BadSheet, Name, Problem }
 import ./usage { Days, Period, Rate }
@@ -245,9 +246,15 @@ fn Row.blank_report(self, line: Int) -> Report {
   Report { line, first_day: @first_day, last_day: @last_day, period }
 }
 
-// The tablets in a written quantity, or none if it can't be converted.
-fn converted(quantity: Str, batch: Batch) -> Tablets? {
-  packs.to_tablets(packs.parse_counts(quantity), batch.sizes) catch _ { none }
+// The tablets in a written quantity, or none if it can't be converted. Only the claims use this, so
+// that they check `quantity.read` and don't rely on it.
+spec fn converted(written: Str, batch: Batch) -> Tablets? {
+  if packs.parse_counts(written) returns counts
+      and packs.to_tablets(counts, batch.sizes) returns tablets {
+    tablets
+  } else {
+    none
+  }
 }
 
 // Whether the row can be converted, and contradicts neither itself nor the period's earlier rows.
@@ -292,8 +299,8 @@ fn Report.add(edit self, row: Row, batch: Batch?) {
     fail BadRow { message: "a batch is needed, unless used and left are 0" }
   }
 
-  used = read_quantity("used", row.used, named.sizes)
-  left = read_quantity("left", row.left, named.sizes)
+  used = quantity.read("used", row.used, named.sizes)
+  left = quantity.read("left", row.left, named.sizes)
   if used > 0 and @period.days_empty == @period.days {
     fail BadRow { message: "some was used, but the shelf was empty on every day" }
   }
@@ -317,27 +324,12 @@ fn Report.add(edit self, row: Row, batch: Batch?) {
   }
 }
 
-const too_many = "there are too many tablets to count"
-
-fn is_nothing(quantity: Str) -> Bool {
+fn is_nothing(written: Str) -> Bool {
   claim result
-    == (packs.parse_counts(quantity) returns parts and every part in parts { part.number == 0 })
+    == (packs.parse_counts(written) returns parts and every part in parts { part.number == 0 })
 
-  counts = packs.parse_counts(quantity) catch _ { return false }
+  counts = packs.parse_counts(written) catch _ { return false }
   counts.all(count => count.number == 0)
-}
-
-pub fn read_quantity(column: Str, text: Str, sizes: PackSizes) -> Tablets {
-  packs.to_tablets(packs.parse_counts(text), sizes) catch e {
-    reason: Text = match e {
-      :malformed =>
-        "expected 0, or whole tablets, strips, bottles or cartons, as in 2 cartons + 3 strips"
-      :no_pack_size(unit) => "{catalog.batches_file} has no tablets_per_{unit.name} for this batch"
-      :too_large => too_many
-    }
-
-    fail BadRow { message: "{column}: {reason}" }
-  }
 }
 
 fn Report.is_in_date(self, lot: Lot) -> Bool { lot.expiry >= @first_day }

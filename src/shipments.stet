@@ -4,7 +4,7 @@ import time { Date }
 import ./catalog { Catalog, Item }
 import ./deliveries { Calendar }
 import ./expiry { Lot }
-import ./reports
+import ./quantity
 import ./sheet { BadRow, Name }
 
 pub const file = "shipments.csv"
@@ -64,7 +64,7 @@ fn Shipments.add(edit self, row: Row, catalog: Catalog, calendar: Calendar) {
   claim if calendar.clinic_name(row.clinic) returns own_clinic
       and catalog.item(row.medicine, row.strength) returns own_item
       and catalog.batch(own_item, row.batch) returns own_batch
-      and reports.read_quantity("quantity", row.quantity, own_batch.sizes) returns sent {
+      and quantity.read("quantity", row.quantity, own_batch.sizes) returns sent {
     added = Lot {
       batch: own_batch.name,
       expiry: own_batch.expiry,
@@ -94,7 +94,7 @@ fn Shipments.add(edit self, row: Row, catalog: Catalog, calendar: Calendar) {
   clinic = calendar.clinic_name(row.clinic)
   item = catalog.item(row.medicine, row.strength)
   batch = catalog.batch(item, row.batch)
-  tablets = reports.read_quantity("quantity", row.quantity, batch.sizes)
+  tablets = quantity.read("quantity", row.quantity, batch.sizes)
 
   edit own = @lots.get_or_insert((clinic, item), Map())
   if own.has((row.arrives, batch.name)) {
