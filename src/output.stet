@@ -1,11 +1,11 @@
 // Writes a plan as tables for people to read, or as CSV.
 import csv
 import printf
-import time { Date }
 import unicode { Align }
 import ./expiry { Lot, Outcome }
 import ./plan { ClinicPlan, ItemPlan, Plan }
-import ./reports { MissingLot, WeakPeriod }
+import ./reports { MissingLot, DaysEmptyWarning }
+import ./span { Span }
 import ./supply
 import ./usage { Rate }
 
@@ -83,11 +83,11 @@ fn daily_use(rate: Rate) -> Text {
 }
 
 fn notes(item: ItemPlan) -> List<Text> {
-  // Whatever was found weak in the reports gets its note, with or without a rate.
+  // Whatever was flagged in the reports gets its note, with or without a rate.
   claim if item.old_count_days is some(elapsed) { result.has(old_count_note(elapsed)) }
   claim every dropped in item.stock.missing_lots { result.has(missing_lot_note(dropped)) }
   claim every due in item.missing_shipments { result.has(missing_shipment_note(due)) }
-  claim every weak in item.stock.weak_periods { result.has(weak_period_note(weak)) }
+  claim every raised in item.stock.days_empty_warnings { result.has(days_empty_note(raised)) }
   claim every long in item.stock.long_periods { result.has(long_period_note(long)) }
 
   var found = List<Text>()
@@ -116,7 +116,7 @@ fn notes(item: ItemPlan) -> List<Text> {
   found
     + item.stock.missing_lots.map(missing => missing_lot_note(missing))
     + item.missing_shipments.map(lot => missing_shipment_note(lot))
-    + item.stock.weak_periods.map(period => weak_period_note(period))
+    + item.stock.days_empty_warnings.map(warning => days_empty_note(warning))
     + item.stock.long_periods.map(span => long_period_note(span))
 }
 
@@ -143,16 +143,16 @@ fn missing_shipment_note(lot: Lot) -> Text {
   "batch {lot.batch} was due on {lot.arrives}, and is missing from the latest count"
 }
 
-fn weak_period_note(period: WeakPeriod) -> Text {
-  span = "from {period.first_day} to {period.last_day}"
-  match period.weakness {
+fn days_empty_note(warning: DaysEmptyWarning) -> Text {
+  span = warning.span
+  match warning.cause {
     :doubtful => "no usable stock shows {span}, so check days_empty"
     :out_of_date(count) => "{span} no batch was in date for {days(count)}, so check days_empty"
   }
 }
 
-fn long_period_note(span: (Date, Date)) -> Text {
-  "the period from {span.0} to {span.1} is over a year long, so check its dates"
+fn long_period_note(span: Span) -> Text {
+  "the period {span} is over a year long, so check its dates"
 }
 
 fn days(count: Int) -> Text { count.with_noun("day", "days") }

@@ -9,6 +9,7 @@ import ./packs { Tablets }
 import ./quantity { too_many }
 import ./recent { PeriodCount }
 import ./sheet { BadRow, BadSheet, Name, Problem }
+import ./span { Span }
 import ./usage { Days, Period, Rate }
 
 pub const file = "reports.csv"
@@ -25,18 +26,20 @@ pub data Stock {
   lots: List<Lot>,
   on_hand: Tablets,
   rate: Rate?,
-  missing_lots: List<MissingLot>,    // These go by expiry, and then by name.
-  weak_periods: List<WeakPeriod>,    // The earliest comes first.
-  long_periods: List<(Date, Date)>,  // Each one's first and last days, earliest first.
+  missing_lots: List<MissingLot>,               // These go by expiry, and then by name.
+  days_empty_warnings: List<DaysEmptyWarning>,  // The earliest comes first.
+  long_periods: List<Span>,                     // The earliest comes first.
 }
 
 // Tablets that were on the shelf on the day `counted`, of a batch that the latest count leaves out.
 pub data MissingLot { lot: Lot, counted: Date }
 
 // A period whose days_empty is believed, and needs checking.
-pub data WeakPeriod { first_day: Date, last_day: Date, weakness: Weakness }
+pub data DaysEmptyWarning { span: Span, cause: Cause }
 
-pub type Weakness = doubtful | out_of_date(days: Int)
+pub type Cause =
+  | doubtful                // Nothing was used, and nothing that was in date is left.
+  | out_of_date(days: Int)  // It had no batch in date for this many days, which is over days_empty.
 
 pub spec fn Stock.adds_up(self) -> Bool { @on_hand == @lots.sum(lot => lot.tablets) }
 
@@ -54,6 +57,8 @@ data Row {
 }
 
 Row is csv.Csv { first_day as "from", last_day as "to" }
+
+fn Row.span(self) -> Span { Span { first_day: @first_day, last_day: @last_day } }
 
 // All of a clinic's rows for one item in one period. `line` is the first of them.
 type Report {
@@ -77,16 +82,18 @@ type Report {
     @expiries.is_empty()
   }
 
-type History = Map<(Date, Date), Report>
+fn Report.span(self) -> Span { Span { first_day: @first_day, last_day: @last_day } }
+
+type History = Map<Span, Report>
 
 type Ledger { histories: Map<(Text, Item), History> = Map() }
   claim every _, history in @histories { is_filed_by_period(history) }
 
 spec fn is_filed_by_period(history: History) -> Bool {
-  history.size > 0 and every span, report in history { span == (report.first_day, report.last_day) }
+  history.size > 0 and every span, report in history { span == report.span() }
 }
 
-spec fn Ledger.report(self, key: (Text, Item), span: (Date, Date)) -> Report? {
+spec fn Ledger.report(self, key: (Text, Item), span: Span) -> Report? {
   if @histories.get(key) is some(history) { history.get(span) } else { none }
 }
 
@@ -149,7 +156,7 @@ fn Ledger.stocks(self, recent_periods: PeriodCount?) -> List<Stock> {
       result.get(at) is some(stock)
         and (stock.clinic, stock.item) == entry.key
         and stock.has_rate_of(entry.value, recent_periods)
-        and stock.has_weak_periods_of(entry.value)
+        and stock.has_days_empty_warnings_of(entry.value)
         and stock.has_long_periods_of(entry.value)
         and stock.has_latest_count_of(entry.value)
         and stock.has_missing_lots_of(entry.value)
@@ -178,9 +185,8 @@ fn Ledger.add(edit self, row: Row, line: Int, catalog: Catalog, calendar: Calend
 
   // Nor for another period.
   claim every key: (Text, Item) {
-    every span: (Date, Date) {
-      span == (row.first_day, row.last_day)
-        or identical(@report(key, span), (old self).report(key, span))
+    every span: Span {
+      span == row.span() or identical(@report(key, span), (old self).report(key, span))
     }
   }
 
@@ -190,8 +196,8 @@ fn Ledger.add(edit self, row: Row, line: Int, catalog: Catalog, calendar: Calend
       and catalog.item(row.medicine, row.strength) returns own_item
       and row.batch_of(own_item, catalog) returns own_batch
       and row.blank_report(line) returns empty {
-    before = (old self).report((own_clinic, own_item), (row.first_day, row.last_day)) else empty
-    after = @report((own_clinic, own_item), (row.first_day, row.last_day))
+    before = (old self).report((own_clinic, own_item), row.span()) else empty
+    after = @report((own_clinic, own_item), row.span())
     succeeds == before.can_take(row, own_batch)
       and (fails or (after is some(report) and report.is_sum_of(before, row, own_batch)))
   } else {
@@ -204,7 +210,7 @@ fn Ledger.add(edit self, row: Row, line: Int, catalog: Catalog, calendar: Calend
   blank = row.blank_report(line)
 
   edit history = @histories.get_or_insert((clinic, item), Map())
-  history.get_or_insert((row.first_day, row.last_day), blank).add(row, batch)
+  history.get_or_insert(row.span(), blank).add(row, batch)
 }
 
 spec fn Row.is_about(self, clinic: Text, item: Item) -> Bool {
@@ -391,21 +397,21 @@ spec fn Report.outlasts_its_batches(self) -> Bool {
     and every day in @expiries { day.day_number() - @first_day.day_number() + 1 < in_stock }
 }
 
-spec fn Report.is_weak(self) -> Bool { @shows_no_stock() or @outlasts_its_batches() }
+spec fn Report.needs_warning(self) -> Bool { @shows_no_stock() or @outlasts_its_batches() }
 
-spec fn WeakPeriod.describes(self, report: Report) -> Bool {
-  (@first_day, @last_day) == (report.first_day, report.last_day) and match @weakness {
+spec fn DaysEmptyWarning.describes(self, report: Report) -> Bool {
+  @span == report.span() and match @cause {
     :doubtful => report.shows_no_stock()
     :out_of_date(days) => not report.shows_no_stock() and report.is_out_of_date_for(days)
   }
 }
 
-fn Report.weak_period(self) -> WeakPeriod? {
-  claim (result is not none) == @is_weak()
-  claim if result is some(weak) { weak.describes(self) }
+fn Report.days_empty_warning(self) -> DaysEmptyWarning? {
+  claim (result is not none) == @needs_warning()
+  claim if result is some(warning) { warning.describes(self) }
 
   days = @days_out_of_date()
-  weakness: Weakness = if @is_doubtful() {
+  cause: Cause = if @is_doubtful() {
     :doubtful
   } else if days > @period.days_empty {
     :out_of_date(days)
@@ -413,7 +419,7 @@ fn Report.weak_period(self) -> WeakPeriod? {
     return none
   }
 
-  WeakPeriod { first_day: @first_day, last_day: @last_day, weakness }
+  DaysEmptyWarning { span: @span(), cause }
 }
 
 // The days that a period should count for in the rate of use. If it had no batch in date and used
@@ -480,13 +486,13 @@ spec fn Stock.has_overall_rate_of(self, history: History) -> Bool {
   found.days == days and found.tablets == history.values().sum(report => report.period.used)
 }
 
-// A weak period never passes in silence, and no other is questioned.
-spec fn Stock.has_weak_periods_of(self, history: History) -> Bool {
+// A days_empty that needs checking never passes in silence, and no other is questioned.
+spec fn Stock.has_days_empty_warnings_of(self, history: History) -> Bool {
   (every report in history.values() {
-    not report.is_weak() or any weak in @weak_periods { weak.describes(report) }
+    not report.needs_warning() or any warning in @days_empty_warnings { warning.describes(report) }
   })
-    and every weak in @weak_periods {
-      any report in history.values() { report.is_weak() and weak.describes(report) }
+    and every warning in @days_empty_warnings {
+      any report in history.values() { report.needs_warning() and warning.describes(report) }
     }
 }
 
@@ -494,12 +500,10 @@ spec fn Stock.has_weak_periods_of(self, history: History) -> Bool {
 spec fn Stock.has_long_periods_of(self, history: History) -> Bool {
   opaque
   (every report in history.values() {
-    report.period.days <= 366 or @long_periods.has((report.first_day, report.last_day))
+    report.period.days <= 366 or @long_periods.has(report.span())
   })
     and every span in @long_periods {
-      any report in history.values() {
-        report.period.days > 366 and span == (report.first_day, report.last_day)
-      }
+      any report in history.values() { report.period.days > 366 and span == report.span() }
     }
 }
 
@@ -562,7 +566,7 @@ fn summarize(clinic: Str, item: Item, history: History, recent_periods: PeriodCo
   claim if fails BadSheet(bad) { not bad.problems.is_empty() }
   claim if succeeds { result.clinic == clinic and result.item == item }
   claim if succeeds { result.has_rate_of(history, recent_periods) }
-  claim if succeeds { result.has_weak_periods_of(history) }
+  claim if succeeds { result.has_days_empty_warnings_of(history) }
   claim if succeeds { result.has_long_periods_of(history) }
   claim if succeeds { result.has_latest_count_of(history) }
   claim if succeeds { result.has_missing_lots_of(history) }
@@ -614,9 +618,9 @@ fn summarize(clinic: Str, item: Item, history: History, recent_periods: PeriodCo
     on_hand: latest.on_hand,
     rate: if recent_periods is some(count) { recent.estimate(periods, count) } else { overall },
     missing_lots: if reports is [.., previous, _] { missing_lots(previous, latest) } else { [] },
-    weak_periods: reports.filter_map(report => report.weak_period()),
+    days_empty_warnings: reports.filter_map(report => report.days_empty_warning()),
     long_periods: reports
       .filter(report => report.period.days > max_period_days)
-      .map(report => (report.first_day, report.last_day)),
+      .map(report => report.span()),
   }
 }
