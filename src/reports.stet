@@ -1,16 +1,15 @@
 // Reads the clinics' reports, and sums them up for each clinic and item.
-import csv
 import time { Date }
-import unicode
-import ./catalog { Batch, Catalog, Item }
+import ./catalog { Catalog, Item }
 import ./deliveries { Calendar }
 import ./expiry { Lot }
 import ./packs { Tablets }
+import ./period_report { Report, Row }
 import ./quantity { too_many }
 import ./recent { PeriodCount }
-import ./sheet { BadRow, BadSheet, Name, Problem }
+import ./sheet { BadRow, BadSheet, Problem }
 import ./span { Span }
-import ./usage { Days, Period, Rate }
+import ./usage { Rate }
 
 pub const file = "reports.csv"
 
@@ -42,47 +41,6 @@ pub type Cause =
   | out_of_date(days: Int)  // It had no batch in date for this many days, which is over days_empty.
 
 pub spec fn Stock.adds_up(self) -> Bool { @on_hand == @lots.sum(lot => lot.tablets) }
-
-// One batch in one period.
-data Row {
-  clinic: Name,
-  medicine: Name,
-  strength: Name,
-  batch: Text?,
-  first_day: Date,
-  last_day: Date,
-  days_empty: Days,
-  used: Text,
-  left: Text,
-}
-
-Row is csv.Csv { first_day as "from", last_day as "to" }
-
-fn Row.span(self) -> Span { Span { first_day: @first_day, last_day: @last_day } }
-
-// All of a clinic's rows for one item in one period. `line` is the first of them.
-type Report {
-  line: Int,
-  first_day: Date,
-  last_day: Date,
-  period: Period,
-  on_hand: Tablets = 0,
-  lots: Map<Text, Lot> = Map(),
-  expiries: ProofOnly<List<Date>> = proof_only([]),  // Those of the batches that were used or left.
-  last_expiry: Date? = none,                         // The latest of them.
-}
-  claim @first_day <= @last_day
-  claim @period.days == @last_day.day_number() - @first_day.day_number() + 1
-  claim @period.used == 0 or @period.days_empty < @period.days
-  claim every name, lot in @lots { lot.batch == name }
-  claim @on_hand == @lots.values().sum(lot => lot.tablets)
-  claim if @last_expiry is some(last) {
-    @expiries.has(last) and every day in @expiries { day <= last }
-  } else {
-    @expiries.is_empty()
-  }
-
-fn Report.span(self) -> Span { Span { first_day: @first_day, last_day: @last_day } }
 
 type History = Map<Span, Report>
 
@@ -213,219 +171,98 @@ fn Ledger.add(edit self, row: Row, line: Int, catalog: Catalog, calendar: Calend
   history.get_or_insert(row.span(), blank).add(row, batch)
 }
 
-spec fn Row.is_about(self, clinic: Text, item: Item) -> Bool {
-  unicode.name_key(clinic) == unicode.name_key(@clinic) and item.is_named(@medicine, @strength)
-}
-
-fn Row.batch_of(self, item: Item, catalog: Catalog) -> Batch? {
-  claim if @batch is some(name) {
-    if catalog.batch(item, name) returns batch { succeeds and result == batch } else { fails }
-  } else {
-    succeeds and result is none
-  }
-
-  catalog.batch(item, try @batch)
-}
-
-spec fn Row.has_possible_period(self) -> Bool {
-  @first_day <= @last_day and @days_empty <= @last_day.day_number() - @first_day.day_number() + 1
-}
-
-// Returns a report for the row's period, with no batches in it yet.
-fn Row.blank_report(self, line: Int) -> Report {
-  claim succeeds == @has_possible_period()
-  claim if succeeds {
-    (result.line, result.first_day, result.last_day) == (line, @first_day, @last_day)
-      and result.period.days_empty == @days_empty
-      and result.period.used == 0
-      and result.lots.is_empty()
-      and result.expiries.is_empty()
-  }
-
-  if @first_day > @last_day { fail BadRow { message: "the period ends before it begins" } }
-  days = time.days_between(@first_day, @last_day) + 1
-  if @days_empty > days {
-    fail BadRow { message: "days_empty is more than the period's {days.with_noun("day", "days")}" }
-  }
-
-  period = Period { days, days_empty: @days_empty, used: 0 }
-  Report { line, first_day: @first_day, last_day: @last_day, period }
-}
-
-// The tablets in a written quantity, or none if it can't be converted. Only the claims use this, so
-// that they check `quantity.read` and don't rely on it.
-spec fn converted(written: Str, batch: Batch) -> Tablets? {
-  if packs.parse_counts(written) returns counts
-      and packs.to_tablets(counts, batch.sizes) returns tablets {
-    tablets
-  } else {
-    none
-  }
-}
-
-// Whether the row can be converted, and contradicts neither itself nor the period's earlier rows.
-spec fn Report.can_take(self, row: Row, batch: Batch?) -> Bool {
-  if row.days_empty != @period.days_empty { return false }
-  some(named) = batch else return is_nothing(row.used) and is_nothing(row.left)
-  converted(row.used, named) is some(used)
-    and converted(row.left, named) is some(left)
-    and (used == 0 or row.days_empty < @period.days)
-    and not @lots.has(named.name)
-    and @period.used + used <= Int.max_value()
-    and @on_hand + left <= Int.max_value()
-}
-
-// Whether this has all the tablets of `before`, and the row's, and no others.
-spec fn Report.is_sum_of(self, before: Report, row: Row, batch: Batch?) -> Bool {
-  some(named) = batch else return identical(self, before)
-  converted(row.used, named) is some(used)
-    and converted(row.left, named) is some(left)
-    and @period.used == before.period.used + used
-    and @on_hand == before.on_hand + left
-    and @lots.get(named.name)
-      == Lot { batch: named.name, expiry: named.expiry, tablets: left, arrives: @last_day }
-    and @expiries == before.expiries + if used + left > 0 { [named.expiry] } else { [] }
-    and (@line, @first_day, @last_day) == (before.line, before.first_day, before.last_day)
-    and @period.days_empty == before.period.days_empty
-    and every other: Text {
-      other == named.name or @lots.get(other) == before.lots.get(other)
-    }
-}
-
-fn Report.add(edit self, row: Row, batch: Batch?) {
-  claim succeeds == (old self).can_take(row, batch)
-  claim if succeeds { @is_sum_of(old self, row, batch) }
-
-  if row.days_empty != @period.days_empty {
-    fail BadRow { message: "days_empty differs from line {@line}, for the same item and period" }
-  }
-
-  some(named) = batch else {
-    if is_nothing(row.used) and is_nothing(row.left) { return }
-    fail BadRow { message: "a batch is needed, unless used and left are 0" }
-  }
-
-  used = quantity.read("used", row.used, named.sizes)
-  left = quantity.read("left", row.left, named.sizes)
-  if used > 0 and @period.days_empty == @period.days {
-    fail BadRow { message: "some was used, but the shelf was empty on every day" }
-  }
-
-  if @lots.has(named.name) {
-    fail BadRow { message: "batch {named.name} is reported twice for this period" }
-  }
-
-  @period.used = @period.used.checked_add(used) else fail BadRow { message: too_many }
-  @on_hand = @on_hand.checked_add(left) else fail BadRow { message: too_many }
-  @lots[named.name] = Lot {
-    batch: named.name,
-    expiry: named.expiry,
-    tablets: left,
-    arrives: @last_day,
-  }
-
-  if used > 0 or left > 0 {
-    @expiries = proof_only(@expiries + [named.expiry])
-    @last_expiry = max(named.expiry, @last_expiry else named.expiry)
-  }
-}
-
-fn is_nothing(written: Str) -> Bool {
-  claim result
-    == (packs.parse_counts(written) returns parts and every part in parts { part.number == 0 })
-
-  counts = packs.parse_counts(written) catch _ { return false }
-  counts.all(count => count.number == 0)
-}
-
-fn Report.is_in_date(self, lot: Lot) -> Bool { lot.expiry >= @first_day }
+fn is_in_date(report: Report, lot: Lot) -> Bool { lot.expiry >= report.first_day }
 
 // Whether days_empty says that there was stock to give out, and none of the rows shows any.
-spec fn Report.shows_no_stock(self) -> Bool {
-  @period.used == 0
-    and @period.days_empty < @period.days
-    and every _, lot in @lots { lot.expiry < @first_day or lot.tablets == 0 }
+spec fn shows_no_stock(report: Report) -> Bool {
+  report.period.used == 0
+    and report.period.days_empty < report.period.days
+    and every _, lot in report.lots { lot.expiry < report.first_day or lot.tablets == 0 }
 }
 
 // Whether it lists no batch in date, and used nothing.
-spec fn Report.had_nothing(self) -> Bool {
-  @period.used == 0 and every _, lot in @lots { lot.expiry < @first_day }
+spec fn had_nothing(report: Report) -> Bool {
+  report.period.used == 0 and every _, lot in report.lots { lot.expiry < report.first_day }
 }
 
-spec fn Report.contradicts_itself(self) -> Bool {
-  @had_nothing() and @period.days_empty < @period.days
+spec fn contradicts_itself(report: Report) -> Bool {
+  had_nothing(report) and report.period.days_empty < report.period.days
 }
 
-fn Report.is_doubtful(self) -> Bool {
-  claim result == @shows_no_stock()
+fn is_doubtful(report: Report) -> Bool {
+  claim result == shows_no_stock(report)
 
-  @period.used == 0
-    and not @lots.any((_, lot) => @is_in_date(lot) and lot.tablets > 0)
-    and @period.days_empty < @period.days
+  report.period.used == 0
+    and not report.lots.any((_, lot) => is_in_date(report, lot) and lot.tablets > 0)
+    and report.period.days_empty < report.period.days
 }
 
 // A batch that was in date may have been lost or transferred, so only a doubtful period that lists
 // none is sure to be wrong.
-fn Report.problem(self) -> Problem? {
-  claim (result is not none) == @contradicts_itself()
+fn contradiction(report: Report) -> Problem? {
+  claim (result is not none) == contradicts_itself(report)
 
-  if not @is_doubtful() or @lots.any((_, lot) => @is_in_date(lot)) { return none }
-  message = "no batch was in date in this period, so days_empty must be {@period.days}"
-  Problem { line: @line, message }
+  if not is_doubtful(report) or report.lots.any((_, lot) => is_in_date(report, lot)) { return none }
+  message = "no batch was in date in this period, so days_empty must be {report.period.days}"
+  Problem { line: report.line, message }
 }
 
 // Whether the period's last `days` days, and no others, come after the expiry of all that it used
 // or left.
-spec fn Report.is_out_of_date_for(self, days: Int) -> Bool {
-  last_good_day = @last_day.day_number() - days
-  0 <= days <= @period.days
-    and (days == 0 or every day in @expiries { day.day_number() <= last_good_day })
-    and (days == @period.days or any day in @expiries { day.day_number() >= last_good_day })
+spec fn is_out_of_date_for(report: Report, days: Int) -> Bool {
+  last_good_day = report.last_day.day_number() - days
+  0 <= days <= report.period.days
+    and (days == 0 or every day in report.expiries { day.day_number() <= last_good_day })
+    and (days == report.period.days
+      or any day in report.expiries { day.day_number() >= last_good_day })
 }
 
-fn Report.days_out_of_date(self) -> Int {
-  claim @is_out_of_date_for(result)
+fn days_out_of_date(report: Report) -> Int {
+  claim is_out_of_date_for(report, result)
 
-  last_expiry = @last_expiry else return @period.days
-  time.days_between(last_expiry, @last_day).clamp(0, @period.days)
+  last_expiry = report.last_expiry else return report.period.days
+  time.days_between(last_expiry, report.last_day).clamp(0, report.period.days)
 }
 
 // Whether it claims more days in stock than it had a batch in date. A row of zeros shows no batch.
-spec fn Report.outlasts_its_batches(self) -> Bool {
-  in_stock = @period.days - @period.days_empty
-  in_stock > 0
-    and every day in @expiries { day.day_number() - @first_day.day_number() + 1 < in_stock }
-}
-
-spec fn Report.needs_warning(self) -> Bool { @shows_no_stock() or @outlasts_its_batches() }
-
-spec fn DaysEmptyWarning.describes(self, report: Report) -> Bool {
-  @span == report.span() and match @cause {
-    :doubtful => report.shows_no_stock()
-    :out_of_date(days) => not report.shows_no_stock() and report.is_out_of_date_for(days)
+spec fn outlasts_its_batches(report: Report) -> Bool {
+  in_stock = report.period.days - report.period.days_empty
+  in_stock > 0 and every day in report.expiries {
+    day.day_number() - report.first_day.day_number() + 1 < in_stock
   }
 }
 
-fn Report.days_empty_warning(self) -> DaysEmptyWarning? {
-  claim (result is not none) == @needs_warning()
-  claim if result is some(warning) { warning.describes(self) }
+spec fn needs_warning(report: Report) -> Bool {
+  shows_no_stock(report) or outlasts_its_batches(report)
+}
 
-  days = @days_out_of_date()
-  cause: Cause = if @is_doubtful() {
+spec fn DaysEmptyWarning.describes(self, report: Report) -> Bool {
+  @span == report.span() and match @cause {
+    :doubtful => shows_no_stock(report)
+    :out_of_date(days) => not shows_no_stock(report) and is_out_of_date_for(report, days)
+  }
+}
+
+fn days_empty_warning(report: Report) -> DaysEmptyWarning? {
+  claim (result is not none) == needs_warning(report)
+  claim if result is some(warning) { warning.describes(report) }
+
+  days = days_out_of_date(report)
+  cause: Cause = if is_doubtful(report) {
     :doubtful
-  } else if days > @period.days_empty {
+  } else if days > report.period.days_empty {
     :out_of_date(days)
   } else {
     return none
   }
 
-  DaysEmptyWarning { span: @span(), cause }
+  DaysEmptyWarning { span: report.span(), cause }
 }
 
 // The days that a period should count for in the rate of use. If it had no batch in date and used
 // nothing, there are none, whatever its days_empty says.
-spec fn Report.days_to_count(self) -> Int {
-  if @had_nothing() { 0 } else { @period.days - @period.days_empty }
+spec fn days_to_count(report: Report) -> Int {
+  if had_nothing(report) { 0 } else { report.period.days - report.period.days_empty }
 }
 
 spec fn are_apart(a: Report, b: Report) -> Bool {
@@ -469,7 +306,7 @@ fn in_order(history: History) -> List<Report> {
 spec fn is_consistent(history: History) -> Bool {
   has_no_overlap(history.values())
     and history.values().sum(report => report.period.used) <= Int.max_value()
-    and every report in history.values() { not report.contradicts_itself() }
+    and every report in history.values() { not contradicts_itself(report) }
 }
 
 spec fn Stock.has_rate_of(self, history: History, recent_periods: PeriodCount?) -> Bool {
@@ -481,7 +318,7 @@ spec fn Stock.has_rate_of(self, history: History, recent_periods: PeriodCount?) 
 
 // A period with nothing to give out never lowers the rate, and all the others count in full.
 spec fn Stock.has_overall_rate_of(self, history: History) -> Bool {
-  days = history.values().sum(report => report.days_to_count())
+  days = history.values().sum(report => days_to_count(report))
   some(found) = @rate else return days == 0
   found.days == days and found.tablets == history.values().sum(report => report.period.used)
 }
@@ -489,10 +326,10 @@ spec fn Stock.has_overall_rate_of(self, history: History) -> Bool {
 // A days_empty that needs checking never passes in silence, and no other is questioned.
 spec fn Stock.has_days_empty_warnings_of(self, history: History) -> Bool {
   (every report in history.values() {
-    not report.needs_warning() or any warning in @days_empty_warnings { warning.describes(report) }
+    not needs_warning(report) or any warning in @days_empty_warnings { warning.describes(report) }
   })
     and every warning in @days_empty_warnings {
-      any report in history.values() { report.needs_warning() and warning.describes(report) }
+      any report in history.values() { needs_warning(report) and warning.describes(report) }
     }
 }
 
@@ -519,19 +356,21 @@ spec fn Stock.has_latest_count_of(self, history: History) -> Bool {
 }
 
 // Whether this has no row for a lot whose tablets would still be in date after its count.
-spec fn Report.drops(self, lot: Lot) -> Bool {
-  lot.tablets > 0 and lot.expiry > @last_day and every _, own in @lots { own.batch != lot.batch }
+spec fn drops(report: Report, lot: Lot) -> Bool {
+  lot.tablets > 0
+    and lot.expiry > report.last_day
+    and every _, own in report.lots { own.batch != lot.batch }
 }
 
 // Whether these are all the lots that `latest` drops from `previous`, and no others.
 spec fn are_dropped(missing: [MissingLot], previous: Report, latest: Report) -> Bool {
   (every lot in previous.lots.values() {
-    not latest.drops(lot) or any found in missing { found.lot == lot }
+    not drops(latest, lot) or any found in missing { found.lot == lot }
   })
     and every found in missing {
       found.counted == previous.last_day
         and previous.lots.values().has(found.lot)
-        and latest.drops(found.lot)
+        and drops(latest, found.lot)
     }
 }
 
@@ -573,7 +412,7 @@ fn summarize(clinic: Str, item: Item, history: History, recent_periods: PeriodCo
 
   reports = in_order(history)
   latest = reports.last() else panic("a history begins with a report")
-  var problems = reports.filter_map(report => report.problem())
+  var problems = reports.filter_map(report => contradiction(report))
   periods = reports.map(report => report.period)
 
   // A total that's too large is refused, whichever periods give the rate.
@@ -585,17 +424,17 @@ fn summarize(clinic: Str, item: Item, history: History, recent_periods: PeriodCo
   if not problems.is_empty() { fail BadSheet { file, problems } }
 
   // With no problems, each period counts for just the days that `estimate` gave it.
-  prove every report in reports { report.problem() is none }
+  prove every report in reports { contradiction(report) is none }
   prove every report in reports {
-    report.days_to_count() == report.period.days - report.period.days_empty
+    days_to_count(report) == report.period.days - report.period.days_empty
   }
 
   proof sum_same(
     reports,
-    report => report.days_to_count(),
+    report => days_to_count(report),
     report => report.period.days - report.period.days_empty,
   )
-  proof permutation_sum(reports, history.values(), report => report.days_to_count())
+  proof permutation_sum(reports, history.values(), report => days_to_count(report))
   proof permutation_sum(reports, history.values(), report => report.period.used)
 
   // Only the last two of the sorted reports can be the last two periods.
@@ -618,7 +457,7 @@ fn summarize(clinic: Str, item: Item, history: History, recent_periods: PeriodCo
     on_hand: latest.on_hand,
     rate: if recent_periods is some(count) { recent.estimate(periods, count) } else { overall },
     missing_lots: if reports is [.., previous, _] { missing_lots(previous, latest) } else { [] },
-    days_empty_warnings: reports.filter_map(report => report.days_empty_warning()),
+    days_empty_warnings: reports.filter_map(report => days_empty_warning(report)),
     long_periods: reports
       .filter(report => report.period.days > max_period_days)
       .map(report => report.span()),
