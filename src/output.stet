@@ -3,8 +3,8 @@ import csv
 import printf
 import unicode { Align }
 import ./expiry { Lot, Outcome }
+import ./period_checks { DaysEmptyWarning, MissingLot }
 import ./plan { ClinicPlan, ItemPlan, Plan }
-import ./reports { MissingLot, DaysEmptyWarning }
 import ./span { Span }
 import ./supply
 import ./usage { Rate }

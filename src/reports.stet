@@ -4,6 +4,7 @@ import ./catalog { Catalog, Item }
 import ./deliveries { Calendar }
 import ./expiry { Lot }
 import ./packs { Tablets }
+import ./period_checks { DaysEmptyWarning, MissingLot }
 import ./period_report { Report, Row }
 import ./quantity { too_many }
 import ./recent { PeriodCount }
@@ -12,9 +13,6 @@ import ./span { Span }
 import ./usage { Rate }
 
 pub const file = "reports.csv"
-
-// A period that's longer than this gets a note.
-const max_period_days = 366
 
 // What a clinic's reports say about one item. The lots are those of its latest period.
 pub data Stock {
@@ -29,16 +27,6 @@ pub data Stock {
   days_empty_warnings: List<DaysEmptyWarning>,  // The earliest comes first.
   long_periods: List<Span>,                     // The earliest comes first.
 }
-
-// Tablets that were on the shelf on the day `counted`, of a batch that the latest count leaves out.
-pub data MissingLot { lot: Lot, counted: Date }
-
-// A period whose days_empty is believed, and needs checking.
-pub data DaysEmptyWarning { span: Span, cause: Cause }
-
-pub type Cause =
-  | doubtful                // Nothing was used, and nothing that was in date is left.
-  | out_of_date(days: Int)  // It had no batch in date for this many days, which is over days_empty.
 
 pub spec fn Stock.adds_up(self) -> Bool { @on_hand == @lots.sum(lot => lot.tablets) }
 
@@ -171,98 +159,10 @@ fn Ledger.add(edit self, row: Row, line: Int, catalog: Catalog, calendar: Calend
   history.get_or_insert(row.span(), blank).add(row, batch)
 }
 
-fn is_in_date(report: Report, lot: Lot) -> Bool { lot.expiry >= report.first_day }
-
-// Whether days_empty says that there was stock to give out, and none of the rows shows any.
-spec fn shows_no_stock(report: Report) -> Bool {
-  report.period.used == 0
-    and report.period.days_empty < report.period.days
-    and every _, lot in report.lots { lot.expiry < report.first_day or lot.tablets == 0 }
-}
-
-// Whether it lists no batch in date, and used nothing.
-spec fn had_nothing(report: Report) -> Bool {
-  report.period.used == 0 and every _, lot in report.lots { lot.expiry < report.first_day }
-}
-
-spec fn contradicts_itself(report: Report) -> Bool {
-  had_nothing(report) and report.period.days_empty < report.period.days
-}
-
-fn is_doubtful(report: Report) -> Bool {
-  claim result == shows_no_stock(report)
-
-  report.period.used == 0
-    and not report.lots.any((_, lot) => is_in_date(report, lot) and lot.tablets > 0)
-    and report.period.days_empty < report.period.days
-}
-
-// A batch that was in date may have been lost or transferred, so only a doubtful period that lists
-// none is sure to be wrong.
-fn contradiction(report: Report) -> Problem? {
-  claim (result is not none) == contradicts_itself(report)
-
-  if not is_doubtful(report) or report.lots.any((_, lot) => is_in_date(report, lot)) { return none }
-  message = "no batch was in date in this period, so days_empty must be {report.period.days}"
-  Problem { line: report.line, message }
-}
-
-// Whether the period's last `days` days, and no others, come after the expiry of all that it used
-// or left.
-spec fn is_out_of_date_for(report: Report, days: Int) -> Bool {
-  last_good_day = report.last_day.day_number() - days
-  0 <= days <= report.period.days
-    and (days == 0 or every day in report.expiries { day.day_number() <= last_good_day })
-    and (days == report.period.days
-      or any day in report.expiries { day.day_number() >= last_good_day })
-}
-
-fn days_out_of_date(report: Report) -> Int {
-  claim is_out_of_date_for(report, result)
-
-  last_expiry = report.last_expiry else return report.period.days
-  time.days_between(last_expiry, report.last_day).clamp(0, report.period.days)
-}
-
-// Whether it claims more days in stock than it had a batch in date. A row of zeros shows no batch.
-spec fn outlasts_its_batches(report: Report) -> Bool {
-  in_stock = report.period.days - report.period.days_empty
-  in_stock > 0 and every day in report.expiries {
-    day.day_number() - report.first_day.day_number() + 1 < in_stock
-  }
-}
-
-spec fn needs_warning(report: Report) -> Bool {
-  shows_no_stock(report) or outlasts_its_batches(report)
-}
-
-spec fn DaysEmptyWarning.describes(self, report: Report) -> Bool {
-  @span == report.span() and match @cause {
-    :doubtful => shows_no_stock(report)
-    :out_of_date(days) => not shows_no_stock(report) and is_out_of_date_for(report, days)
-  }
-}
-
-fn days_empty_warning(report: Report) -> DaysEmptyWarning? {
-  claim (result is not none) == needs_warning(report)
-  claim if result is some(warning) { warning.describes(report) }
-
-  days = days_out_of_date(report)
-  cause: Cause = if is_doubtful(report) {
-    :doubtful
-  } else if days > report.period.days_empty {
-    :out_of_date(days)
-  } else {
-    return none
-  }
-
-  DaysEmptyWarning { span: report.span(), cause }
-}
-
 // The days that a period should count for in the rate of use. If it had no batch in date and used
 // nothing, there are none, whatever its days_empty says.
 spec fn days_to_count(report: Report) -> Int {
-  if had_nothing(report) { 0 } else { report.period.days - report.period.days_empty }
+  if period_checks.had_nothing(report) { 0 } else { report.period.days - report.period.days_empty }
 }
 
 spec fn are_apart(a: Report, b: Report) -> Bool {
@@ -306,7 +206,7 @@ fn in_order(history: History) -> List<Report> {
 spec fn is_consistent(history: History) -> Bool {
   has_no_overlap(history.values())
     and history.values().sum(report => report.period.used) <= Int.max_value()
-    and every report in history.values() { not contradicts_itself(report) }
+    and every report in history.values() { not period_checks.contradicts_itself(report) }
 }
 
 spec fn Stock.has_rate_of(self, history: History, recent_periods: PeriodCount?) -> Bool {
@@ -326,10 +226,13 @@ spec fn Stock.has_overall_rate_of(self, history: History) -> Bool {
 // A days_empty that needs checking never passes in silence, and no other is questioned.
 spec fn Stock.has_days_empty_warnings_of(self, history: History) -> Bool {
   (every report in history.values() {
-    not needs_warning(report) or any warning in @days_empty_warnings { warning.describes(report) }
+    not period_checks.needs_warning(report)
+      or any warning in @days_empty_warnings { warning.describes(report) }
   })
     and every warning in @days_empty_warnings {
-      any report in history.values() { needs_warning(report) and warning.describes(report) }
+      any report in history.values() {
+        period_checks.needs_warning(report) and warning.describes(report)
+      }
     }
 }
 
@@ -355,36 +258,6 @@ spec fn Stock.has_latest_count_of(self, history: History) -> Bool {
     }
 }
 
-// Whether this has no row for a lot whose tablets would still be in date after its count.
-spec fn drops(report: Report, lot: Lot) -> Bool {
-  lot.tablets > 0
-    and lot.expiry > report.last_day
-    and every _, own in report.lots { own.batch != lot.batch }
-}
-
-// Whether these are all the lots that `latest` drops from `previous`, and no others.
-spec fn are_dropped(missing: [MissingLot], previous: Report, latest: Report) -> Bool {
-  (every lot in previous.lots.values() {
-    not drops(latest, lot) or any found in missing { found.lot == lot }
-  })
-    and every found in missing {
-      found.counted == previous.last_day
-        and previous.lots.values().has(found.lot)
-        and drops(latest, found.lot)
-    }
-}
-
-fn missing_lots(previous: Report, latest: Report) -> List<MissingLot> {
-  claim are_dropped(result, previous, latest)
-
-  previous.lots.values()
-    .filter(
-      lot => lot.tablets > 0 and lot.expiry > latest.last_day and not latest.lots.has(lot.batch)
-    )
-    .sorted_by(lot => (lot.expiry, lot.batch))
-    .map(lot => MissingLot { lot, counted: previous.last_day })
-}
-
 spec fn are_last_two(previous: Report, latest: Report, history: History) -> Bool {
   previous.last_day < latest.last_day and every other in history.values() {
     other.last_day <= previous.last_day or other.last_day == latest.last_day
@@ -395,7 +268,8 @@ spec fn are_last_two(previous: Report, latest: Report, history: History) -> Bool
 spec fn Stock.has_missing_lots_of(self, history: History) -> Bool {
   (history.size > 1 or @missing_lots.is_empty()) and every previous in history.values() {
     every latest in history.values() {
-      not are_last_two(previous, latest, history) or are_dropped(@missing_lots, previous, latest)
+      not are_last_two(previous, latest, history)
+        or period_checks.are_dropped(@missing_lots, previous, latest)
     }
   }
 }
@@ -412,7 +286,7 @@ fn summarize(clinic: Str, item: Item, history: History, recent_periods: PeriodCo
 
   reports = in_order(history)
   latest = reports.last() else panic("a history begins with a report")
-  var problems = reports.filter_map(report => contradiction(report))
+  var problems = reports.filter_map(report => period_checks.contradiction(report))
   periods = reports.map(report => report.period)
 
   // A total that's too large is refused, whichever periods give the rate.
@@ -424,7 +298,7 @@ fn summarize(clinic: Str, item: Item, history: History, recent_periods: PeriodCo
   if not problems.is_empty() { fail BadSheet { file, problems } }
 
   // With no problems, each period counts for just the days that `estimate` gave it.
-  prove every report in reports { contradiction(report) is none }
+  prove every report in reports { period_checks.contradiction(report) is none }
   prove every report in reports {
     days_to_count(report) == report.period.days - report.period.days_empty
   }
@@ -456,10 +330,14 @@ fn summarize(clinic: Str, item: Item, history: History, recent_periods: PeriodCo
     lots,
     on_hand: latest.on_hand,
     rate: if recent_periods is some(count) { recent.estimate(periods, count) } else { overall },
-    missing_lots: if reports is [.., previous, _] { missing_lots(previous, latest) } else { [] },
-    days_empty_warnings: reports.filter_map(report => days_empty_warning(report)),
+    missing_lots: if reports is [.., previous, _] {
+      period_checks.missing_lots(previous, latest)
+    } else {
+      []
+    },
+    days_empty_warnings: reports.filter_map(report => period_checks.days_empty_warning(report)),
     long_periods: reports
-      .filter(report => report.period.days > max_period_days)
+      .filter(report => period_checks.is_long(report))
       .map(report => report.span()),
   }
 }
