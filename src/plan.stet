@@ -5,9 +5,10 @@ import ./catalog { Catalog, Item }
 import ./deliveries { Calendar, Clinic }
 import ./expiry { Lot }
 import ./recent { PeriodCount }
-import ./reports { Stock }
+import ./reports
 import ./sheet { BadSheet, Problem }
 import ./shipments { Shipments }
+import ./summary { Stock }
 import ./supply { Schedule, Supply }
 import ./usage { Days }
 

@@ -1,4 +1,6 @@
+import ./quantity { too_many }
 import ./samples { date, verdict }
+import ./usage { Rate }
 
 // Each row is Hill's, and begins with a strength of amoxicillin.
 fn read_rows(rows: [Str]) -> List<Stock> { read_recent(rows, none) }
