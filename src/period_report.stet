@@ -25,7 +25,12 @@ pub data Row {
 
 Row is csv.Csv { first_day as "from", last_day as "to" }
 
-pub fn Row.span(self) -> Span { Span { first_day: @first_day, last_day: @last_day } }
+pub fn Row.span(self) -> Span {
+  // Other claims rely on this, so a slip here mustn't pass.
+  claim result.first_day == @first_day and result.last_day == @last_day
+
+  Span { first_day: @first_day, last_day: @last_day }
+}
 
 // All of a clinic's rows for one item in one period. `line` is the first of them.
 pub type Report {
@@ -50,7 +55,12 @@ pub type Report {
     @expiries.is_empty()
   }
 
-pub fn Report.span(self) -> Span { Span { first_day: @first_day, last_day: @last_day } }
+pub fn Report.span(self) -> Span {
+  // Other claims rely on this, so a slip here mustn't pass.
+  claim result.first_day == @first_day and result.last_day == @last_day
+
+  Span { first_day: @first_day, last_day: @last_day }
+}
 
 pub spec fn Row.is_about(self, clinic: Text, item: Item) -> Bool {
   unicode.name_key(clinic) == unicode.name_key(@clinic) and item.is_named(@medicine, @strength)
