@@ -157,95 +157,99 @@ fn long_period_note(span: Span) -> Text {
 
 fn days(count: Int) -> Text { count.with_noun("day", "days") }
 
+table TableColumn | heading: Str | alignment: Align {
+  item            | "Item"       | :left
+  counted         | "Counted"    | :left
+  on_hand         | "On hand"    | :right
+  sent            | "Sent"       | :right
+  daily_use       | "Daily use"  | :right
+  months          | "Months"     | :right
+  waste           | "Waste"      | :right
+  order           | "Order"      | :right
+  carton          | "Carton of"  | :right
+}
+
+fn TableColumn.cell(self, item: ItemPlan, shown: Figures) -> Text {
+  match self {
+    :item => "{item.stock.item}"
+    :counted => "{item.stock.counted}"
+    :on_hand => "{item.stock.on_hand}"
+    :sent => "{item.tablets_sent()}"
+    :daily_use => shown.daily_use else "?"
+    :months => shown.months else "?"
+    :waste => shown.waste else "?"
+    :order => shown.cartons else "?"
+    :carton => "{item.stock.item.carton}"
+  }
+}
+
 pub fn as_tables(plan: Plan) -> Text {
-  plan.clinics.map(clinic => clinic_table(clinic, plan.has_shipments)).join("\n")
+  columns = TableColumn.all.filter(column => column != :sent or plan.has_shipments)
+  plan.clinics.map(clinic => clinic_table(clinic, columns)).join("\n")
 }
 
-// Returns a row's cells, without the one for tablets sent unless there's a file of shipments.
-fn row<T>(take cells: List<T>, sent_at: Size, has_shipments: Bool) -> List<T> {
-  if not has_shipments { _ = cells.remove(sent_at) }
-  cells
-}
-
-const headings: List<Text> = [
-  "Item", "Counted", "On hand", "Sent", "Daily use", "Months", "Waste", "Order", "Carton of",
-]
-
-const sent_in_table = 3
-
-const alignments: List<Align> = [
-  :left,
-  :left,
-  :right,
-  :right,
-  :right,
-  :right,
-  :right,
-  :right,
-  :right,
-]
-
-fn clinic_table(clinic: ClinicPlan, has_shipments: Bool) -> Text {
+fn clinic_table(clinic: ClinicPlan, columns: [TableColumn]) -> Text {
   schedule = clinic.schedule
-  var rows: List<List<Text>> = [row(headings, sent_in_table, has_shipments)], footnotes = ""
+  var rows: List<List<Text>> = [columns.map(column => "{column.heading}")], footnotes = ""
   for item in clinic.items {
-    stock = item.stock
     shown = figures(item)
-    cells: List<Text> = [
-      "{stock.item}",
-      "{stock.counted}",
-      "{stock.on_hand}",
-      "{item.tablets_sent()}",
-      shown.daily_use else "?",
-      shown.months else "?",
-      shown.waste else "?",
-      shown.cartons else "?",
-      "{stock.item.carton}",
-    ]
-    rows.push(row(cells, sent_in_table, has_shipments))
-    for note in notes(item) { footnotes += safe_line("* {stock.item}: {note}") }
+    rows.push(columns.map(column => column.cell(item, shown)))
+    for note in notes(item) { footnotes += safe_line("* {item.stock.item}: {note}") }
   }
 
   title = "{clinic.name} on {schedule.today}: cartons to deliver on {schedule.delivery}, "
     + "to last until {schedule.following} + {days(schedule.buffer_days)}"
-  body = unicode.format_table(rows, row(alignments, sent_in_table, has_shipments))
+  body = unicode.format_table(rows, columns.map(column => column.alignment))
   safe_line(title) + body + footnotes
 }
 
 // Names come from other people's files, so they mustn't be able to control the terminal.
 fn safe_line(text: Str) -> Text { printf.replace_control_chars(text) + "\n" }
 
-const columns: List<Text> = [
-  "clinic", "medicine", "strength", "counted", "tablets_on_hand", "tablets_sent", "daily_use",
-  "months_of_supply", "likely_waste", "delivery", "order_cartons", "tablets_per_carton", "notes",
-]
+// Each case's name is the column's heading.
+type CsvColumn =
+  | clinic
+  | medicine
+  | strength
+  | counted
+  | tablets_on_hand
+  | tablets_sent
+  | daily_use
+  | months_of_supply
+  | likely_waste
+  | delivery
+  | order_cartons
+  | tablets_per_carton
+  | notes
 
-const sent_in_csv = 5
+// A figure that can't be known is an empty cell.
+fn CsvColumn.cell(self, clinic: ClinicPlan, item: ItemPlan, shown: Figures) -> Text {
+  match self {
+    :clinic => clinic.name
+    :medicine => item.stock.item.medicine
+    :strength => item.stock.item.strength
+    :counted => "{item.stock.counted}"
+    :tablets_on_hand => "{item.stock.on_hand}"
+    :tablets_sent => "{item.tablets_sent()}"
+    :daily_use => shown.daily_use else ""
+    :months_of_supply => shown.months else ""
+    :likely_waste => shown.waste else ""
+    :delivery => "{clinic.schedule.delivery}"
+    :order_cartons => shown.cartons else ""
+    :tablets_per_carton => "{item.stock.item.carton}"
+    :notes => notes(item).join("; ")
+  }
+}
 
-// A figure that can't be known is an empty cell. No name can run as a formula in a spreadsheet.
+// No name can run as a formula in a spreadsheet.
 pub fn as_csv(plan: Plan) -> Text {
+  columns = CsvColumn.all.filter(column => column != :tablets_sent or plan.has_shipments)
   var writer = csv.Writer.for_people(',', line_ending: :lf)
-  writer.write_row(row(columns, sent_in_csv, plan.has_shipments))
+  writer.write_row(columns.map(column => "{column.name}"))
   for clinic in plan.clinics {
     for item in clinic.items {
-      stock = item.stock
       shown = figures(item)
-      cells: List<Text> = [
-        clinic.name,
-        stock.item.medicine,
-        stock.item.strength,
-        "{stock.counted}",
-        "{stock.on_hand}",
-        "{item.tablets_sent()}",
-        shown.daily_use else "",
-        shown.months else "",
-        shown.waste else "",
-        "{clinic.schedule.delivery}",
-        shown.cartons else "",
-        "{stock.item.carton}",
-        notes(item).join("; "),
-      ]
-      writer.write_row(row(cells, sent_in_csv, plan.has_shipments))
+      writer.write_row(columns.map(column => column.cell(clinic, item, shown)))
     }
   }
 
