@@ -28,7 +28,7 @@ fn Lot.window(self, counted: Date) -> (Day, Day) {
 }
 
 // Whether no tablet can be used after a count at the end of the day `counted`.
-pub fn have_all_expired(lots: [Lot], counted: Date) -> Bool {
+pub fn has_nothing_usable(lots: [Lot], counted: Date) -> Bool {
   lots.all(lot => lot.tablets == 0 or lot.expiry <= counted or lot.expiry < lot.arrives)
 }
 
@@ -327,14 +327,14 @@ pub proof fn outcomes_add_up(lots: [Lot], counted: Date, rate: Rate) {
   }
 }
 
-// Lots that have all expired are all waste, whatever the rate.
-pub proof fn expired_lots_are_waste(lots: [Lot], counted: Date, rate: Rate) {
-  claim if have_all_expired(lots, counted) and project(lots, counted, rate) returns found {
+// Lots with nothing usable are all waste, whatever the rate.
+pub proof fn unusable_lots_are_waste(lots: [Lot], counted: Date, rate: Rate) {
+  claim if has_nothing_usable(lots, counted) and project(lots, counted, rate) returns found {
     total_waste(found.outcomes) == lots.sum(lot => lot.tablets)
   }
 
   outcomes_add_up(lots, counted, rate)
-  if have_all_expired(lots, counted) and project(lots, counted, rate) returns found {
+  if has_nothing_usable(lots, counted) and project(lots, counted, rate) returns found {
     // Nothing is there and in date on any day, so there's no cover.
     queue = by_expiry(lots)
     prove available(queue, counted, 0, end_of_time) == 0

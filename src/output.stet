@@ -48,11 +48,11 @@ fn figures(item: ItemPlan) -> Figures {
       expiry.total_waste(projected.outcomes) == item.stock.on_hand + item.tablets_sent()
     }
   } by {
-    expiry.expired_lots_are_waste(item.lots(), item.stock.counted, rate)
+    expiry.unusable_lots_are_waste(item.lots(), item.stock.counted, rate)
   }
 
   some(found) = item.supply else {
-    is_all_waste = expiry.have_all_expired(item.lots(), item.stock.counted)
+    is_all_waste = expiry.has_nothing_usable(item.lots(), item.stock.counted)
     return Figures {
       daily_use: none,
       months: if is_all_waste { "0.0" } else { none },
@@ -101,7 +101,7 @@ fn notes(item: ItemPlan) -> List<Text> {
     found += waste_notes(projected.outcomes)
   } else {
     found.push("empty on every reported day, so decide this order by hand")
-    if expiry.have_all_expired(item.lots(), item.stock.counted) {
+    if expiry.has_nothing_usable(item.lots(), item.stock.counted) {
       queue = expiry.by_expiry(item.lots())
       found += waste_notes(queue.map(lot => Outcome { lot, usable: 0, waste: lot.tablets }))
     }

@@ -3,12 +3,7 @@
 pub type Tablets = Int where it >= 0
 pub type PackSize = Int where it >= 1
 
-pub table Unit | plural: Str {
-  tablet       | "tablets"
-  strip        | "strips"
-  bottle       | "bottles"
-  carton       | "cartons"
-}
+pub type Unit = tablet | strip | bottle | carton
 
 // The tablets in each of one batch's packs. It's none for a pack that the batch doesn't come in.
 pub data PackSizes { strip: PackSize? = none, bottle: PackSize? = none, carton: PackSize? = none }

@@ -44,8 +44,15 @@ test "a total that's too large is refused, and doesn't wrap" {
   expect convert(text) fails :too_large
 }
 
+table plural(unit: Unit) -> Str {
+  :tablet => "tablets"
+  :strip  => "strips"
+  :bottle => "bottles"
+  :carton => "cartons"
+}
+
 test "written counts read back the same" (first: Count, rest: List<Count>, has_plus: Bool) {
   counts = [first] + rest
-  parts = counts.map(count => "{count.number} {count.unit.plural}")
+  parts = counts.map(count => "{count.number} {plural(count.unit)}")
   expect parse_counts(parts.join(if has_plus { " + " } else { " " })) == counts
 }

@@ -69,8 +69,8 @@ pub fn make(
   known = Catalog.read(inputs.items, inputs.batches)
   calendar = Calendar.read(inputs.deliveries)
   stocks = reports.read(inputs.reports, known, calendar, today, recent_periods)
-  shipped = Shipments.read(inputs.shipments, known, calendar)
-  plan_clinics(stocks, calendar, shipped, today, buffer_days)
+  shipments = Shipments.read(inputs.shipments, known, calendar)
+  plan_clinics(stocks, calendar, shipments, today, buffer_days)
 }
 
 spec fn can_schedule(stocks: [Stock], calendar: Calendar, today: Date) -> Bool {
@@ -98,42 +98,42 @@ spec fn ClinicPlan.has_just(self, stocks: [Stock]) -> Bool {
 spec fn Plan.follows(
   self,
   calendar: Calendar,
-  shipped: Shipments,
+  shipments: Shipments,
   today: Date,
   buffer_days: Days,
 ) -> Bool {
   every part in @clinics {
-    any clinic in calendar.clinics.values() { part.is_for(clinic, shipped, today, buffer_days) }
+    any clinic in calendar.clinics.values() { part.is_for(clinic, shipments, today, buffer_days) }
   }
 }
 
 spec fn ClinicPlan.is_for(
   self,
   clinic: Clinic,
-  shipped: Shipments,
+  shipments: Shipments,
   today: Date,
   buffer_days: Days,
 ) -> Bool {
   @name == clinic.name
     and clinic.schedule(today, buffer_days) == @schedule
-    and @is_assessed(clinic, shipped)
+    and @is_assessed(clinic, shipments)
 }
 
-spec fn ClinicPlan.is_assessed(self, clinic: Clinic, shipped: Shipments) -> Bool {
-  every item in @items { item == plan_item(item.stock, clinic, shipped, @schedule) }
+spec fn ClinicPlan.is_assessed(self, clinic: Clinic, shipments: Shipments) -> Bool {
+  every item in @items { item == plan_item(item.stock, clinic, shipments, @schedule) }
 }
 
 fn plan_clinics(
   stocks: [Stock],
   calendar: Calendar,
-  shipped: Shipments,
+  shipments: Shipments,
   today: Date,
   buffer_days: Days,
 ) -> Plan {
   proved require every stock in stocks { calendar.lists(stock.clinic) }
   claim succeeds == can_schedule(stocks, calendar, today)
   claim if succeeds { result.has_each_once(stocks) }
-  claim if succeeds { result.follows(calendar, shipped, today, buffer_days) }
+  claim if succeeds { result.follows(calendar, shipments, today, buffer_days) }
 
   by_clinic = stocks.group_by(stock => stock.clinic)
   clinics = by_name(calendar)
@@ -141,8 +141,8 @@ fn plan_clinics(
   var plan = Plan {
     clinics: [],
     unreported: [],
-    unreported_items: unreported_items(stocks, shipped),
-    has_shipments: shipped.has_file,
+    unreported_items: unreported_items(stocks, shipments),
+    has_shipments: shipments.has_file,
   }
 
   var problems = List<Problem>()
@@ -153,7 +153,7 @@ fn plan_clinics(
 
     invariant plan.clinics.all_distinct(part => part.name)
     invariant every part in plan.clinics {
-      any i in 0..at { part.is_for(clinics[i], shipped, today, buffer_days) }
+      any i in 0..at { part.is_for(clinics[i], shipments, today, buffer_days) }
     }
 
     invariant every part in plan.clinics {
@@ -177,16 +177,16 @@ fn plan_clinics(
       continue
     }
 
-    plan.clinics.push(plan_clinic(own, clinic, shipped, schedule))
+    plan.clinics.push(plan_clinic(own, clinic, shipments, schedule))
   }
 
   if not problems.is_empty() { fail BadSheet { file: deliveries.file, problems } }
   plan
 }
 
-fn unreported_items(stocks: [Stock], shipped: Shipments) -> List<(Text, Item)> {
+fn unreported_items(stocks: [Stock], shipments: Shipments) -> List<(Text, Item)> {
   reported = Set.of(stocks.map(stock => (stock.clinic, stock.item)))
-  shipped.items()
+  shipments.items()
     .filter(key => not reported.has(key))
     .sorted_by(
       ((clinic, item)) => (unicode.name_key(clinic), unicode.name_key(item.medicine), item.strength)
@@ -203,25 +203,25 @@ fn by_name(calendar: Calendar) -> List<Clinic> {
 fn plan_clinic(
   stocks: [Stock],
   clinic: Clinic,
-  shipped: Shipments,
+  shipments: Shipments,
   schedule: Schedule,
 ) -> ClinicPlan {
   claim result.name == clinic.name and result.schedule == schedule
   claim result.has_just(stocks)
-  claim result.is_assessed(clinic, shipped)
+  claim result.is_assessed(clinic, shipments)
 
   sorted = stocks.sorted_by(stock => (unicode.name_key(stock.item.medicine), stock.item.strength))
-  items = sorted.map(stock => plan_item(stock, clinic, shipped, schedule))
+  items = sorted.map(stock => plan_item(stock, clinic, shipments, schedule))
   prove items.map(item => item.stock) == sorted  // Planning an item keeps its stock.
   ClinicPlan { name: clinic.name, schedule, items }
 }
 
-fn plan_item(stock: Stock, clinic: Clinic, shipped: Shipments, schedule: Schedule) -> ItemPlan {
+fn plan_item(stock: Stock, clinic: Clinic, shipments: Shipments, schedule: Schedule) -> ItemPlan {
   claim result.stock == stock
 
   // A shipment that may be in the count is never added to it, and every later one is.
   claim result.sent
-    == shipped.of(stock.clinic, stock.item).filter(lot => stock.counted < lot.arrives)
+    == shipments.of(stock.clinic, stock.item).filter(lot => stock.counted < lot.arrives)
   claim if stock.rate is some(rate) {
     held = stock.lots + result.sent
     held.size <= Size.max_items()
@@ -239,28 +239,28 @@ fn plan_item(stock: Stock, clinic: Clinic, shipped: Shipments, schedule: Schedul
     if stock.rate is some(rate) { expiry.outcomes_add_up(result.lots(), stock.counted, rate) }
   }
 
-  claim result.missing_shipments == missing_shipments(stock, shipped.of(stock.clinic, stock.item))
+  claim result.missing_shipments == missing_shipments(stock, shipments.of(stock.clinic, stock.item))
   claim (result.uncounted_delivery is not none) == any date in clinic.deliveries {
-    stock.counted < date and date <= schedule.today and not shipped.has_day(clinic.name, date)
+    stock.counted < date and date <= schedule.today and not shipments.has_day(clinic.name, date)
   }
 
   spec elapsed = schedule.today.day_number() - stock.counted.day_number()
   claim if elapsed > 90 { result.old_count_days == elapsed } else { result.old_count_days is none }
 
-  own = shipped.of(stock.clinic, stock.item)
-  sent = own.filter(lot => lot.arrives > stock.counted)
+  own_shipments = shipments.of(stock.clinic, stock.item)
+  sent = own_shipments.filter(lot => lot.arrives > stock.counted)
   lots = stock.lots + sent
   age = time.days_between(stock.counted, schedule.today)
   ItemPlan {
     stock,
     sent,
-    missing_shipments: missing_shipments(stock, own),
+    missing_shipments: missing_shipments(stock, own_shipments),
     supply: stock.rate.map(rate => {
       supply.assess(lots, stock.counted, rate, schedule, stock.item.carton)
     }),
     uncounted_delivery: clinic.deliveries
       .filter(
-        day => stock.counted < day <= schedule.today and not shipped.has_day(clinic.name, day)
+        day => stock.counted < day <= schedule.today and not shipments.has_day(clinic.name, day)
       )
       .min(),
     old_count_days: if age > max_count_age_days { age } else { none },
@@ -309,12 +309,12 @@ spec fn is_missing(shipment: Lot, stock: Stock) -> Bool {
     and every lot in stock.lots { lot.batch != shipment.batch }
 }
 
-fn missing_shipments(stock: Stock, shipped: [Lot]) -> List<Lot> {
-  claim every lot in shipped { not is_missing(lot, stock) or result.has(lot) }
-  claim every lot in result { shipped.has(lot) and is_missing(lot, stock) }
+fn missing_shipments(stock: Stock, own_shipments: [Lot]) -> List<Lot> {
+  claim every lot in own_shipments { not is_missing(lot, stock) or result.has(lot) }
+  claim every lot in result { own_shipments.has(lot) and is_missing(lot, stock) }
 
   listed = Set.of(stock.lots.map(lot => lot.batch))
-  shipped
+  own_shipments
     .filter(
       lot => lot.tablets > 0
         and stock.period_start <= lot.arrives <= stock.counted

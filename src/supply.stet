@@ -67,7 +67,7 @@ pub fn assess(
   }
 
   projected = expiry.project(lots, counted, rate)
-  today = time.days_between(counted, schedule.today)
+  elapsed_days = time.days_between(counted, schedule.today)
   lead_days = time.days_between(counted, schedule.delivery) - 1
   horizon_days = time.days_between(counted, schedule.following) - 1 + schedule.buffer_days
 
@@ -78,8 +78,8 @@ pub fn assess(
   )
   Supply {
     outcomes: projected.outcomes,
-    days_left: days_left(projected.stretches, rate, today),
-    days_short: days_short(projected.stretches, rate, today, lead_days),
+    days_left: days_left(projected.stretches, rate, elapsed_days),
+    days_short: days_short(projected.stretches, rate, elapsed_days, lead_days),
     cartons: cartons_to_order(carton, shortfall, rate),
   }
 }
@@ -106,15 +106,17 @@ spec fn lasts(lots: [Lot], counted: Date, rate: Rate, days: Int) -> Bool {
   }
 }
 
-fn days_left(stretches: [Stretch], rate: Rate, today: Int) -> Size? {
+fn days_left(stretches: [Stretch], rate: Rate, elapsed: Int) -> Size? {
   proved require every stretch in stretches { stretch.is_possible(rate.tablets) }
   claim (result is none) == (rate.tablets == 0)
-  claim if result is some(days) { days_to_gap(stretches, rate, today) is some(n) and n == days }
+  claim if result is some(days) {
+    days_to_gap(stretches, rate, elapsed) is some(n) and n == days
+  }
 
   if rate.tablets == 0 { return none }
-  gap = stretches.first_where(stretch => stretch.unmet > 0 and stretch.until > today)
+  gap = stretches.first_where(stretch => stretch.unmet > 0 and stretch.until > elapsed)
     else panic("every lot expires before the last stretch")
-  Size(max(gap.last_supplied(rate.tablets) - today, 0))
+  Size(max(gap.last_supplied(rate.tablets) - elapsed, 0))
 }
 
 fn days_short(stretches: [Stretch], rate: Rate, after: Int, until: Int) -> Size {
@@ -183,9 +185,9 @@ pub proof fn supply_never_outlasts_expiry(
       and found.days_left is some(days)
       and days > max(days_from(schedule.today, last_expiry), 0) {
     // Nothing is in date on the last of those days, so it would be short.
-    (queue, today) = (expiry.by_expiry(lots), days_from(counted, schedule.today))
-    expiry.nothing_is_met_after_expiry(queue, counted, rate, today + days - 1, today + days)
-    expiry.unmet_grows(queue, counted, rate, today, today + days - 1)
+    (queue, elapsed) = (expiry.by_expiry(lots), days_from(counted, schedule.today))
+    expiry.nothing_is_met_after_expiry(queue, counted, rate, elapsed + days - 1, elapsed + days)
+    expiry.unmet_grows(queue, counted, rate, elapsed, elapsed + days - 1)
   }
 }
 
@@ -238,10 +240,10 @@ pub proof fn more_lots_never_cut_the_supply(
 
     // The first day that's short now was short before, so it wasn't among the days that were left.
     if was.days_left is some(had) and now.days_left is some(days) {
-      (queue, today) = (expiry.by_expiry(fewer), days_from(counted, schedule.today))
-      expiry.more_lots_never_harm(more, fewer, counted, rate, today + days, today + days + 1)
-      expiry.unmet_grows(queue, counted, rate, today, today + days)
-      expiry.unmet_grows(queue, counted, rate, today + days + 1, today + had)
+      (queue, elapsed) = (expiry.by_expiry(fewer), days_from(counted, schedule.today))
+      expiry.more_lots_never_harm(more, fewer, counted, rate, elapsed + days, elapsed + days + 1)
+      expiry.unmet_grows(queue, counted, rate, elapsed, elapsed + days)
+      expiry.unmet_grows(queue, counted, rate, elapsed + days + 1, elapsed + had)
     }
   }
 }

@@ -8,9 +8,10 @@ proof fn days_are_in_order(counted: Date, schedule: Schedule) {
   claim days_from(schedule.delivery, schedule.following) > 0
 }
 
-spec fn days_to_gap(stretches: [Stretch], rate: Rate, today: Int) -> Int? {
-  at = stretches.find_where(stretch => stretch.unmet > 0 and stretch.until > today) else return none
-  max(stretches[at].until - stretches[at].short_days(rate.tablets) - today, 0)
+spec fn days_to_gap(stretches: [Stretch], rate: Rate, elapsed: Int) -> Int? {
+  at = stretches.find_where(stretch => stretch.unmet > 0 and stretch.until > elapsed)
+    else return none
+  max(stretches[at].until - stretches[at].short_days(rate.tablets) - elapsed, 0)
 }
 
 spec fn total_short_days(stretches: [Stretch], rate: Rate, after: Int, until: Int) -> Int {
@@ -116,18 +117,18 @@ proof fn all_is_met_before_a_gap(
   queue: [Lot],
   counted: Date,
   rate: Rate,
-  today: Int,
+  elapsed: Int,
   count: Int,
 ) {
   require expiry.describe(stretches, queue, counted, rate)
-  require today >= 0, 0 <= count <= stretches.size
-  require every i in 0..count { stretches[i].unmet <= 0 or stretches[i].until <= today }
-  claim unmet(queue, counted, rate, max(reach(stretches, count), today))
-    == unmet(queue, counted, rate, today)
+  require elapsed >= 0, 0 <= count <= stretches.size
+  require every i in 0..count { stretches[i].unmet <= 0 or stretches[i].until <= elapsed }
+  claim unmet(queue, counted, rate, max(reach(stretches, count), elapsed))
+    == unmet(queue, counted, rate, elapsed)
   decreases count
 
   if count > 0 {
-    all_is_met_before_a_gap(stretches, queue, counted, rate, today, count - 1)
+    all_is_met_before_a_gap(stretches, queue, counted, rate, elapsed, count - 1)
   }
 }
 
@@ -136,17 +137,17 @@ proof fn supply_runs_to_the_gap(
   queue: [Lot],
   counted: Date,
   rate: Rate,
-  today: Int,
+  elapsed: Int,
 ) {
-  require expiry.describe(stretches, queue, counted, rate), today >= 0
-  claim if days_to_gap(stretches, rate, today) is some(days) {
-    runs_for(days, queue, counted, rate, today)
+  require expiry.describe(stretches, queue, counted, rate), elapsed >= 0
+  claim if days_to_gap(stretches, rate, elapsed) is some(days) {
+    runs_for(days, queue, counted, rate, elapsed)
   }
 
-  if stretches.find_where(stretch => stretch.unmet > 0 and stretch.until > today) is some(at) {
+  if stretches.find_where(stretch => stretch.unmet > 0 and stretch.until > elapsed) is some(at) {
     gap = stretches[at]
-    last = max(gap.until - gap.short_days(rate.tablets), today)
-    all_is_met_before_a_gap(stretches, queue, counted, rate, today, at)
+    last = max(gap.until - gap.short_days(rate.tablets), elapsed)
+    all_is_met_before_a_gap(stretches, queue, counted, rate, elapsed, at)
     short_days_come_last(gap, queue, counted, rate, last)
   }
 }
@@ -156,24 +157,24 @@ proof fn stretches_give_the_figures(
   queue: [Lot],
   counted: Date,
   rate: Rate,
-  today: Int,
+  elapsed: Int,
   lead: Int,
   horizon: Int,
 ) {
   require expiry.describe(stretches, queue, counted, rate)
-  require 0 <= today <= lead <= horizon <= Int.max_value()
+  require 0 <= elapsed <= lead <= horizon <= Int.max_value()
   claim every stretch in stretches { stretch.is_possible(rate.tablets) }
-  claim if days_to_gap(stretches, rate, today) is some(days) {
-    runs_for(days, queue, counted, rate, today)
+  claim if days_to_gap(stretches, rate, elapsed) is some(days) {
+    runs_for(days, queue, counted, rate, elapsed)
   }
 
-  claim total_short_days(stretches, rate, today, lead)
-    == short_days(queue, counted, rate, today, lead)
+  claim total_short_days(stretches, rate, elapsed, lead)
+    == short_days(queue, counted, rate, elapsed, lead)
   claim total_unmet_between(stretches, rate, lead, horizon)
     == unmet(queue, counted, rate, horizon) - unmet(queue, counted, rate, lead)
 
-  supply_runs_to_the_gap(stretches, queue, counted, rate, today)
-  short_days_add_up(stretches, queue, counted, rate, today, lead, stretches.size)
+  supply_runs_to_the_gap(stretches, queue, counted, rate, elapsed)
+  short_days_add_up(stretches, queue, counted, rate, elapsed, lead, stretches.size)
   unmet_adds_up(stretches, queue, counted, rate, lead, horizon, stretches.size)
 }
 
