@@ -2,9 +2,9 @@
 import csv
 import printf
 import unicode { Align }
-import ./expiry { Lot, Outcome }
+import ./expiry { Lot }
 import ./period_checks { DaysEmptyWarning, MissingLot }
-import ./plan { ClinicPlan, ItemPlan, Plan }
+import ./plan { ClinicPlan, ItemPlan, Plan, total_tablets }
 import ./span { Span }
 import ./supply
 import ./usage { Rate }
@@ -13,61 +13,31 @@ import ./usage { Rate }
 data Figures { daily_use: Text?, months: Text?, waste: Text?, cartons: Text? }
 
 fn figures(item: ItemPlan) -> Figures {
-  // The order and the waste are those that were assessed. An order that's unknown never shows as 0.
+  // The months and the order are those that were assessed. With no rate of use, the order never
+  // shows as 0, and the months are known only if the waste is.
   claim if item.supply is some(assessed) {
     result.cartons == "{assessed.cartons}"
-      and result.waste is some(waste)
-      and waste == signed_decimal(expiry.total_waste(assessed.outcomes))
+      and result.months == assessed.days_left.map(days => supply.months(days).text())
   } else {
     result.cartons is none
+      and if item.waste is none { result.months is none } else { result.months == "0.0" }
   }
 
-  claim if item.supply is some(assessed) {
-    result.months == assessed.days_left.map(days => supply.months(days).text())
-  }
-
-  // With no rate of use, months and waste are known only if no tablet could be used on any day.
-  claim if item.supply is none {
-    if any lot in item.stock.lots + item.sent {
-      lot.tablets > 0 and lot.expiry > item.stock.counted and lot.expiry >= lot.arrives
-    } {
-      result.months is none and result.waste is none
-    } else {
-      result.months == "0.0"
-        and result.waste is some(waste)
-        and waste == signed_decimal(item.stock.on_hand + item.sent.sum(lot => lot.tablets))
-    }
-  }
-
-  // So a figure for its waste is the one that every rate would give.
-  claim every rate: Rate {
-    if item.supply is none
-        and result.waste is not none
-        and item.stock.adds_up()
-        and expiry.project(item.lots(), item.stock.counted, rate) returns projected {
-      expiry.total_waste(projected.outcomes) == item.stock.on_hand + item.tablets_sent()
-    }
-  } by {
-    expiry.unusable_lots_are_waste(item.lots(), item.stock.counted, rate)
-  }
-
-  some(found) = item.supply else {
-    is_all_waste = expiry.has_nothing_usable(item.lots(), item.stock.counted)
-    return Figures {
-      daily_use: none,
-      months: if is_all_waste { "0.0" } else { none },
-      waste: if is_all_waste { "{item.tablets_sent() + item.stock.on_hand}" } else { none },
-      cartons: none,
-    }
+  claim if item.waste is some(wasted) {
+    result.waste is some(waste) and waste == signed_decimal(total_tablets(wasted))
+  } else {
+    result.waste is none
   }
 
   Figures {
     daily_use: item.stock.rate.map(rate => daily_use(rate)),
-    months: found.days_left.map(days => supply.months(days).text()),
-    waste: "{found.outcomes.sum(outcome => i128(outcome.waste))}",
-    cartons: "{found.cartons}",
+    months: item.days_left().map(days => supply.months(days).text()),
+    waste: item.waste.map(lots => "{tablets_in(lots)}"),
+    cartons: item.supply.map(found => "{found.cartons}"),
   }
 }
+
+fn tablets_in(lots: [Lot]) -> i128 { lots.sum(lot => i128(lot.tablets)) }
 
 // This rounds up, so that an item that's used at all never shows as 0.00.
 fn hundredths_a_day(rate: Rate) -> i128 {
@@ -97,16 +67,11 @@ fn notes(item: ItemPlan) -> List<Text> {
     }
 
     if projected.days_left is none { found.push("none was used, so there's no figure for months") }
-
-    found += waste_notes(projected.outcomes)
   } else {
     found.push("empty on every reported day, so decide this order by hand")
-    if expiry.has_nothing_usable(item.lots(), item.stock.counted) {
-      queue = expiry.by_expiry(item.lots())
-      found += waste_notes(queue.map(lot => Outcome { lot, usable: 0, waste: lot.tablets }))
-    }
   }
 
+  if item.waste is some(wasted) { found += waste_notes(wasted) }
   if item.uncounted_delivery is some(day) {
     found.push("the delivery of {day} came after the count, so the order may be too large")
   }
@@ -121,11 +86,10 @@ fn notes(item: ItemPlan) -> List<Text> {
 }
 
 // Each batch gets one note, for what was counted and what was sent together.
-fn waste_notes(outcomes: [Outcome]) -> List<Text> {
-  wasted = outcomes.filter(outcome => outcome.waste > 0)
-  wasted.chunks_by(outcome => outcome.lot.batch[..]).map(batch => {
-    lot = batch[0].lot
-    waste = batch.sum(outcome => i128(outcome.waste))
+fn waste_notes(wasted: [Lot]) -> List<Text> {
+  wasted.chunks_by(lot => lot.batch[..]).map(batch => {
+    lot = batch[0]
+    waste = tablets_in(batch)
     tablets = if waste == 1 { "1 tablet" } else { "{waste.text().with_commas()} tablets" }
     "likely waste of {tablets} in batch {lot.batch}, expiry {lot.expiry}"
   })

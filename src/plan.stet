@@ -10,7 +10,7 @@ import ./sheet { BadSheet, Problem }
 import ./shipments { Shipments }
 import ./summary { Stock }
 import ./supply { Schedule, Supply }
-import ./usage { Days }
+import ./usage { Days, Rate }
 
 // A count that's older than this gets a note.
 const max_count_age_days = 90
@@ -38,6 +38,7 @@ pub data ItemPlan {
   sent: List<Lot>,               // The shipments that arrive after the count.
   missing_shipments: List<Lot>,  // These go by date, and then by name.
   supply: Supply?,               // This is none if there's no rate of use.
+  waste: List<Lot>?,             // What won't be used of each lot, or none if that can't be known.
   uncounted_delivery: Date?,     // The first that has come since the count, and has no shipment.
   old_count_days: Int?,          // The count's age, if it's old enough for a note.
 }
@@ -47,6 +48,11 @@ pub fn ItemPlan.lots(self) -> List<Lot> { @stock.lots + @sent }
 
 // Each shipment fits in an Int, but their total needn't.
 pub fn ItemPlan.tablets_sent(self) -> i128 { @sent.sum(lot => i128(lot.tablets)) }
+
+// With no rate of use, the waste is known only if nothing is usable, and then no day is supplied.
+pub fn ItemPlan.days_left(self) -> Size? {
+  if @supply is some(found) { found.days_left } else if @waste is none { none } else { 0 }
+}
 
 pub fn make(
   inputs: Inputs,
@@ -239,6 +245,34 @@ fn plan_item(stock: Stock, clinic: Clinic, shipments: Shipments, schedule: Sched
     if stock.rate is some(rate) { expiry.outcomes_add_up(result.lots(), stock.counted, rate) }
   }
 
+  // The waste is the one that was assessed. With no rate of use, it's known only if no tablet could
+  // be used on any day, and then it's all of them.
+  claim if result.supply is some(found) {
+    result.waste is some(wasted) and total_tablets(wasted) == expiry.total_waste(found.outcomes)
+  } else if any lot in stock.lots + result.sent {
+    lot.tablets > 0 and lot.expiry > stock.counted and lot.expiry >= lot.arrives
+  } {
+    result.waste is none
+  } else {
+    result.waste is some(wasted)
+      and total_tablets(wasted) == total_tablets(stock.lots + result.sent)
+  }
+
+  // So with no rate, a known waste is all that's on hand or sent, just as every rate would give.
+  claim if stock.adds_up() and result.supply is none and result.waste is some(wasted) {
+    total_tablets(wasted) == stock.on_hand + total_tablets(result.sent)
+  }
+
+  claim every rate: Rate {
+    if result.supply is none
+        and result.waste is some(wasted)
+        and expiry.project(result.lots(), stock.counted, rate) returns projected {
+      expiry.total_waste(projected.outcomes) == total_tablets(wasted)
+    }
+  } by {
+    expiry.unusable_lots_are_waste(result.lots(), stock.counted, rate)
+  }
+
   claim result.missing_shipments == missing_shipments(stock, shipments.of(stock.clinic, stock.item))
   claim (result.uncounted_delivery is not none) == any date in clinic.deliveries {
     stock.counted < date and date <= schedule.today and not shipments.has_day(clinic.name, date)
@@ -250,20 +284,39 @@ fn plan_item(stock: Stock, clinic: Clinic, shipments: Shipments, schedule: Sched
   own_shipments = shipments.of(stock.clinic, stock.item)
   sent = own_shipments.filter(lot => lot.arrives > stock.counted)
   lots = stock.lots + sent
+  assessed = stock.rate.map(rate => {
+    supply.assess(lots, stock.counted, rate, schedule, stock.item.carton)
+  })
+
+  waste = likely_waste(lots, stock.counted, assessed)
   age = time.days_between(stock.counted, schedule.today)
   ItemPlan {
     stock,
     sent,
     missing_shipments: missing_shipments(stock, own_shipments),
-    supply: stock.rate.map(rate => {
-      supply.assess(lots, stock.counted, rate, schedule, stock.item.carton)
-    }),
+    supply: assessed,
+    waste,
     uncounted_delivery: clinic.deliveries
       .filter(
         day => stock.counted < day <= schedule.today and not shipments.has_day(clinic.name, day)
       )
       .min(),
     old_count_days: if age > max_count_age_days { age } else { none },
+  }
+}
+
+pub spec fn total_tablets(lots: [Lot]) -> Int { lots.sum(lot => lot.tablets) }
+
+// Returns the lots that have waste, in their order of use, each with just its wasted tablets.
+fn likely_waste(lots: [Lot], counted: Date, assessed: Supply?) -> List<Lot>? {
+  if assessed is some(found) {
+    found.outcomes
+      .filter(outcome => outcome.waste > 0)
+      .map(outcome => Lot { ..outcome.lot, tablets: outcome.waste })
+  } else if expiry.has_nothing_usable(lots, counted) {
+    expiry.by_expiry(lots).filter(lot => lot.tablets > 0)
+  } else {
+    none
   }
 }
 
