@@ -1,4 +1,5 @@
-// Estimates how fast a clinic uses an item from just its latest periods.
+// Estimates how fast a clinic uses an item for --recent-periods. That goes by its latest periods,
+// unless an empty shelf or too few days in stock would make their rate too low.
 part proofs/recent
 
 import ./packs { Tablets }
@@ -9,28 +10,39 @@ pub type PeriodCount = Int where it >= 1
 // Fewer days in stock than this are too few to show that use has fallen.
 const min_days_in_stock = 7
 
-// Returns the pooled rate of the last `count` periods. They come earliest first.
-//
-// An empty shelf must never lower the rate, as it would by pushing a busier period out. So for each
-// wholly empty period among them, the run may reach back to one more that had stock. If they had
-// too few days in stock, all the periods are a run too. The highest of those runs' rates is used.
+// Returns the rate of the last `count` periods, which come earliest first. If they had too few days
+// in stock, it returns the higher of that rate and the rate of all the periods.
 pub fn estimate(periods: [Period], count: PeriodCount) -> Rate? {
   proved require total_used(periods) <= Int.max_value()
   claim is_estimate(result, periods, count)
 
+  latest = latest_rate(periods, count)
   latest_days = periods.last_items(count).sum(period => period.days - period.days_empty)
   prove (latest_days < min_days_in_stock) == has_few_days(periods, count)
+  if latest_days >= min_days_in_stock { return latest }
+
+  overall = usage.estimate(periods) catch _ { panic("the total is known to fit") }
+  higher(try overall, latest)
+}
+
+// Returns the pooled rate of the last `count` periods. An empty shelf must never lower it, as it
+// would by pushing a busier period out. So for each wholly empty period among them, the run may
+// reach back to one more that had stock. The highest of those runs' rates is used.
+fn latest_rate(periods: [Period], count: PeriodCount) -> Rate? {
+  proved require total_used(periods) <= Int.max_value()
+  claim (result is none) == (days_in_stock(periods) == 0)
+  claim is_highest_from(0, result, periods, count)
 
   var highest: Rate? = none, tablets: Tablets = 0, days = 0, stocked = 0
   for start, period in reverse periods {
     invariant tablets == total_used(periods[start..]) and days == days_in_stock(periods[start..])
     invariant stocked == count_stocked(periods[start..])
-    invariant stocked <= count or has_few_days(periods, count)
+    invariant stocked <= count
     invariant (stocked == 0) == (days == 0)
     invariant is_highest_from(start, highest, periods, count)
 
     if period.days_empty < period.days { stocked += 1 }
-    if stocked > count and latest_days >= min_days_in_stock {
+    if stocked > count {
       prove every earlier in 0..=start { not is_run(earlier, periods, count) } by {
         prove count_stocked(periods[earlier..]) >= count_stocked(periods[start..])
       }
@@ -40,7 +52,7 @@ pub fn estimate(periods: [Period], count: PeriodCount) -> Rate? {
 
     tablets += period.used
     days += period.days - period.days_empty
-    if start <= max(periods.size - count, 0) and (stocked <= count or start == 0) and days > 0 {
+    if start <= max(periods.size - count, 0) and days > 0 {
       rate = Rate { tablets, days }
       prove is_run(start, periods, count) and is_pooled(rate, periods[start..])
       prove if highest is some(rival) and is_at_least(rate, rival) {
@@ -76,12 +88,13 @@ spec fn has_few_days(periods: [Period], count: PeriodCount) -> Bool {
   days_in_stock(periods[max(periods.size - count, 0)..]) < 7
 }
 
-// Whether the periods from `start` on include the last `count`, and from 1 to `count` had stock.
-// With few days in stock, all the periods may have more.
+// Whether the periods from `start` to the end are a run, which may be pooled as the latest ones.
+// A run has all of the last `count` periods. It may have earlier ones too, so long as no more than
+// `count` of its periods had stock. It needs a day in stock, or it would have no rate.
 spec fn is_run(start: Int, periods: [Period], count: PeriodCount) -> Bool {
   0 <= start <= periods.size
     and (start == 0 or periods.size - start >= count)
-    and (count_stocked(periods[start..]) <= count or (start == 0 and has_few_days(periods, count)))
+    and count_stocked(periods[start..]) <= count
     and days_in_stock(periods[start..]) > 0
 }
 
@@ -106,8 +119,23 @@ spec fn is_highest_from(first: Int, found: Rate?, periods: [Period], count: Peri
     }
 }
 
-pub spec fn is_estimate(rate: Rate?, periods: [Period], count: PeriodCount) -> Bool {
-  (rate is none) == (days_in_stock(periods) == 0) and is_highest_from(0, rate, periods, count)
+// Whether the periods from `start` on are a run, or are all the periods when the latest had few
+// days in stock.
+spec fn may_pool(start: Int, periods: [Period], count: PeriodCount) -> Bool {
+  is_run(start, periods, count)
+    or (start == 0 and has_few_days(periods, count) and days_in_stock(periods) > 0)
+}
+
+// Whether this is the highest rate of all that may be pooled, or none if no day had stock.
+pub spec fn is_estimate(found: Rate?, periods: [Period], count: PeriodCount) -> Bool {
+  some(rate) = found else return days_in_stock(periods) == 0
+  days_in_stock(periods) > 0
+    and (any start in 0..periods.size {
+      may_pool(start, periods, count) and is_pooled(rate, periods[start..])
+    })
+    and every start in 0..periods.size {
+      not may_pool(start, periods, count) or reaches(rate, periods[start..])
+    }
 }
 
 // A report that used tablets from a shelf that was always empty is refused.
@@ -129,7 +157,7 @@ pub proof fn the_latest_periods_are_pooled(periods: [Period], count: PeriodCount
   // A longer run can only add periods that were wholly empty.
   first = max(periods.size - count, 0)
   prove every start in 0..first {
-    if is_run(start, periods, count) {
+    if may_pool(start, periods, count) {
       total_used(periods[start..]) == total_used(latest)
         and days_in_stock(periods[start..]) == days_in_stock(latest)
     }
@@ -170,9 +198,11 @@ pub proof fn empty_days_never_lower_the_rate(
 
   if estimate(before, count) is some(was) and estimate(after, count) is some(now) {
     prove every start in 0..before.size {
-      if is_run(start, before, count) and is_pooled(was, before[start..]) { is_at_least(now, was) }
+      if may_pool(start, before, count) and is_pooled(was, before[start..]) {
+        is_at_least(now, was)
+      }
     } by {
-      prove if is_run(start, after, count) { reaches(now, after[start..]) }
+      prove if may_pool(start, after, count) { reaches(now, after[start..]) }
     }
   }
 }
@@ -209,11 +239,11 @@ pub proof fn an_empty_period_never_lowers_the_rate(
 
   if estimate(including, count) is some(now) {
     prove every start in 0..without.size {
-      if is_run(start, without, count) { reaches(now, without[start..]) }
+      if may_pool(start, without, count) { reaches(now, without[start..]) }
     } by {
       moved = if start <= at { start } else { start + 1 }
-      prove if is_run(start, without, count) { is_run(moved, including, count) }
-      prove if is_run(moved, including, count) { reaches(now, including[moved..]) }
+      prove if may_pool(start, without, count) { may_pool(moved, including, count) }
+      prove if may_pool(moved, including, count) { reaches(now, including[moved..]) }
     }
   }
 }
