@@ -108,7 +108,7 @@ fn missing_shipment_note(lot: Lot) -> Text {
 }
 
 fn days_empty_note(warning: DaysEmptyWarning) -> Text {
-  span = warning.span
+  span = "from {warning.span.first_day} to {warning.span.last_day}"
   match warning.cause {
     :doubtful => "no usable stock shows {span}, so check days_empty"
     :out_of_date(count) => "{span} no batch was in date for {days(count)}, so check days_empty"
@@ -116,7 +116,7 @@ fn days_empty_note(warning: DaysEmptyWarning) -> Text {
 }
 
 fn long_period_note(span: Span) -> Text {
-  "the period {span} is over a year long, so check its dates"
+  "the period from {span.first_day} to {span.last_day} is over a year long, so check its dates"
 }
 
 fn days(count: Int) -> Text { count.with_noun("day", "days") }

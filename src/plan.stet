@@ -283,6 +283,8 @@ fn plan_item(stock: Stock, clinic: Clinic, shipments: Shipments, schedule: Sched
 
   own_shipments = shipments.of(stock.clinic, stock.item)
   sent = own_shipments.filter(lot => lot.arrives > stock.counted)
+  missing = missing_shipments(stock, own_shipments)
+
   lots = stock.lots + sent
   assessed = stock.rate.map(rate => {
     supply.assess(lots, stock.counted, rate, schedule, stock.item.carton)
@@ -293,7 +295,7 @@ fn plan_item(stock: Stock, clinic: Clinic, shipments: Shipments, schedule: Sched
   ItemPlan {
     stock,
     sent,
-    missing_shipments: missing_shipments(stock, own_shipments),
+    missing_shipments: missing,
     supply: assessed,
     waste,
     uncounted_delivery: clinic.deliveries
@@ -310,9 +312,9 @@ pub spec fn total_tablets(lots: [Lot]) -> Int { lots.sum(lot => lot.tablets) }
 // Returns the lots that have waste, in their order of use, each with just its wasted tablets.
 fn likely_waste(lots: [Lot], counted: Date, assessed: Supply?) -> List<Lot>? {
   if assessed is some(found) {
-    found.outcomes
-      .filter(outcome => outcome.waste > 0)
-      .map(outcome => Lot { ..outcome.lot, tablets: outcome.waste })
+    found.outcomes.filter_map(outcome => {
+      if outcome.waste > 0 { Lot { ..outcome.lot, tablets: outcome.waste } } else { none }
+    })
   } else if expiry.has_nothing_usable(lots, counted) {
     expiry.by_expiry(lots).filter(lot => lot.tablets > 0)
   } else {
