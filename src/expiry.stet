@@ -166,7 +166,6 @@ pub fn project(lots: [Lot], counted: Date, rate: Rate) -> Projection {
     total_usable(result.outcomes[..i]) == cover(by_expiry(lots)[..i], counted, rate) / rate.days
   }
 
-  claim total_usable(result.outcomes) == cover(by_expiry(lots), counted, rate) / rate.days
   claim describe(result.stretches, by_expiry(lots), counted, rate)
 
   // So all that's usable is gone by the time that one of the lots expires.
@@ -341,5 +340,7 @@ pub proof fn unusable_lots_are_waste(lots: [Lot], counted: Date, rate: Rate) {
     tablets_supply_only_their_days(queue, counted, rate, 0, end_of_time)
     nothing_is_unmet_at_first(queue, counted, rate)
     prove found.outcomes.size == queue.size
+    prove total_usable(found.outcomes[..queue.size]) == cover(queue[..queue.size], counted, rate) / rate.days
+    prove total_usable(found.outcomes) == cover(queue, counted, rate) / rate.days
   }
 }
