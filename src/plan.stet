@@ -311,11 +311,21 @@ pub spec fn total_tablets(lots: [Lot]) -> Int { lots.sum(lot => lot.tablets) }
 
 // Returns the lots that have waste, in their order of use, each with just its wasted tablets.
 fn likely_waste(lots: [Lot], counted: Date, assessed: Supply?) -> List<Lot>? {
+  claim if assessed is some(known) {
+    result is some(wasted) and total_tablets(wasted) == expiry.total_waste(known.outcomes)
+  }
+
+  claim if assessed is none and result is some(wasted) {
+    total_tablets(wasted) == total_tablets(lots)
+  }
+
   if assessed is some(found) {
     found.outcomes.filter_map(outcome => {
       if outcome.waste > 0 { Lot { ..outcome.lot, tablets: outcome.waste } } else { none }
     })
   } else if expiry.has_nothing_usable(lots, counted) {
+    proof permutation_sum(expiry.by_expiry(lots), lots, lot => lot.tablets)
+    proof filter_sum(expiry.by_expiry(lots), lot => lot.tablets > 0, lot => lot.tablets)
     expiry.by_expiry(lots).filter(lot => lot.tablets > 0)
   } else {
     none

@@ -138,6 +138,36 @@ spec fn are_last_two(previous: Report, latest: Report, history: History) -> Bool
   }
 }
 
+// Only the last two of the sorted reports can be the last two periods.
+proof fn last_two_come_last(reports: [Report], history: History) {
+  require is_permutation(reports, history.values())
+  require every j in 0..reports.size {
+    every i in 0..j { reports[i].last_day < reports[j].first_day }
+  }
+
+  claim every earlier in history.values() {
+    every later in history.values() {
+      not are_last_two(earlier, later, history)
+        or (reports is [.., previous, latest]
+          and identical(earlier, previous)
+          and identical(later, latest))
+    }
+  }
+
+  prove every report in reports { report.first_day <= report.last_day }
+  prove every i in 0..reports.size {
+    every j in 0..reports.size {
+      not are_last_two(reports[i], reports[j], history)
+        or (i == reports.size - 2 and j == reports.size - 1)
+    }
+  } by {
+    prove if i + 2 < reports.size {
+      reports[i].last_day < reports[i + 1].last_day
+        and reports[i + 1].last_day < reports[i + 2].last_day
+    }
+  }
+}
+
 // The latest period is compared with the one before it, and with no other.
 pub spec fn Stock.has_missing_lots_of(self, history: History) -> Bool {
   (history.size > 1 or @missing_lots.is_empty()) and every previous in history.values() {
@@ -185,15 +215,7 @@ pub fn summarize(clinic: Str, item: Item, history: History, recent_periods: Peri
   proof permutation_sum(reports, history.values(), report => days_to_count(report))
   proof permutation_sum(reports, history.values(), report => report.period.used)
 
-  // Only the last two of the sorted reports can be the last two periods.
-  prove every earlier in history.values() {
-    every later in history.values() {
-      not are_last_two(earlier, later, history)
-        or (reports is [.., previous, _]
-          and identical(earlier, previous)
-          and identical(later, latest))
-    }
-  }
+  proof last_two_come_last(reports, history)
 
   lots = latest.lots.values().sorted_by(lot => lot.batch)
   Stock {
