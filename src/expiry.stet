@@ -339,9 +339,7 @@ pub proof fn unusable_lots_are_waste(lots: [Lot], counted: Date, rate: Rate) {
     prove available(queue, counted, 0, end_of_time) == 0
     tablets_supply_only_their_days(queue, counted, rate, 0, end_of_time)
     nothing_is_unmet_at_first(queue, counted, rate)
-    prove found.outcomes.size == queue.size
     prove total_usable(found.outcomes[..queue.size])
       == cover(queue[..queue.size], counted, rate) / rate.days
-    prove total_usable(found.outcomes) == cover(queue, counted, rate) / rate.days
   }
 }

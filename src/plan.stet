@@ -324,8 +324,6 @@ fn likely_waste(lots: [Lot], counted: Date, assessed: Supply?) -> List<Lot>? {
       if outcome.waste > 0 { Lot { ..outcome.lot, tablets: outcome.waste } } else { none }
     })
   } else if expiry.has_nothing_usable(lots, counted) {
-    proof permutation_sum(expiry.by_expiry(lots), lots, lot => lot.tablets)
-    proof filter_sum(expiry.by_expiry(lots), lot => lot.tablets > 0, lot => lot.tablets)
     expiry.by_expiry(lots).filter(lot => lot.tablets > 0)
   } else {
     none

@@ -154,7 +154,6 @@ proof fn last_two_come_last(reports: [Report], history: History) {
     }
   }
 
-  prove every report in reports { report.first_day <= report.last_day }
   prove every i in 0..reports.size {
     every j in 0..reports.size {
       not are_last_two(reports[i], reports[j], history)
