@@ -10,7 +10,7 @@ const november = "Hillside,{amox_250},NEW,2026-11-01,2026-11-30,0,3 cartons,1500
 const six_cartons = "Hillside,{amox_250},NEW,2026-12-15,6 cartons"
 const december: List<Text> = ["Hillside,2026-12-15"]  // The delivery that brought the six cartons.
 
-test "the example with the README's shipment gives the README's table" with scenarios {
+test "the example with the README's shipment gives the README's order" with scenarios {
   with_example(() => {
     write_shipments(["Hillside,{amox_500},AY08,2027-01-04,3 cartons"])
     ran = run_plan()
